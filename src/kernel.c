@@ -1,0 +1,70 @@
+// The C side of kernel.stet.
+#include <errno.h>
+#include <fcntl.h>
+#include <stdlib.h>
+#include <string.h>
+#include <sys/stat.h>
+#include <unistd.h>
+#include "stet.h"
+
+_Static_assert(sizeof(off_t) == sizeof(int64_t), "offsets must have 64 bits");
+
+struct DataFile {
+  int descriptor;
+};
+
+static StetOutcome fail_with_errno(int number) { return stet_fail("%s", strerror(number)); }
+
+static StetOutcome kernel_DataFile_open(Text folder, Text name, StetOutcome ok(DataFile *result)) {
+  if (strlen(name.data) != name.size) return fail_with_errno(EINVAL);
+
+  int parent = open(folder.data, O_PATH | O_DIRECTORY | O_CLOEXEC);
+  if (parent < 0) return fail_with_errno(errno);
+  int descriptor = openat(parent, name.data, O_RDONLY | O_NONBLOCK | O_NOCTTY | O_CLOEXEC);
+  int open_error = errno;
+  close(parent);
+  if (descriptor < 0) return fail_with_errno(open_error);
+
+  DataFile *file = malloc(sizeof *file);
+  if (!file) abort();
+  file->descriptor = descriptor;
+  return ok(file);
+}
+
+static void kernel_free_DataFile(DataFile *self) {
+  close(self->descriptor);
+  free(self);
+}
+
+static StetOutcome kernel_DataFile_size(DataFile *self, StetOutcome ok(int64_t result)) {
+  struct stat status;
+  if (fstat(self->descriptor, &status) != 0) return fail_with_errno(errno);
+  return ok(status.st_size);
+}
+
+static StetOutcome kernel_DataFile_find_lock(DataFile *self, Span bytes,
+                                             StetOutcome ok(LockOrNone result)) {
+  // This asks what would block a writer, which a lock of either mode does. In the query and in its
+  // answer, a length of 0 reaches to the largest offset.
+  struct flock query = {
+      .l_type = F_WRLCK,
+      .l_whence = SEEK_SET,
+      .l_start = bytes.first,
+      .l_len = bytes.last == INT64_MAX ? 0 : bytes.last - bytes.first + 1,
+  };
+  if (fcntl(self->descriptor, F_GETLK, &query) != 0) return fail_with_errno(errno);
+  if (query.l_type == F_UNLCK) return ok((LockOrNone){.is_some = false});
+
+  // On a network or FUSE file system, the answer comes from a server.
+  if (query.l_start < 0 || query.l_len < 0 || query.l_len - 1 > INT64_MAX - query.l_start) {
+    return stet_fail("the file system reported a lock on an impossible range");
+  }
+
+  Lock lock = {
+      .bytes.first = query.l_start,
+      .bytes.last = query.l_len == 0 ? INT64_MAX : query.l_start + (query.l_len - 1),
+      .mode = query.l_type == F_RDLCK ? Mode_reading : Mode_writing,
+      .process = {.is_some = query.l_pid > 0, .value = query.l_pid},
+  };
+  return ok((LockOrNone){.is_some = true, .value = lock});
+}

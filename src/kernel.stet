@@ -1,0 +1,23 @@
+// The system calls that std lacks: its `is_locked` gives no range, mode or holder. kernel.c answers
+// the port, which has no operation that could take a lock or change a file.
+import glue
+import grants
+import ./spans { Position, Span }
+
+pub type Mode = reading | writing
+pub type ProcessId = Int where it >= 1
+
+// `process` is none if the lock belongs to an open file description, to another machine or to a
+// process in another PID namespace.
+pub data Lock { bytes: Span, mode: Mode, process: ProcessId? }
+
+// A file that's open for reading. It's closed when it's dropped.
+pub foreign type DataFile
+
+pub port Kernel {
+  DataFile.open(folder: grants.Readable, name: Str) readonly -> DataFile fails glue.LibraryError
+  DataFile.size(self) readonly -> Position fails glue.LibraryError
+
+  // Returns the whole of one lock that overlaps `bytes`, if any does. It needn't be the lowest.
+  DataFile.find_lock(self, bytes: Span) readonly -> Lock? fails glue.LibraryError
+}
