@@ -1,4 +1,7 @@
-// These call the real C code.
+// Only this module can make a handle for a fake.
+pub fn fake_file(number: Size) -> DataFile { DataFile { number: u64(number) } }
+
+// These tests call the real C code.
 
 test "a file that nobody has locked has a size and no lock" {
   file = DataFile.open(grants.readable("testdata"), "parts.dat")

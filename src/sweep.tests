@@ -1,0 +1,75 @@
+import glue
+import grants
+import ./fake_kernel { FakeKernel, Visit, reader, writer }
+import ./kernel { Kernel }
+import ./spans { Position }
+
+with Kernel = FakeKernel { visits: [] }
+
+fn open_with(locks: [Lock]) -> DataFile {
+  Kernel.visits.push(Visit { locks })
+  DataFile.open(grants.readable("shop"), "parts.dat")
+}
+
+test "a file with no locks takes one query" {
+  expect find_locks(open_with([])).is_empty()
+  expect Kernel.find_lock.calls.size == 1
+}
+
+test "locks are found on both sides of the first answer, out to the largest offset" {
+  largest = Int.max_value()
+  locks = [writer(50, 59), reader(0, 0), writer(largest, largest), reader(60, largest - 1)]
+  expect find_locks(open_with(locks)) == Set.of(locks)
+}
+
+test "a wide read lock that's met on both sides of another is listed once, and whole" {
+  locks = [reader(10, 19, 1), reader(0, 99, 2)]
+  expect find_locks(open_with(locks)) == Set.of(locks)
+}
+
+type Small = Int where 0 <= it <= 20
+
+test "it finds just what a query for each byte would" (ranges: List<(Small, Small)>) {
+  var locks = List<Lock>()
+  for index, (first, extra) in ranges { locks.push(reader(first, first + extra / 4, index + 1)) }
+
+  var visible = Set<Lock>()
+  for byte in 0..30 {
+    if locks.first_where(lock => lock.bytes.first <= byte <= lock.bytes.last) is some(found) {
+      visible.add(found)
+    }
+  }
+
+  expect find_locks(open_with(locks)) == visible
+}
+
+test "separate locks take at most three queries each" {
+  var locks = List.filled_by(300, index => writer(index * 10, index * 10 + 4))
+  if each(false, true) { locks.reverse() }
+  expect find_locks(open_with(locks)) == Set.of(locks)
+  expect Kernel.find_lock.calls.size <= 3 * 300 + 1
+}
+
+// A program that has moved on to the next record by the time of each query.
+type Appender { next: Position = 0 }
+
+Appender is Kernel {
+  forward open, size
+
+  fn find_lock(edit self, _file: DataFile, bytes: Span) -> Lock? fails glue.LibraryError {
+    lock = writer(@next, @next + 9)
+    @next += 10
+    if lock.bytes.overlaps(bytes) { lock } else { none }
+  }
+}
+
+test "a sweep doesn't follow a program that keeps appending" {
+  file = open_with([])
+  with Kernel = Appender {} { expect 1 <= find_locks(file).size <= 64 }
+}
+
+test "an answer outside the range that was asked about fails the sweep" {
+  file = open_with([])
+  for _ in 0..2 { Kernel.find_lock.answer_next(writer(0, 9)) }
+  expect find_locks(file) fails StrayAnswer {}
+}
