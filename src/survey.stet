@@ -1,0 +1,62 @@
+// Sweeps each of a folder's files several times, and keeps what every sweep found.
+import glue
+import grants
+import io
+import tasks
+import ./catalog { Entry }
+import ./kernel { DataFile, Lock }
+import ./leases
+import ./spans { Position }
+import ./sweep
+
+// One sweep couldn't tell a passing lock from a persistent one.
+pub type SweepCount = Int where it >= 2
+
+pub data Plan { sweeps: SweepCount, pause: Duration }
+
+pub type Obstacle = missing | not_a_file | leased | stray_answer | system_error(Text)
+pub data Findings { file_size: Position, locks: Set<Lock> }
+pub type Outcome = swept(Findings) | skipped(Obstacle)
+
+// There's one outcome for each sweep, in order.
+pub data FileSurvey { entry: Entry, outcomes: List<Outcome> }
+
+pub data Survey { plan: Plan, started: Moment, files: List<FileSurvey> }
+
+// `access` is the grant of `folder` to the C code.
+pub fn run(folder: Path, access: grants.Readable, entries: [Entry], plan: Plan) -> Survey {
+  started = Clock.now()
+  var files = entries.map(entry => FileSurvey { entry, outcomes: [] })
+  for index in 0..plan.sweeps {
+    if index > 0 and tasks.sleep(plan.pause) is not :woke { panic("nothing cancels a survey") }
+
+    leased = leases.read_leased_inodes()
+    for edit file in files {
+      outcome = Outcome.swept(sweep_file(folder, access, file.entry.name, leased)) catch e {
+        :skipped(match e {
+          Obstacle(obstacle) => obstacle
+          sweep.StrayAnswer(_) => :stray_answer
+          io.Error(error) => :system_error(error.unquoted())
+          glue.LibraryError(error) => :system_error(error.message)
+        })
+      }
+
+      file.outcomes.push(outcome)
+    }
+  }
+
+  Survey { plan, started, files }
+}
+
+// The file is open only for this one sweep, since nobody can get a write lease on it meanwhile.
+fn sweep_file(folder: Path, access: grants.Readable, name: Str, leased: Set<u64>) -> Findings {
+  stat = io.stat("{folder}/{name}") else fail Obstacle.missing
+
+  // Merely opening a pipe or a device can affect whoever is using it.
+  if stat.kind is not :file { fail Obstacle.not_a_file }
+  if leased.has(u64.wrap(stat.inode)) { fail Obstacle.leased }
+
+  file = DataFile.open(access, name)
+  locks = sweep.find_locks(file)
+  Findings { file_size: file.size(), locks }
+}

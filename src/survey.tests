@@ -1,0 +1,62 @@
+import system { FakeDisk }
+import ./fake_kernel { FakeKernel, Visit, reader, writer }
+import ./kernel { Kernel }
+import ./records { Layout }
+
+fn shop_disk() -> FakeDisk {
+  var disk = FakeDisk.new()
+  for path in ["/proc/locks", "shop/a", "shop/b", "shop/old/a"] { disk.files[path] = [] }
+  disk
+}
+
+with Kernel = FakeKernel { visits: [] }, Fs, Disk, FileInfo, FileControl = shop_disk()
+
+// Returns each file's outcomes from two sweeps.
+fn outcomes_of(names: [Str]) -> List<List<Outcome>> {
+  entries = names.map(name => Entry { name, layout: Layout { header_size: 0, record_size: 10 } })
+  survey = run("shop", grants.readable("shop"), entries, Plan { sweeps: 2, pause: 1m })
+  survey.files.map(file => file.outcomes)
+}
+
+fn found(locks: [Lock], file_size: Position = 1000) -> Outcome {
+  :swept(Findings { file_size, locks: Set.of(locks) })
+}
+
+test "each sweep visits every file afresh, with one pause between sweeps" {
+  Kernel.visits = [
+    Visit { locks: [writer(0, 9)] },
+    Visit { locks: [] },
+    Visit { locks: [], size: 20 },
+    Visit { locks: [reader(5, 6)] },
+  ]
+
+  start = Clock.now()
+  expect outcomes_of(["a", "b"])
+    == [[found([writer(0, 9)]), found([], 20)], [found([]), found([reader(5, 6)])]]
+  expect Kernel.opened == ["a", "b", "a", "b"]
+  expect (Clock.now() - start).seconds() == 60
+}
+
+test "a missing file, a folder and a leased file aren't opened, and the rest are still swept" {
+  stat = io.stat("shop/a") else panic("it's on the disk")
+  Fs.files["/proc/locks"] = concat(["1: LEASE ACTIVE WRITE 7 fe:00:{stat.inode} 0 EOF\n"])
+  Kernel.visits = [Visit { locks: [] }, Visit { locks: [] }]
+
+  expect outcomes_of(["gone", "old", "a", "b"]).map(outcomes => outcomes[1])
+    == [:skipped(:missing), :skipped(:not_a_file), :skipped(:leased), found([])]
+  expect Kernel.opened == ["b", "b"]
+}
+
+test "a sweep that fails partway counts as skipped, and the next one tries again" {
+  Kernel.visits = [Visit { locks: [] }, Visit { locks: [writer(0, 9)] }]
+  Kernel.find_lock.answer_next(writer(0, 9))
+  Kernel.find_lock.answer_next(glue.LibraryError { message: "No locks available" })
+  expect outcomes_of(["a"])
+    == [[:skipped(:system_error("No locks available")), found([writer(0, 9)])]]
+}
+
+test "nothing is opened if the leases can't be listed" {
+  _ = Fs.files.swap_remove("/proc/locks")
+  expect outcomes_of(["a"]) fails io.Error { .. }
+  expect Kernel.opened.is_empty()
+}
