@@ -18,6 +18,10 @@ pub type Obstacle = missing | not_a_file | leased | stray_answer | system_error(
 pub data Findings { file_size: Position, locks: Set<Lock> }
 pub type Outcome = swept(Findings) | skipped(Obstacle)
 
+pub fn Outcome.saw(self, lock: Lock) -> Bool {
+  self is :swept(findings) and findings.locks.has(lock)
+}
+
 // There's one outcome for each sweep, in order.
 pub data FileSurvey { entry: Entry, outcomes: List<Outcome> }
 

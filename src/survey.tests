@@ -18,7 +18,7 @@ fn outcomes_of(names: [Str]) -> List<List<Outcome>> {
   survey.files.map(file => file.outcomes)
 }
 
-fn found(locks: [Lock], file_size: Position = 1000) -> Outcome {
+pub fn found(locks: [Lock], file_size: Position = 1000) -> Outcome {
   :swept(Findings { file_size, locks: Set.of(locks) })
 }
 

@@ -1,0 +1,89 @@
+// Compares the sweeps of one file, to separate passing locks from persistent ones. A verdict is
+// only about what the sweeps saw: a lock may have been released and taken again between any two.
+import ./kernel { Lock, ProcessId }
+import ./span_sets { SpanSet }
+import ./spans { Position, Span }
+import ./survey { Outcome }
+
+pub table Verdict | meaning: Str {
+  persistent      | "seen in every sweep"
+  unclear         | "missed only by sweeps that were skipped, or where other locks could have hidden it"
+  new             | "appeared during the survey, and no later sweep found it gone"
+  passing         | "seen, and then a later sweep found it gone"
+}
+
+// `sightings` has the indexes of the sweeps that saw the lock, and `file_size` is from the last.
+pub data History { lock: Lock, sightings: List<Size>, file_size: Position, verdict: Verdict }
+
+data Trail { sightings: List<Size>, file_size: Position }
+
+// Returns one History for each lock that any sweep saw.
+pub fn histories(outcomes: [Outcome]) -> List<History> {
+  covers = outcomes.map(outcome => cover_of(outcome))
+  trails(outcomes).map((lock, trail) => History {
+    lock,
+    sightings: trail.sightings,
+    file_size: trail.file_size,
+    verdict: judge(lock, outcomes, covers),
+  })
+}
+
+fn trails(outcomes: [Outcome]) -> Map<Lock, Trail> {
+  var by_lock = Map<Lock, Trail>()
+  for index, outcome in outcomes {
+    :swept(findings) = outcome else continue
+    for lock in findings.locks {
+      edit trail = by_lock.get_or_insert(lock, Trail { sightings: [], file_size: 0 })
+      trail.sightings.push(index)
+      trail.file_size = findings.file_size
+    }
+  }
+
+  by_lock
+}
+
+fn judge(lock: Lock, outcomes: [Outcome], covers: [Cover]) -> Verdict {
+  require covers.size == outcomes.size
+
+  var verdict = Verdict.persistent, was_seen = false
+  for index, outcome in outcomes {
+    if outcome.saw(lock) {
+      was_seen = true
+    } else if outcome is :skipped(_) or covers[index].could_hide(lock) {
+      if verdict is :persistent { verdict = :unclear }
+    } else if was_seen {
+      return :passing
+    } else {
+      verdict = :new
+    }
+  }
+
+  verdict
+}
+
+// A read lock can be hidden under anyone's read locks. A write lock can only vanish into a wider
+// one of its own holder's, since the kernel merges a holder's neighboring locks.
+type Group = readers | writer(ProcessId?)
+
+fn group_of(lock: Lock) -> Group {
+  match lock.mode {
+    :reading => :readers
+    :writing => :writer(lock.process)
+  }
+}
+
+// The bytes that each group had locked in one sweep.
+data Cover { by_group: Map<Group, SpanSet> }
+
+fn cover_of(outcome: Outcome) -> Cover {
+  var parts = Map<Group, List<Span>>()
+  if outcome is :swept(findings) {
+    for lock in findings.locks { parts.get_or_insert(group_of(lock), []).push(lock.bytes) }
+  }
+
+  Cover { by_group: Map.of_pairs(parts.map((group, bytes) => (group, SpanSet.of(bytes)))) }
+}
+
+fn Cover.could_hide(self, lock: Lock) -> Bool {
+  @by_group.get(group_of(lock)) is some(bytes) and bytes.covers(lock.bytes)
+}

@@ -1,0 +1,57 @@
+import ./fake_kernel { reader, writer }
+
+fn verdict_on(lock: Lock, outcomes: [Outcome]) -> Verdict? {
+  histories(outcomes).first_where(history => history.lock == lock)?.verdict
+}
+
+// In `timeline`, # is a sweep that saw the lock, . one that found nothing, and ? a skipped one.
+fn verdict_after(timeline: Str) -> Verdict? {
+  outcomes = timeline.bytes.map(mark => match mark {
+    '#' => survey.found([writer(0, 9)])
+    '.' => survey.found([])
+    else => Outcome.skipped(:missing)
+  })
+
+  verdict_on(writer(0, 9), outcomes)
+}
+
+expect verdict_after("###") == :persistent
+expect verdict_after("..?") is none
+
+test "passing" {
+  expect verdict_after(each("#..", ".#.", "#.#", "##.", "#?.")) == :passing
+}
+
+test "new" {
+  expect verdict_after(each(".##", "..#", ".#?", "?.#")) == :new
+}
+
+test "unclear" { expect verdict_after(each("#?#", "?##", "##?")) == :unclear }
+
+// The verdict on a lock if the middle sweep of three saw other locks in its place.
+fn verdict_around(lock: Lock, others: [Lock]) -> Verdict? {
+  verdict_on(lock, [survey.found([lock]), survey.found(others), survey.found([lock])])
+}
+
+test "a read lock isn't passing if other readers covered all of it" {
+  expect verdict_around(reader(10, 19, 1), [reader(0, 14, 2), reader(15, 30, 3)]) == :unclear
+  expect verdict_around(reader(10, 19, 1), [reader(0, 14, 2), reader(16, 30, 3)]) == :passing
+  expect verdict_around(reader(10, 19, 1), [writer(0, 30, 2)]) == :passing
+}
+
+test "a write lock isn't passing if its holder's wider lock took it in" {
+  expect verdict_around(writer(10, 19, 1), [writer(10, 29, 1)]) == :unclear
+  expect verdict_around(writer(10, 19, 1), [writer(10, 19, 2)]) == :passing
+}
+
+test "a history has the lock's sweeps, and the file's size in the last of them" {
+  lock = writer(10, 19)
+  outcomes = [
+    survey.found([lock], 10),
+    survey.found([], 15),
+    survey.found([lock], 20),
+    survey.found([], 0),
+  ]
+  expect histories(outcomes)
+    == [History { lock, sightings: [0, 2], file_size: 20, verdict: :passing }]
+}
