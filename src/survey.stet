@@ -25,6 +25,8 @@ pub fn Outcome.saw(self, lock: Lock) -> Bool {
 // There's one outcome for each sweep, in order.
 pub data FileSurvey { entry: Entry, outcomes: List<Outcome> }
 
+pub fn FileSurvey.is_complete(self) -> Bool { @outcomes.all(outcome => outcome is :swept(_)) }
+
 pub data Survey { plan: Plan, started: Moment, files: List<FileSurvey> }
 
 // `access` is the grant of `folder` to the C code.

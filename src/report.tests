@@ -1,0 +1,65 @@
+import ./catalog { Entry }
+import ./fake_kernel { reader, writer }
+import ./survey { Outcome, Plan }
+
+const tens = Layout { header_size: 100, record_size: 10 }
+
+fn survey_of(outcomes: [Outcome], layout: Layout = tens, name: Str = "a") -> Survey {
+  Survey {
+    plan: Plan { sweeps: outcomes.size, pause: 1s },
+    started: Moment.epoch(),
+    files: [FileSurvey { entry: Entry { name, layout }, outcomes }],
+  }
+}
+
+test "a report lists persistent locks first, and explains the words that it uses" {
+  steady = [writer(120, 129, 41), reader(135, 144, none)]
+  outcomes = [
+    survey.found(steady + [reader(0, 109)]),
+    survey.found(steady),
+    survey.found(steady + [reader(0, 109), writer(990, Int.max_value())]),
+  ]
+
+  expect text(survey_of(outcomes)) == """
+    3 sweeps, with pauses of 1s, from 1970-01-01T00:00:00.000Z.
+    A lock that was seen again may have been released in between.
+
+    a
+      RECORDS    MODE     PROCESS  STATUS      SWEEPS  BYTES       NOTES
+      3          writing  41       persistent  1-3     120-129
+      4-5        reading  unknown  persistent  1-3     135-144     straddles records, starts mid-record, ends mid-record
+      90 onward  writing  7        new         3       990 onward  straddles records, past the end
+      header, 1  reading  7        passing     1,3     0-109
+
+    persistent: seen in every sweep
+    new: appeared during the survey, and no later sweep found it gone
+    passing: seen, and then a later sweep found it gone
+
+    """
+}
+
+fn lines_for(outcomes: [Outcome]) -> List<Text> {
+  text(survey_of(outcomes)).lines()[4..].map(line => copy line.trim())
+}
+
+test "only a file that every sweep reached is given the all-clear" {
+  expect lines_for([survey.found([]), survey.found([])]) == ["No locks seen."]
+  expect lines_for([:skipped(:missing), :skipped(:missing)])
+    == ["NOT SURVEYED in sweeps 1-2: there's no such file"]
+  expect lines_for([:skipped(:missing), survey.found([]), :skipped(:leased)]) == [
+    "NOT SURVEYED in sweep 1: there's no such file",
+    "NOT SURVEYED in sweep 3: opening it would break another program's lease",
+    "The other sweeps saw no locks.",
+  ]
+}
+
+test "the record at the largest offset has a number" {
+  outcome = survey.found([writer(Int.max_value(), Int.max_value())])
+  whole = survey_of([outcome, outcome], Layout { header_size: 0, record_size: 1 })
+  expect text(whole).contains("  9223372036854775808 onward  writing")
+}
+
+test "a file's name can't control the terminal" {
+  whole = survey_of([survey.found([]), survey.found([])], name: "a\x1b[2J\nb")
+  expect text(whole).lines()[3] == "a\u{fffd}[2J\u{fffd}b"
+}
