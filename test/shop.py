@@ -1,0 +1,63 @@
+"""Helpers for the scripts: a folder of data files, and processes that hold real locks on them."""
+import contextlib
+import fcntl
+import multiprocessing
+import os
+import re
+import struct
+import subprocess
+
+READ, WRITE, UNLOCK = fcntl.F_RDLCK, fcntl.F_WRLCK, fcntl.F_UNLCK
+processes = multiprocessing.get_context("fork")
+
+
+def create(*files):
+    """Each file is (name, header size, record size, number of records)."""
+    os.makedirs("shop", exist_ok=True)
+    with open("layouts.csv", "w") as table:
+        table.write("file,header,record\n")
+        for name, header, record, count in files:
+            table.write(f"{name},{header},{record}\n")
+            with open(f"shop/{name}", "wb") as data:
+                data.truncate(header + record * count)
+
+
+def lock(descriptor, mode, start, length, command=fcntl.F_SETLK):
+    """Raises an exception if it would have had to wait."""
+    fcntl.fcntl(descriptor, command, struct.pack("hhqqi4x", mode, os.SEEK_SET, start, length, 0))
+
+
+@contextlib.contextmanager
+def holder(name, locks, command=fcntl.F_SETLK):
+    """Yields the id of a process that holds these locks, each a (mode, start, length)."""
+    ready, done = processes.Event(), processes.Event()
+
+    def hold():
+        descriptor = os.open(f"shop/{name}", os.O_RDWR)
+        for each in locks:
+            lock(descriptor, *each, command)
+        ready.set()
+        done.wait(300)
+
+    process = processes.Process(target=hold)
+    process.start()
+    try:
+        assert ready.wait(60), "the holder didn't get its locks"
+        yield process.pid
+    finally:
+        done.set()
+        process.join()
+
+
+def survey(sweeps=2, exit_code=0, wrapper=()):
+    options = ["--sweeps", str(sweeps), "--pause", "0s"]
+    command = [*wrapper, os.environ["PROGRAM"], *options, "shop", "layouts.csv"]
+    result = subprocess.run(command, capture_output=True, text=True, timeout=240)
+    assert (result.returncode, result.stderr) == (exit_code, ""), result
+    return result.stdout
+
+
+def rows(report):
+    """Returns the cells of each row that describes a lock."""
+    lines = [line.strip() for line in report.splitlines() if re.search("  (read|writ)ing  ", line)]
+    return [re.split("  +", line) for line in lines]
