@@ -1,6 +1,7 @@
 // Compares the sweeps of one file, to separate passing locks from persistent ones. A verdict is
 // only about what the sweeps saw: a lock may have been released and taken again between any two.
 import ./kernel { Lock, ProcessId }
+import ./records { Layout }
 import ./span_sets { SpanSet }
 import ./spans { Position, Span }
 import ./survey { Outcome }
@@ -59,6 +60,21 @@ fn judge(lock: Lock, outcomes: [Outcome], covers: [Cover]) -> Verdict {
   }
 
   verdict
+}
+
+// The indexes of the records that every sweep found locked, by whichever lock. A forgotten record
+// shows here even if its lock kept changing its range or its mode.
+pub fn locked_in_every_sweep(layout: Layout, outcomes: [Outcome]) -> SpanSet {
+  require not outcomes.is_empty()
+
+  var common = SpanSet.of([spans.everything])
+  for outcome in outcomes {
+    :swept(findings) = outcome else return SpanSet.of([])
+    locked = SpanSet.of(findings.locks.filter_map(lock => layout.records_of(lock.bytes)))
+    common = common.intersection(locked)
+  }
+
+  common
 }
 
 // A read lock can be hidden under anyone's read locks. A write lock can only vanish into a wider

@@ -55,3 +55,16 @@ test "a history has the lock's sweeps, and the file's size in the last of them" 
   expect histories(outcomes)
     == [History { lock, sightings: [0, 2], file_size: 20, verdict: :passing }]
 }
+
+test "a record is locked in every sweep even if no one lock is" {
+  layout = Layout { header_size: 0, record_size: 10 }
+  var outcomes: List<Outcome> = [
+    survey.found([writer(30, 49), writer(70, 79)]),
+    survey.found([writer(40, 59), writer(70, 79)]),
+    survey.found([reader(45, 45)]),
+  ]
+
+  expect locked_in_every_sweep(layout, outcomes).runs == [Span { first: 4, last: 4 }]
+  outcomes.push(:skipped(:leased))
+  expect locked_in_every_sweep(layout, outcomes).runs.is_empty()
+}

@@ -42,6 +42,12 @@ fn file_lines(file: FileSurvey, histories: [History]) -> List<Text> {
     lines.push("The other sweeps saw no locks.")
   }
 
+  steady = history.locked_in_every_sweep(file.entry.layout, file.outcomes)
+  if not steady.runs.is_empty() {
+    listed = steady.runs.map(run => record_numbers(file.entry.layout, run)).join(", ")
+    lines.push("Records that every sweep found locked: {listed}")
+  }
+
   lines
 }
 

@@ -30,6 +30,7 @@ test "a report lists persistent locks first, and explains the words that it uses
       4-5        reading  unknown  persistent  1-3     135-144     straddles records, starts mid-record, ends mid-record
       90 onward  writing  7        new         3       990 onward  straddles records, past the end
       header, 1  reading  7        passing     1,3     0-109
+      Records that every sweep found locked: 3-5
 
     persistent: seen in every sweep
     new: appeared during the survey, and no later sweep found it gone
