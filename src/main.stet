@@ -42,7 +42,7 @@ fn main() -> u8 {
   plan = Plan { sweeps: options.sweeps, pause: options.pause }
   whole = survey.run(folder, grants.readable(folder), entries, plan) catch e {
     return match e {
-      io.Error(error) => stop(:no_survey, "can't check for leases: {error.unquoted()}")
+      io.Error(error) => stop(:no_survey, error.unquoted())
       leases.UnknownFormat(_) => stop(:no_survey, "can't understand a lease in /proc/locks")
     }
   }

@@ -50,5 +50,17 @@ test "a mistake in the table is reported with its line" {
 test "there's no survey without a check for leases" {
   _ = Fs.files.swap_remove("/proc/locks")
   expect run("shop layouts.csv") == 2
-  expect Log.lines == ["lockmap: can't check for leases: /proc/locks: no such file or folder"]
+  expect Log.lines == ["lockmap: /proc/locks: no such file or folder"]
+}
+
+test "a file that the table leaves out is named, and isn't opened" {
+  for path in ["shop/b", "shop/c", "shop/old/d"] { Fs.files[path] = [] }
+  expect run("--sweeps 2 shop layouts.csv") == 0
+  expect Stdout.out.contains("\nNot in the table of layouts, so not surveyed: b, c\n")
+  expect Kernel.opened == ["a", "a"]
+}
+
+test "a missing folder is refused" {
+  expect run("shed layouts.csv") == 2
+  expect Log.lines == ["lockmap: shed: no such file or folder"]
 }

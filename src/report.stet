@@ -24,6 +24,11 @@ pub fn text(whole: Survey) -> Text {
     for line in file_lines(file, histories) { lines.push("  {line}") }
   }
 
+  if not whole.unlisted.is_empty() {
+    names = printf.replace_control_chars(whole.unlisted.join(", "))
+    lines.append(["", "Not in the table of layouts, so not surveyed: {names}"])
+  }
+
   if not verdicts.is_empty() { lines.push("") }
   for verdict in Verdict.all {
     if verdicts.has(verdict) { lines.push("{verdict.name}: {verdict.meaning}") }

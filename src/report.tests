@@ -9,6 +9,7 @@ fn survey_of(outcomes: [Outcome], layout: Layout = tens, name: Str = "a") -> Sur
     plan: Plan { sweeps: outcomes.size, pause: 1s },
     started: Moment.epoch(),
     files: [FileSurvey { entry: Entry { name, layout }, outcomes }],
+    unlisted: [],
   }
 }
 

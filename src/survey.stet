@@ -27,10 +27,12 @@ pub data FileSurvey { entry: Entry, outcomes: List<Outcome> }
 
 pub fn FileSurvey.is_complete(self) -> Bool { @outcomes.all(outcome => outcome is :swept(_)) }
 
-pub data Survey { plan: Plan, started: Moment, files: List<FileSurvey> }
+// `unlisted` names the folder's files that have no entry, and so weren't swept.
+pub data Survey { plan: Plan, started: Moment, files: List<FileSurvey>, unlisted: List<Text> }
 
 // `access` is the grant of `folder` to the C code.
 pub fn run(folder: Path, access: grants.Readable, entries: [Entry], plan: Plan) -> Survey {
+  unlisted = unlisted_files(folder, entries)
   started = Clock.now()
   var files = entries.map(entry => FileSurvey { entry, outcomes: [] })
   for index in 0..plan.sweeps {
@@ -51,7 +53,15 @@ pub fn run(folder: Path, access: grants.Readable, entries: [Entry], plan: Plan) 
     }
   }
 
-  Survey { plan, started, files }
+  Survey { plan, started, files, unlisted }
+}
+
+fn unlisted_files(folder: Path, entries: [Entry]) -> List<Text> {
+  var listed = Set<Text>()
+  for entry in entries { listed.add(entry.name) }
+  io.list(folder)
+    .filter(each => each.stat.kind is not :folder and not listed.has(each.name))
+    .map(each => each.name)
 }
 
 // The file is open only for this one sweep, since nobody can get a write lease on it meanwhile.
