@@ -3,6 +3,7 @@ import cli
 import grants
 import io
 import system
+import unix { FileControl }
 import ./catalog
 import ./leases
 import ./report
@@ -30,6 +31,10 @@ fn stop(exit: Exit, message: Str) -> u8 {
 }
 
 fn main() -> u8 {
+  // These are std's two ways to lock a file.
+  claim Disk.lock never called
+  claim FileControl.flock never called
+
   options = cli.read<Options>("lockmap") catch e { return cli.report(e) }
   entries = catalog.parse(io.read_text(options.layouts.path())) catch e {
     return match e {

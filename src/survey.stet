@@ -4,7 +4,7 @@ import grants
 import io
 import tasks
 import ./catalog { Entry }
-import ./kernel { DataFile, Lock }
+import ./kernel { DataFile, Kernel, Lock }
 import ./leases
 import ./spans { Position }
 import ./sweep
@@ -22,6 +22,14 @@ pub fn Outcome.saw(self, lock: Lock) -> Bool {
   self is :swept(findings) and findings.locks.has(lock)
 }
 
+spec fn Outcome.came_from_queries(self) -> Bool {
+  if self is :swept(findings) {
+    every lock in findings.locks { sweep.was_revealed(lock) }
+  } else {
+    true
+  }
+}
+
 // There's one outcome for each sweep, in order.
 pub data FileSurvey { entry: Entry, outcomes: List<Outcome> }
 
@@ -32,6 +40,17 @@ pub data Survey { plan: Plan, started: Moment, files: List<FileSurvey>, unlisted
 
 // `access` is the grant of `folder` to the C code.
 pub fn run(folder: Path, access: grants.Readable, entries: [Entry], plan: Plan) -> Survey {
+  claim if succeeds { result.files.map(file => file.entry) == entries }
+  claim if succeeds {
+    every file in result.files { file.outcomes.size == plan.sweeps }
+  }
+
+  claim if succeeds {
+    every file in result.files {
+      every outcome in file.outcomes { outcome.came_from_queries() }
+    }
+  }
+
   unlisted = unlisted_files(folder, entries)
   started = Clock.now()
   var files = entries.map(entry => FileSurvey { entry, outcomes: [] })
@@ -66,6 +85,17 @@ fn unlisted_files(folder: Path, entries: [Entry]) -> List<Text> {
 
 // The file is open only for this one sweep, since nobody can get a write lease on it meanwhile.
 fn sweep_file(folder: Path, access: grants.Readable, name: Str, leased: Set<u64>) -> Findings {
+  claim if succeeds {
+    every lock in result.locks { sweep.was_revealed(lock) }
+  }
+
+  claim if succeeds { Kernel.find_lock never failed }
+  claim before Kernel.open(_, _) {
+    last io.stat returned some(found)
+      and found.kind is :file
+      and not leased.has(u64.wrap(found.inode))
+  }
+
   stat = io.stat("{folder}/{name}") else fail Obstacle.missing
 
   // Merely opening a pipe or a device can affect whoever is using it.

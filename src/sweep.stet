@@ -1,15 +1,48 @@
 // Maps a file's locks, by queries that each reveal only one.
-import ./kernel { DataFile, Lock }
-import ./spans { Span }
+import ./kernel { DataFile, Kernel, Lock }
+import ./spans { Position, Span }
 
 // The file system answered with a lock outside the range that was asked about.
 pub data StrayAnswer {}
 
+pub spec fn was_revealed(lock: Lock) -> Bool {
+  any Kernel.find_lock(_, _) returned answer { answer == lock }
+}
+
+spec fn was_found_free(byte: Int) -> Bool {
+  any Kernel.find_lock(_, asked) returned answer { answer is none and asked.has(byte) }
+}
+
 // Asks about the whole file, and then about the gaps on both sides of each lock that's revealed.
 // A read lock that lies wholly under other read locks may never be the answer to any query.
 pub fn find_locks(file: DataFile) -> Set<Lock> {
+  // Every lock is the answer to a query, and no answer is dropped.
+  claim if succeeds {
+    every lock in result { was_revealed(lock) }
+  }
+
+  claim if succeeds {
+    every Kernel.find_lock(_, _) returned answer {
+      if answer is some(lock) { result.has(lock) }
+    }
+  }
+
+  // No byte is overlooked.
+  claim if succeeds {
+    every byte: Position {
+      was_found_free(byte) or any lock in result { lock.bytes.has(byte) }
+    }
+  }
+
   var locks = Set<Lock>(), gaps: List<Span> = [spans.everything]
   while gaps.pop() is some(gap) {
+    invariant every lock in locks { was_revealed(lock) }
+    invariant every byte: Position {
+      was_found_free(byte)
+        or (any lock in locks { lock.bytes.has(byte) })
+        or (any left in gaps { left.has(byte) })
+    }
+
     lock = file.find_lock(gap) else continue
     if not lock.bytes.overlaps(gap) { fail StrayAnswer {} }
     locks.add(lock)
@@ -24,6 +57,9 @@ pub fn find_locks(file: DataFile) -> Set<Lock> {
 // Without the cut, it could follow that program forever.
 fn gaps_around(locked: Span, gap: Span) -> List<Span> {
   require locked.overlaps(gap)
+  claim every byte: Int {
+    (any piece in result { piece.has(byte) }) == (gap.has(byte) and not locked.has(byte))
+  }
 
   if gap.first == gap.last { return [] }
   middle = gap.first + (gap.last - gap.first) / 2
