@@ -18,8 +18,40 @@ pub data History { lock: Lock, sightings: List<Size>, file_size: Position, verdi
 
 data Trail { sightings: List<Size>, file_size: Position }
 
+spec fn are_sightings(indexes: [Size], lock: Lock, outcomes: [Outcome]) -> Bool {
+  every index: Size {
+    indexes.has(index) == (index < outcomes.size and outcomes[index].saw(lock))
+  }
+}
+
+spec fn was_missed(lock: Lock, outcomes: [Outcome]) -> Bool {
+  any outcome in outcomes { outcome is :swept(_) and not outcome.saw(lock) }
+}
+
 // Returns one History for each lock that any sweep saw.
 pub fn histories(outcomes: [Outcome]) -> List<History> {
+  claim every outcome in outcomes {
+    every lock: Lock {
+      if outcome.saw(lock) {
+        any each in result { each.lock == lock }
+      }
+    }
+  }
+
+  claim every each in result {
+    any outcome in outcomes { outcome.saw(each.lock) }
+  }
+
+  claim every each in result { are_sightings(each.sightings, each.lock, outcomes) }
+  claim every each in result {
+    (each.verdict is :persistent) == every outcome in outcomes { outcome.saw(each.lock) }
+  }
+
+  // A sweep that couldn't look is never the reason that a lock is dismissed.
+  claim every each in result {
+    if each.verdict is :passing | :new { was_missed(each.lock, outcomes) }
+  }
+
   covers = outcomes.map(outcome => cover_of(outcome))
   trails(outcomes).map((lock, trail) => History {
     lock,
@@ -29,11 +61,38 @@ pub fn histories(outcomes: [Outcome]) -> List<History> {
   })
 }
 
+spec fn lists(by_lock: Map<Lock, Trail>, lock: Lock, index: Size) -> Bool {
+  by_lock.get(lock) is some(trail) and trail.sightings.has(index)
+}
+
 fn trails(outcomes: [Outcome]) -> Map<Lock, Trail> {
+  claim every lock, _ in result {
+    any outcome in outcomes { outcome.saw(lock) }
+  }
+
+  claim every lock: Lock {
+    every index: Size {
+      lists(result, lock, index) == (index < outcomes.size and outcomes[index].saw(lock))
+    }
+  }
+
   var by_lock = Map<Lock, Trail>()
   for index, outcome in outcomes {
+    invariant every each: Lock {
+      every at: Size {
+        lists(by_lock, each, at) == (at < index and outcomes[at].saw(each))
+      }
+    }
+
     :swept(findings) = outcome else continue
     for lock in findings.locks {
+      invariant every each: Lock {
+        every at: Size {
+          lists(by_lock, each, at)
+            == (at <= index and outcomes[at].saw(each) and (at < index or not _rest.has(each)))
+        }
+      }
+
       edit trail = by_lock.get_or_insert(lock, Trail { sightings: [], file_size: 0 })
       trail.sightings.push(index)
       trail.file_size = findings.file_size
@@ -45,6 +104,8 @@ fn trails(outcomes: [Outcome]) -> Map<Lock, Trail> {
 
 fn judge(lock: Lock, outcomes: [Outcome], covers: [Cover]) -> Verdict {
   require covers.size == outcomes.size
+  claim (result is :persistent) == every outcome in outcomes { outcome.saw(lock) }
+  claim if result is :passing | :new { was_missed(lock, outcomes) }
 
   var verdict = Verdict.persistent, was_seen = false
   for index, outcome in outcomes {

@@ -39,9 +39,17 @@ pub data Placement {
 
 pub fn Layout.place(self, bytes: Span, file_size: Position) -> Placement {
   claim result.records == @records_of(bytes)
+  claim result.straddles == any index: Int {
+    @record_overlaps(index, bytes) and @record_overlaps(index + 1, bytes)
+  }
+
   claim result.passes_end == (bytes.last >= file_size)
 
   records = @records_of(bytes)
+  prove if records is some(indexes) and indexes.first < indexes.last {
+    @record_overlaps(indexes.first, bytes) and @record_overlaps(indexes.first + 1, bytes)
+  }
+
   has_end = bytes.last < spans.everything.last
   Placement {
     records,
