@@ -4,9 +4,20 @@ import io
 
 pub data UnknownFormat {}
 
+// Reading the list briefly holds up every lock call on the machine, so it isn't read for each file.
+// But one sweep can take seconds, and a lease may be granted meanwhile.
+const max_age = 100ms
+
 // Only inode numbers are compared, since on btrfs and overlays the device that's listed differs
 // from the one that stat gives. At worst, that skips a file for a lease on another disk.
-pub fn read_leased_inodes() -> Set<u64> { leased_inodes(io.read_text("/proc/locks")) }
+pub type Leases { pub readonly inodes: Set<u64>, read_at: MonotonicTime }
+
+pub fn Leases.read() -> Leases {
+  inodes = leased_inodes(io.read_text("/proc/locks"))
+  Leases { inodes, read_at: Clock.monotonic() }
+}
+
+pub fn Leases.is_stale(self) -> Bool { Clock.monotonic() - @read_at > max_age }
 
 // A line looks like "1: LEASE  ACTIVE    WRITE 2215 fe:00:9978008 0 EOF".
 fn leased_inodes(listing: Str) -> Set<u64> {

@@ -5,7 +5,7 @@ import io
 import tasks
 import ./catalog { Entry }
 import ./kernel { DataFile, Kernel, Lock }
-import ./leases
+import ./leases { Leases }
 import ./spans { Position }
 import ./sweep
 
@@ -57,9 +57,11 @@ pub fn run(folder: Path, access: grants.Readable, entries: [Entry], plan: Plan) 
   for index in 0..plan.sweeps {
     if index > 0 and tasks.sleep(plan.pause) is not :woke { panic("nothing cancels a survey") }
 
-    leased = leases.read_leased_inodes()
+    var leased = Leases.read()
     for edit file in files {
-      outcome = Outcome.swept(sweep_file(folder, access, file.entry.name, leased)) catch e {
+      if leased.is_stale() { leased = Leases.read() }
+      name = file.entry.name
+      outcome = Outcome.swept(sweep_file(folder, access, name, leased.inodes)) catch e {
         :skipped(match e {
           Obstacle(obstacle) => obstacle
           sweep.StrayAnswer(_) => :stray_answer

@@ -1,3 +1,4 @@
+import clock { FakeClock }
 import system { FakeDisk }
 import ./fake_kernel { FakeKernel, Visit, reader, writer }
 import ./kernel { Kernel }
@@ -59,4 +60,14 @@ test "nothing is opened if the leases can't be listed" {
   _ = Fs.files.swap_remove("/proc/locks")
   expect outcomes_of(["a"]) fails io.Error { .. }
   expect Kernel.opened.is_empty()
+}
+
+test "a slow sweep notices a lease that's granted partway through"
+    with Clock = FakeClock { step: 200 } {
+  stat = io.stat("shop/b") else panic("it's on the disk")
+  Fs.files["/proc/locks"] = concat(["1: LEASE ACTIVE WRITE 7 fe:00:{stat.inode} 0 EOF\n"])
+  Fs.read.answer_next(:ok([]))  // The list is empty when the sweep begins.
+  Kernel.visits = List.filled(4, Visit { locks: [] })
+
+  expect outcomes_of(["a", "b"])[1] == [:skipped(:leased), :skipped(:leased)]
 }
