@@ -16,3 +16,19 @@
 5. A lock is called persistent only if every sweep saw it, and I'm never told that it was held in
    between.
 6. A file that couldn't be surveyed is never shown as free of locks.
+
+## Other rules
+- Two sightings count as one lock if they have the same file name, range, mode and process. All
+  unknown holders count as the same process.
+- Each sweep opens a file afresh by its name, so locks on a file that has since been replaced or
+  removed aren't seen.
+- "Past the end" goes by the file's size at the end of the last sweep that saw the lock.
+- A lock that reaches the largest possible offset is shown as "N onward".
+- Files are reported in the table's order. A file's locks are ordered by status (persistent,
+  unclear, new, passing), and then by offset.
+- A name in the table is of a file directly in the folder. It may be a link, but one that leads out
+  of the folder is reported as not surveyed.
+- A table that lists no file, or a file twice, is refused. Extra columns are ignored.
+- Files that are in the folder but not in the table are named, and don't affect the exit code.
+- If a query fails, all that its sweep found in that file is dropped, and the next sweep tries again.
+- Leases are matched by inode number alone, so a lease on another disk can, rarely, cause a skip.
