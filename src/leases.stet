@@ -12,9 +12,32 @@ const max_age = 100ms
 // from the one that stat gives. At worst, that skips a file for a lease on another disk.
 pub type Leases { pub readonly inodes: Set<u64>, read_at: MonotonicTime }
 
+// The kernel lists up to a page at once, and resumes by line number. So if locks are released
+// between two reads, it skips some lines there. A long list is read three times, with its breaks in
+// different places, so that each pass has the lines that the others may have lost.
+const chunk_size = 3900
+const first_chunk_sizes = [3900, 2600, 1300]
+
 pub fn Leases.read() -> Leases {
-  inodes = leased_inodes(io.read_text("/proc/locks"))
+  var inodes = Set<u64>()
+  for first_chunk_size in first_chunk_sizes {
+    listing = read_listing(first_chunk_size)
+    inodes.add_all(leased_inodes(listing))
+    if listing.size < first_chunk_size { break }
+  }
+
   Leases { inodes, read_at: Clock.monotonic() }
+}
+
+fn read_listing(first_chunk_size: Size) -> Text {
+  file = io.open("/proc/locks")
+  var listing = List<u8>(), chunk = List.filled(first_chunk_size, u8(0))
+  loop {
+    count = file.read_at(listing.size, edit chunk)
+    if count == 0 { return listing.into_text() else fail UnknownFormat {} }
+    listing.extend(chunk[..count])
+    chunk.grow_to(chunk_size, 0)
+  }
 }
 
 pub fn Leases.is_stale(self) -> Bool { Clock.monotonic() - @read_at > max_age }

@@ -66,7 +66,7 @@ test "a slow sweep notices a lease that's granted partway through"
     with Clock = FakeClock { step: 200 } {
   stat = io.stat("shop/b") else panic("it's on the disk")
   Fs.files["/proc/locks"] = concat(["1: LEASE ACTIVE WRITE 7 fe:00:{stat.inode} 0 EOF\n"])
-  Fs.read.answer_next(:ok([]))  // The list is empty when the sweep begins.
+  Disk.read_at_yielding.answer_next(:ok(0))  // The list is empty when the sweep begins.
   Kernel.visits = List.filled(4, Visit { locks: [] })
 
   expect outcomes_of(["a", "b"])[1] == [:skipped(:leased), :skipped(:leased)]

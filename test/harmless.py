@@ -53,6 +53,35 @@ def check_lease_survives(mode, exit_code, expected):
     assert expected in report, report
 
 
+def lock_and_release(number, done):
+    descriptor = os.open("shop/line.dat", os.O_RDWR)
+    while not done.is_set():
+        for index in range(5):
+            shop.lock(descriptor, WRITE, 100 * number + 16 * index, 8)
+        shop.lock(descriptor, UNLOCK, 0, 0)
+
+
+def check_many_leases_survive_while_locks_change():
+    """The list of leases is several pages long, and its lines shift as it's being read."""
+    names = [f"cached{number}.dat" for number in range(300)]
+    shop.create(("line.dat", 0, 8, 100), *[(name, 0, 8, 1) for name in names])
+    signal.signal(signal.SIGIO, signal.SIG_IGN)
+    done = shop.processes.Event()
+    writers = [shop.processes.Process(target=lock_and_release, args=(n, done)) for n in range(2)]
+    for writer in writers:
+        writer.start()
+    try:
+        files = [open(f"shop/{name}", "rb") for name in names]
+        for file in files:
+            fcntl.fcntl(file, fcntl.F_SETLEASE, WRITE)
+        shop.survey(sweeps=200, exit_code=1)
+        assert [file.name for file in files if fcntl.fcntl(file, fcntl.F_GETLEASE) != WRITE] == []
+    finally:
+        done.set()
+        for writer in writers:
+            writer.join()
+
+
 def check_pipe_is_skipped():
     shop.create(("pipe", 0, 8, 0))
     os.remove("shop/pipe")
@@ -63,4 +92,5 @@ def check_pipe_is_skipped():
 check_busy_writers_are_never_refused()
 check_lease_survives(WRITE, 1, "would break another program's lease")
 check_lease_survives(READ, 0, "No locks seen.")
+check_many_leases_survive_while_locks_change()
 check_pipe_is_skipped()
