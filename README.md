@@ -67,14 +67,15 @@ Proved, for any answers that the kernel gives:
 
 - Every lock that a survey collects is the answer to a query.
 - When a sweep of a file finishes, each byte is in a lock that it found, or in a range that a query
-  found free. A sweep in which a query failed never counts as finished.
+  found free. A failed query fails that sweep. Recording it as skipped is only tested.
 - A range of bytes maps to exactly the records that it overlaps. It straddles if and only if it
-  overlaps two neighboring records, and is past the end if and only if its last byte is.
+  overlaps two neighboring records, and is past the end if and only if its last byte is. Which sweep's
+  file size is used for that is only tested.
 - Comparing the sweeps neither adds nor loses a lock, and gives each exactly the sweeps that saw it.
   A lock is persistent if and only if every sweep saw it. It's passing or new only if a finished
   sweep missed it.
 - A data file is opened only after it was found to be a regular file that isn't among the leased
-  ones. Finding the leases is only tested.
+  ones. Finding the leases, and that the check and the open name the same file, are only tested.
 - The Stet code never calls for a lock. That the C code doesn't is only tested.
 
 Only tested:
