@@ -123,13 +123,26 @@ fn judge(lock: Lock, outcomes: [Outcome], covers: [Cover]) -> Verdict {
   verdict
 }
 
+pub spec fn found_locked(outcome: Outcome, layout: Layout, record: Int) -> Bool {
+  outcome is :swept(findings)
+    and any lock in findings.locks { layout.record_overlaps(record, lock.bytes) }
+}
+
 // The indexes of the records that every sweep found locked, by whichever lock. A forgotten record
 // shows here even if its lock kept changing its range or its mode.
 pub fn locked_in_every_sweep(layout: Layout, outcomes: [Outcome]) -> SpanSet {
   require not outcomes.is_empty()
+  claim every record: Int {
+    result.has(record) == every outcome in outcomes { found_locked(outcome, layout, record) }
+  }
 
   var common = SpanSet.of([spans.everything])
-  for outcome in outcomes {
+  for at, outcome in outcomes {
+    invariant every record: Position {
+      common.has(record)
+        == every earlier in outcomes[..at] { found_locked(earlier, layout, record) }
+    }
+
     :swept(findings) = outcome else return SpanSet.of([])
     locked = SpanSet.of(findings.locks.filter_map(lock => layout.records_of(lock.bytes)))
     common = common.intersection(locked)
