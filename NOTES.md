@@ -23,7 +23,8 @@
 - Each sweep opens a file afresh by its name, so locks on a file that has since been replaced or
   removed aren't seen.
 - "Past the end" goes by the file's size at the end of the last sweep that saw the lock.
-- A lock that reaches the largest possible offset is shown as "N onward".
+- Only a lock that reaches the largest possible offset is shown as "N onward". The records that every
+  sweep found locked end that way only if every sweep found such a lock.
 - Files are reported in the table's order. A file's locks are ordered by status (persistent,
   unclear, new, passing), and then by offset.
 - A name in the table is of a file directly in the folder. It may be a link, but one that leads out

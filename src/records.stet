@@ -50,13 +50,12 @@ pub fn Layout.place(self, bytes: Span, file_size: Position) -> Placement {
     @record_overlaps(indexes.first, bytes) and @record_overlaps(indexes.first + 1, bytes)
   }
 
-  has_end = bytes.last < spans.everything.last
   Placement {
     records,
     touches_header: bytes.first < @header_size,
     straddles: records is some(indexes) and indexes.first < indexes.last,
     starts_mid_record: @is_mid_record(bytes.first),
-    ends_mid_record: has_end and @is_mid_record(bytes.last + 1),
+    ends_mid_record: not bytes.is_endless() and @is_mid_record(bytes.last + 1),
     passes_end: bytes.last >= file_size,
   }
 }

@@ -47,13 +47,22 @@ fn file_lines(file: FileSurvey, histories: [History]) -> List<Text> {
     lines.push("The other sweeps saw no locks.")
   }
 
-  steady = history.locked_in_every_sweep(file.entry.layout, file.outcomes)
-  if not steady.runs.is_empty() {
-    listed = steady.runs.map(run => record_numbers(file.entry.layout, run)).join(", ")
-    lines.push("Records that every sweep found locked: {listed}")
+  steady = steady_records(file)
+  if not steady.is_empty() {
+    lines.push("Records that every sweep found locked: {steady.join(", ")}")
   }
 
   lines
+}
+
+fn steady_records(file: FileSurvey) -> List<Text> {
+  runs = history.locked_in_every_sweep(file.entry.layout, file.outcomes).runs
+  is_endless = file.outcomes.all(outcome => {
+    outcome is :swept(findings) and findings.locks.any(lock => lock.bytes.is_endless())
+  })
+
+  last_record = file.entry.layout.records_of(spans.everything)?.last
+  runs.map(run => record_numbers(run, is_endless and run.last == last_record))
 }
 
 fn obstacle_lines(file: FileSurvey) -> List<Text> {
@@ -93,7 +102,9 @@ fn lock_row(layout: Layout, seen: History) -> List<Text> {
 
   var held = List<Text>()
   if placement.touches_header { held.push("header") }
-  if placement.records is some(indexes) { held.push(record_numbers(layout, indexes)) }
+  if placement.records is some(indexes) {
+    held.push(record_numbers(indexes, lock.bytes.is_endless()))
+  }
 
   [
     held.join(", "),
@@ -116,15 +127,10 @@ fn notes(placement: Placement) -> Text {
 }
 
 fn byte_offsets(bytes: Span) -> Text {
-  if bytes.last == spans.everything.last {
-    "{bytes.first} onward"
-  } else {
-    "{bytes.first}-{bytes.last}"
-  }
+  if bytes.is_endless() { "{bytes.first} onward" } else { "{bytes.first}-{bytes.last}" }
 }
 
-fn record_numbers(layout: Layout, indexes: Span) -> Text {
-  is_endless = layout.records_of(spans.everything)?.last == indexes.last
+fn record_numbers(indexes: Span, is_endless: Bool) -> Text {
   if is_endless { "{number(indexes.first)} onward" } else { numbers(indexes) }
 }
 

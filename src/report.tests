@@ -61,6 +61,28 @@ test "the record at the largest offset has a number" {
   expect text(whole).contains("  9223372036854775808 onward  writing")
 }
 
+test "a lock inside the last possible record isn't shown as going onward" {
+  outcome = survey.found([writer(Int.max_value() - 3, Int.max_value() - 1)])
+  report = text(survey_of([outcome, outcome], Layout { header_size: 128, record_size: 64 }))
+  expect report.contains("  144115188075855870  writing")
+  expect report.contains("Records that every sweep found locked: 144115188075855870\n")
+}
+
+test "a lock that stops one byte short of the largest offset has a last record" {
+  outcome = survey.found([writer(128, Int.max_value() - 1)])
+  report = text(survey_of([outcome, outcome], Layout { header_size: 128, record_size: 64 }))
+  expect report.contains("  1-144115188075855870  writing")
+  expect report.contains("Records that every sweep found locked: 1-144115188075855870\n")
+}
+
+test "the steady records go onward only if every sweep found a lock with no end" {
+  endless = survey.found([writer(100, 109), writer(120, Int.max_value())])
+  bounded = survey.found([writer(100, 109), writer(120, Int.max_value() - 1)])
+  expect lines_for([endless, endless]).has("Records that every sweep found locked: 1, 3 onward")
+  expect lines_for([endless, bounded])
+    .has("Records that every sweep found locked: 1, 3-922337203685477571")
+}
+
 test "a file's name can't control the terminal" {
   whole = survey_of([survey.found([]), survey.found([])], name: "a\x1b[2J\nb")
   expect text(whole).lines()[3] == "a\u{fffd}[2J\u{fffd}b"

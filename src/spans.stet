@@ -10,6 +10,9 @@ pub const everything = Span { first: 0, last: Int.max_value() }
 
 pub spec fn Span.has(self, position: Int) -> Bool { @first <= position <= @last }
 
+// The kernel can't tell a lock that reaches the largest offset from one that was given no end.
+pub fn Span.is_endless(self) -> Bool { @last == everything.last }
+
 pub fn Span.overlaps(self, other: Span) -> Bool { @first <= other.last and other.first <= @last }
 
 // Returns the parts below and above `other`, in that order.

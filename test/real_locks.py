@@ -42,6 +42,15 @@ def check_largest_offsets():
     ], report
 
 
+def check_lock_inside_last_possible_record():
+    shop.create(("far.dat", 128, 64, 0))
+    with shop.holder("far.dat", [(WRITE, LARGEST - 3, 3)]):
+        report = shop.survey()
+
+    assert [row[0] for row in shop.rows(report)] == ["144115188075855870"], report
+    assert "onward" not in report, report
+
+
 def check_thousands_of_locks():
     shop.create(("busy.dat", 64, 32, 4000))
 
@@ -65,5 +74,6 @@ def check_lost_output():
 
 check_each_kind_of_lock()
 check_largest_offsets()
+check_lock_inside_last_possible_record()
 check_thousands_of_locks()
 check_lost_output()
