@@ -14,6 +14,12 @@ pub spec fn Layout.record_overlaps(self, index: Int, bytes: Span) -> Bool {
   index >= 0 and @start_of(index) <= bytes.last and bytes.first < @start_of(index + 1)
 }
 
+pub spec fn Layout.straddles(self, bytes: Span) -> Bool {
+  any index: Int {
+    @record_overlaps(index, bytes) and @record_overlaps(index + 1, bytes)
+  }
+}
+
 // Returns the records' indexes, from 0, or none if all the bytes are in the header.
 pub fn Layout.records_of(self, bytes: Span) -> Span? {
   claim every index: Int {
@@ -39,10 +45,8 @@ pub data Placement {
 
 pub fn Layout.place(self, bytes: Span, file_size: Position) -> Placement {
   claim result.records == @records_of(bytes)
-  claim result.straddles == any index: Int {
-    @record_overlaps(index, bytes) and @record_overlaps(index + 1, bytes)
-  }
-
+  claim result.touches_header == (bytes.first < @header_size)
+  claim result.straddles == @straddles(bytes)
   claim result.passes_end == (bytes.last >= file_size)
 
   records = @records_of(bytes)

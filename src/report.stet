@@ -2,6 +2,7 @@
 import printf
 import unicode
 import ./history { History, Verdict }
+import ./numbering
 import ./records { Layout, Placement }
 import ./span_sets { SpanSet }
 import ./spans { Span }
@@ -55,14 +56,35 @@ fn file_lines(file: FileSurvey, histories: [History]) -> List<Text> {
   lines
 }
 
+// Every sweep found a lock with no end, and this run is the one that has the largest offset.
+spec fn goes_onward(run: Span, file: FileSurvey) -> Bool {
+  file.entry.layout.records_of(spans.everything)?.last == run.last
+    and every outcome in file.outcomes {
+      outcome is :swept(findings)
+        and any lock in findings.locks { lock.bytes.last == Int.max_value() }
+    }
+}
+
 fn steady_records(file: FileSurvey) -> List<Text> {
+  claim any listed: SpanSet {
+    result.size == listed.runs.size
+      and (every at, run in listed.runs {
+        result[at] == numbering.spelled(run, goes_onward(run, file))
+      })
+      and every record: Int {
+        listed.has(record) == every outcome in file.outcomes {
+          history.found_locked(outcome, file.entry.layout, record)
+        }
+      }
+  }
+
   runs = history.locked_in_every_sweep(file.entry.layout, file.outcomes).runs
   is_endless = file.outcomes.all(outcome => {
     outcome is :swept(findings) and findings.locks.any(lock => lock.bytes.is_endless())
   })
 
   last_record = file.entry.layout.records_of(spans.everything)?.last
-  runs.map(run => record_numbers(run, is_endless and run.last == last_record))
+  runs.map(run => numbering.range(run, is_endless and run.last == last_record))
 }
 
 fn obstacle_lines(file: FileSurvey) -> List<Text> {
@@ -73,7 +95,7 @@ fn obstacle_lines(file: FileSurvey) -> List<Text> {
 
   skipped.map((obstacle, sweeps) => {
     noun = if sweeps.size == 1 { "sweep" } else { "sweeps" }
-    "NOT SURVEYED in {noun} {sweep_numbers(sweeps)}: {explain(obstacle)}"
+    "NOT SURVEYED in {noun} {numbering.sweep_numbers(sweeps)}: {explain(obstacle)}"
   })
 }
 
@@ -87,37 +109,62 @@ fn explain(obstacle: Obstacle) -> Text {
   }
 }
 
-// The locks that are likeliest to be stalling someone come first.
 fn lock_table(layout: Layout, histories: [History]) -> List<Text> {
-  ordered =
-    histories.sorted_by(each => (Int(each.verdict), each.lock.bytes.first, each.lock.bytes.last))
   var rows: List<List<Text>> = [headings]
-  for each in ordered { rows.push(lock_row(layout, each)) }
+  rows.append(lock_rows(layout, histories))
   unicode.format_table(rows, []).lines().map(line => copy line.trim_end())
 }
 
-fn lock_row(layout: Layout, seen: History) -> List<Text> {
-  lock = seen.lock
-  placement = layout.place(lock.bytes, seen.file_size)
-
-  var held = List<Text>()
-  if placement.touches_header { held.push("header") }
-  if placement.records is some(indexes) {
-    held.push(record_numbers(indexes, lock.bytes.is_endless()))
+// The locks that are likeliest to be stalling someone come first.
+fn lock_rows(layout: Layout, histories: [History]) -> List<List<Text>> {
+  claim result.size == histories.size
+  claim every seen in histories {
+    any row in result { describes(row, layout, seen) }
   }
 
+  claim every row in result {
+    any seen in histories { describes(row, layout, seen) }
+  }
+
+  histories
+    .sorted_by(each => (Int(each.verdict), each.lock.bytes.first, each.lock.bytes.last))
+    .map(each => lock_row(layout, each))
+}
+
+spec fn describes(row: [Text], layout: Layout, seen: History) -> Bool {
+  opaque
+  lock = seen.lock
+  row.size == 7
+    and numbering.names_records(row[0], layout, lock.bytes)
+    and row[1] == (if lock.mode is :reading { "reading" } else { "writing" })
+    and (if lock.process is some(id) { row[2] == signed_decimal(id) } else { row[2] == "unknown" })
+    and row[3] == seen.verdict.name
+    and numbering.names_sweeps(row[4], seen.sightings)
+    and numbering.names_bytes(row[5], lock.bytes)
+    and row[6].starts_with("straddles records") == layout.straddles(lock.bytes)
+    and row[6].ends_with("past the end") == (lock.bytes.last >= seen.file_size)
+}
+
+fn lock_row(layout: Layout, seen: History) -> List<Text> {
+  claim describes(result, layout, seen)
+
+  lock = seen.lock
+  placement = layout.place(lock.bytes, seen.file_size)
   [
-    held.join(", "),
+    numbering.held_records(placement, lock.bytes.is_endless()),
     lock.mode.name,
     if lock.process is some(id) { "{id}" } else { "unknown" },
     seen.verdict.name,
-    sweep_numbers(seen.sightings),
-    byte_offsets(lock.bytes),
+    numbering.sweep_numbers(seen.sightings),
+    numbering.byte_offsets(lock.bytes),
     notes(placement),
   ]
 }
 
 fn notes(placement: Placement) -> Text {
+  claim result.starts_with("straddles records") == placement.straddles
+  claim result.ends_with("past the end") == placement.passes_end
+
   var found = List<Text>()
   if placement.straddles { found.push("straddles records") }
   if placement.starts_mid_record { found.push("starts mid-record") }
@@ -125,25 +172,3 @@ fn notes(placement: Placement) -> Text {
   if placement.passes_end { found.push("past the end") }
   found.join(", ")
 }
-
-fn byte_offsets(bytes: Span) -> Text {
-  if bytes.is_endless() { "{bytes.first} onward" } else { "{bytes.first}-{bytes.last}" }
-}
-
-fn record_numbers(indexes: Span, is_endless: Bool) -> Text {
-  if is_endless { "{number(indexes.first)} onward" } else { numbers(indexes) }
-}
-
-fn sweep_numbers(indexes: [Size]) -> Text {
-  SpanSet.of(indexes.map(index => Span { first: index, last: index })).runs
-    .map(run => numbers(run))
-    .join(",")
-}
-
-fn numbers(indexes: Span) -> Text {
-  if indexes.first == indexes.last { return "{number(indexes.first)}" }
-  "{number(indexes.first)}-{number(indexes.last)}"
-}
-
-// People count from 1. The number of the largest index doesn't fit in an Int.
-fn number(index: spans.Position) -> u64 { u64(index) + 1 }
