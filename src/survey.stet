@@ -38,6 +38,15 @@ pub fn FileSurvey.is_complete(self) -> Bool { @outcomes.all(outcome => outcome i
 // `unlisted` names the folder's files that have no entry, and so weren't swept.
 pub data Survey { plan: Plan, started: Moment, files: List<FileSurvey>, unlisted: List<Text> }
 
+// These are what the sweeps so far found, in order, for the file at this place in the table.
+spec fn are_sweeps_of(outcomes: [Outcome], place: Int) -> Bool {
+  outcomes.size == sweep_folder.calls.size and every index, call in sweep_folder.calls {
+    call.result is some(found)
+      and found.get(place) is some(outcome)
+      and identical(outcomes[index], outcome)
+  }
+}
+
 // `access` is the grant of `folder` to the C code.
 pub fn run(folder: Path, access: grants.Readable, entries: [Entry], plan: Plan) -> Survey {
   claim if succeeds { result.files.map(file => file.entry) == entries }
@@ -51,27 +60,21 @@ pub fn run(folder: Path, access: grants.Readable, entries: [Entry], plan: Plan) 
     }
   }
 
+  // Each sweep is made afresh, and is recorded in its own place.
+  claim before sweep_folder(path, _, listed) { path == folder and listed == entries }
+  claim if succeeds { sweep_folder.calls.size == plan.sweeps }
+  claim if succeeds {
+    every place, file in result.files { are_sweeps_of(file.outcomes, place) }
+  }
+
   unlisted = unlisted_files(folder, entries)
   started = Clock.now()
   var files = entries.map(entry => FileSurvey { entry, outcomes: [] })
   for index in 0..plan.sweeps {
     if index > 0 and tasks.sleep(plan.pause) is not :woke { panic("nothing cancels a survey") }
 
-    var leased = Leases.read()
-    for edit file in files {
-      if leased.is_stale() { leased = Leases.read() }
-      name = file.entry.name
-      outcome = Outcome.swept(sweep_file(folder, access, name, leased.inodes)) catch e {
-        :skipped(match e {
-          Obstacle(obstacle) => obstacle
-          sweep.StrayAnswer(_) => :stray_answer
-          io.Error(error) => :system_error(error.unquoted())
-          glue.LibraryError(error) => :system_error(error.message)
-        })
-      }
-
-      file.outcomes.push(outcome)
-    }
+    outcomes = sweep_folder(folder, access, entries)
+    for place, outcome in take outcomes { files[place].outcomes.push(outcome) }
   }
 
   Survey { plan, started, files, unlisted }
@@ -85,20 +88,90 @@ fn unlisted_files(folder: Path, entries: [Entry]) -> List<Text> {
     .map(each => each.name)
 }
 
+// Returns one outcome for each entry.
+fn sweep_folder(folder: Path, access: grants.Readable, entries: [Entry]) -> List<Outcome> {
+  // Each file is visited once, in order, and gets the outcome of its own visit.
+  claim before visit(path, _, name, _) {
+    path == folder and entries.get(visit.calls.size)?.name == name
+  }
+
+  claim if succeeds {
+    result.size == entries.size and visit.calls.size == entries.size
+  }
+
+  claim if succeeds {
+    every place, call in visit.calls {
+      call.result is some(outcome) and identical(result[place], outcome)
+    }
+  }
+
+  claim if succeeds {
+    every outcome in result { outcome.came_from_queries() }
+  }
+
+  claim before visit(_, _, _, inodes) {
+    last Leases.read returned latest and identical(inodes, latest.inodes)
+  }
+
+  var leased = Leases.read(), outcomes = List<Outcome>()
+  for entry in entries {
+    if leased.is_stale() { leased = Leases.read() }
+    outcomes.push(visit(folder, access, entry.name, leased.inodes))
+  }
+
+  outcomes
+}
+
+// These claims see only this visit's queries, so an answer for another file or sweep won't do.
+fn visit(folder: Path, access: grants.Readable, name: Str, leased: Set<u64>) -> Outcome {
+  claim before Kernel.open(_, opened) { opened == name }
+  claim before Kernel.find_lock(file, _) {
+    any Kernel.open returned opened { identical(file, opened) }
+  }
+
+  claim if result is :swept(findings) {
+    sweep.are_the_answers(findings.locks)
+      and sweep.account_for_every_byte(findings.locks)
+      and last Kernel.size returned size
+      and size == findings.file_size
+  }
+
+  claim (result is :skipped(_)) == met_obstacle(leased)
+
+  Outcome.swept(sweep_file(folder, access, name, leased)) catch e {
+    :skipped(match e {
+      Obstacle(obstacle) => obstacle
+      sweep.StrayAnswer(_) => :stray_answer
+      io.Error(error) => :system_error(error.unquoted())
+      glue.LibraryError(error) => :system_error(error.message)
+    })
+  }
+}
+
+spec fn was_found_safe_to_open(leased: Set<u64>) -> Bool {
+  last io.stat returned some(found)
+    and found.kind is :file
+    and not leased.has(u64.wrap(found.inode))
+}
+
+spec fn met_obstacle(leased: Set<u64>) -> Bool {
+  not was_found_safe_to_open(leased)
+    or Kernel.open failed _
+    or sweep.has_query_failed()
+    or Kernel.size failed _
+}
+
 // The file is open only for this one sweep, since nobody can get a write lease on it meanwhile.
 fn sweep_file(folder: Path, access: grants.Readable, name: Str, leased: Set<u64>) -> Findings {
   claim if succeeds {
-    every lock in result.locks { sweep.was_revealed(lock) }
+    sweep.are_the_answers(result.locks) and sweep.account_for_every_byte(result.locks)
   }
 
   claim if succeeds { Kernel.find_lock never failed }
-  claim before Kernel.open(_, _) {
-    last io.stat returned some(found)
-      and found.kind is :file
-      and not leased.has(u64.wrap(found.inode))
-  }
+  claim before io.stat(path) { path == path_of(folder, name) }
+  claim before Kernel.open(_, _) { was_found_safe_to_open(leased) }
 
-  stat = io.stat("{folder}/{name}") else fail Obstacle.missing
+  stat = io.stat(path_of(folder, name)) else fail Obstacle.missing
 
   // Merely opening a pipe or a device can affect whoever is using it.
   if stat.kind is not :file { fail Obstacle.not_a_file }
@@ -108,3 +181,5 @@ fn sweep_file(folder: Path, access: grants.Readable, name: Str, leased: Set<u64>
   locks = sweep.find_locks(file)
   Findings { file_size: file.size(), locks }
 }
+
+fn path_of(folder: Path, name: Str) -> Path { "{folder}/{name}" }

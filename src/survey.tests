@@ -56,6 +56,23 @@ test "a sweep that fails partway counts as skipped, and the next one tries again
     == [[:skipped(:system_error("No locks available")), found([writer(0, 9)])]]
 }
 
+test "a failed open, a failed size and a stray answer each skip only their own visit" {
+  Kernel.visits = List.filled(4, Visit { locks: [writer(0, 9)] })
+  error = glue.LibraryError { message: "Input/output error" }
+  var obstacle = Obstacle.system_error(error.message)
+  match each("open", "size", "stray") {
+    "open" => Kernel.open.answer_next(error)
+    "size" => Kernel.size.answer_next(error)
+    else => {
+      for _ in 0..2 { Kernel.find_lock.answer_next(writer(0, 9)) }
+      obstacle = :stray_answer
+    }
+  }
+
+  swept = found([writer(0, 9)])
+  expect outcomes_of(["a", "b"]) == [[:skipped(obstacle), swept], [swept, swept]]
+}
+
 test "nothing is opened if the leases can't be listed" {
   _ = Fs.files.swap_remove("/proc/locks")
   expect outcomes_of(["a"]) fails io.Error { .. }

@@ -13,26 +13,33 @@ spec fn was_found_free(byte: Int) -> Bool {
   any Kernel.find_lock(_, asked) returned answer { answer is none and asked.has(byte) }
 }
 
+// Every lock is the answer to a query, and no answer is dropped.
+pub spec fn are_the_answers(locks: Set<Lock>) -> Bool {
+  (every lock in locks { was_revealed(lock) })
+    and every Kernel.find_lock(_, _) returned answer {
+      if answer is some(lock) { locks.has(lock) }
+    }
+}
+
+pub spec fn account_for_every_byte(locks: Set<Lock>) -> Bool {
+  every byte: Position {
+    was_found_free(byte) or any lock in locks { lock.bytes.has(byte) }
+  }
+}
+
+pub spec fn has_query_failed() -> Bool {
+  Kernel.find_lock failed _
+    or any Kernel.find_lock(_, asked) returned answer {
+      answer is some(lock) and (lock.bytes.last < asked.first or asked.last < lock.bytes.first)
+    }
+}
+
 // Asks about the whole file, and then about the gaps on both sides of each lock that's revealed.
 // A read lock that lies wholly under other read locks may never be the answer to any query.
 pub fn find_locks(file: DataFile) -> Set<Lock> {
-  // Every lock is the answer to a query, and no answer is dropped.
-  claim if succeeds {
-    every lock in result { was_revealed(lock) }
-  }
-
-  claim if succeeds {
-    every Kernel.find_lock(_, _) returned answer {
-      if answer is some(lock) { result.has(lock) }
-    }
-  }
-
-  // No byte is overlooked.
-  claim if succeeds {
-    every byte: Position {
-      was_found_free(byte) or any lock in result { lock.bytes.has(byte) }
-    }
-  }
+  claim if succeeds { are_the_answers(result) }
+  claim if succeeds { account_for_every_byte(result) }
+  claim fails == has_query_failed()
 
   var locks = Set<Lock>(), gaps: List<Span> = [spans.everything]
   while gaps.pop() is some(gap) {
