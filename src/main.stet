@@ -35,6 +35,19 @@ fn main() -> u8 {
   claim Disk.lock never called
   claim FileControl.flock never called
 
+  // The survey is of the table's files, and its report is all that's printed after it.
+  claim survey.run.calls.size <= 1
+  claim before survey.run(_, _, listed, _) {
+    last catalog.parse returned parsed and listed == parsed
+  }
+
+  claim if result is 0 | 1 and cli.read never failed {
+    any survey.run returned made {
+      io.printed() == report.text(made).bytes
+        and (result == 1) == any file in made.files { file.was_skipped() }
+    }
+  }
+
   options = cli.read<Options>("lockmap") catch e { return cli.report(e) }
   entries = catalog.parse(io.read_text(options.layouts.path())) catch e {
     return match e {

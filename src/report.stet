@@ -12,33 +12,63 @@ const caution = "A lock that was seen again may have been released in between."
 const headings: List<Text> = ["RECORDS", "MODE", "PROCESS", "STATUS", "SWEEPS", "BYTES", "NOTES"]
 
 pub fn text(whole: Survey) -> Text {
-  var lines: List<Text> = [
-    "{whole.plan.sweeps} sweeps, with pauses of {whole.plan.pause}, from {whole.started}.",
-    caution,
-  ]
-
-  var verdicts = Set<Verdict>()
-  for file in whole.files {
-    histories = history.histories(file.outcomes)
-    for each in histories { verdicts.add(each.verdict) }
-    lines.append(["", printf.replace_control_chars(file.entry.name)])
-    for line in file_lines(file, histories) { lines.push("  {line}") }
+  // Each file has one section, in order, and only the opening and closing lines are added.
+  claim any parts: List<Section> {
+    lines = opening(whole) + parts.flat_map(part => part.lines) + closing(whole.unlisted, parts)
+    result == lines.join("\n") + "\n"
+      and parts.size == whole.files.size
+      and every place, file in whole.files { parts[place] == section(file) }
   }
 
-  if not whole.unlisted.is_empty() {
-    names = printf.replace_control_chars(whole.unlisted.join(", "))
-    lines.append(["", "Not in the table of layouts, so not surveyed: {names}"])
-  }
-
-  if not verdicts.is_empty() { lines.push("") }
-  for verdict in Verdict.all {
-    if verdicts.has(verdict) { lines.push("{verdict.name}: {verdict.meaning}") }
-  }
-
+  sections = whole.files.map(file => section(file))
+  lines = opening(whole) + sections.flat_map(each => each.lines) + closing(whole.unlisted, sections)
   lines.join("\n") + "\n"
 }
 
+fn opening(whole: Survey) -> List<Text> {
+  claim result.has("A lock that was seen again may have been released in between.")
+
+  ["{whole.plan.sweeps} sweeps, with pauses of {whole.plan.pause}, from {whole.started}.", caution]
+}
+
+fn closing(unlisted: [Text], sections: [Section]) -> List<Text> {
+  var lines = List<Text>()
+  if not unlisted.is_empty() {
+    names = printf.replace_control_chars(unlisted.join(", "))
+    lines.append(["", "Not in the table of layouts, so not surveyed: {names}"])
+  }
+
+  used = Verdict.all.filter(verdict => sections.any(each => each.verdicts.has(verdict)))
+  if not used.is_empty() { lines.push("") }
+  for verdict in used { lines.push("{verdict.name}: {verdict.meaning}") }
+  lines
+}
+
+// One file's part of the report, and the verdicts in it, which the closing lines explain.
+data Section { lines: List<Text>, verdicts: List<Verdict> }
+
+fn section(file: FileSurvey) -> Section {
+  claim result.lines
+    == ["", printf.replace_control_chars(file.entry.name)]
+      + file_lines(file, history.histories(file.outcomes)).map(line => "  " + line)
+
+  histories = history.histories(file.outcomes)
+  var lines: List<Text> = ["", printf.replace_control_chars(file.entry.name)]
+  lines.append(file_lines(file, histories).map(line => "  {line}"))
+  Section { lines, verdicts: histories.map(each => each.verdict) }
+}
+
 fn file_lines(file: FileSurvey, histories: [History]) -> List<Text> {
+  // A skipped file is called so before anything else, and only an idle one gets the all-clear.
+  claim if file.was_skipped() {
+    result.first() is some(line) and line.starts_with("NOT SURVEYED")
+  }
+
+  claim if histories.is_empty() { result.has("No locks seen.") == not file.was_skipped() }
+  claim if not histories.is_empty() {
+    result == obstacle_lines(file) + lock_table(file.entry.layout, histories) + steady_lines(file)
+  }
+
   var lines = obstacle_lines(file)
   if not histories.is_empty() {
     lines.append(lock_table(file.entry.layout, histories))
@@ -48,12 +78,18 @@ fn file_lines(file: FileSurvey, histories: [History]) -> List<Text> {
     lines.push("The other sweeps saw no locks.")
   }
 
-  steady = steady_records(file)
-  if not steady.is_empty() {
-    lines.push("Records that every sweep found locked: {steady.join(", ")}")
+  lines + steady_lines(file)
+}
+
+fn steady_lines(file: FileSurvey) -> List<Text> {
+  claim result.size == min(steady_records(file).size, 1)
+  claim every line in result {
+    line == "Records that every sweep found locked: " + steady_records(file).join(", ")
   }
 
-  lines
+  steady = steady_records(file)
+  if steady.is_empty() { return [] }
+  ["Records that every sweep found locked: {steady.join(", ")}"]
 }
 
 // Every sweep found a lock with no end, and this run is the one that has the largest offset.
@@ -88,8 +124,13 @@ fn steady_records(file: FileSurvey) -> List<Text> {
 }
 
 fn obstacle_lines(file: FileSurvey) -> List<Text> {
+  claim result.is_empty() == not file.was_skipped()
+  claim every line in result { line.starts_with("NOT SURVEYED") }
+
   var skipped = Map<Obstacle, List<Size>>()
   for index, outcome in file.outcomes {
+    invariant skipped.is_empty() == every earlier in file.outcomes[..index] { earlier is :swept(_) }
+
     if outcome is :skipped(obstacle) { skipped.get_or_insert(obstacle, []).push(index) }
   }
 
@@ -110,6 +151,9 @@ fn explain(obstacle: Obstacle) -> Text {
 }
 
 fn lock_table(layout: Layout, histories: [History]) -> List<Text> {
+  claim unicode.format_table.calls.size == 1
+  claim before unicode.format_table(cells, _) { cells == [headings] + lock_rows(layout, histories) }
+
   var rows: List<List<Text>> = [headings]
   rows.append(lock_rows(layout, histories))
   unicode.format_table(rows, []).lines().map(line => copy line.trim_end())

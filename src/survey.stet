@@ -33,6 +33,10 @@ spec fn Outcome.came_from_queries(self) -> Bool {
 // There's one outcome for each sweep, in order.
 pub data FileSurvey { entry: Entry, outcomes: List<Outcome> }
 
+pub spec fn FileSurvey.was_skipped(self) -> Bool {
+  any outcome in @outcomes { outcome is :skipped(_) }
+}
+
 pub fn FileSurvey.is_complete(self) -> Bool { @outcomes.all(outcome => outcome is :swept(_)) }
 
 // `unlisted` names the folder's files that have no entry, and so weren't swept.
