@@ -28,6 +28,43 @@ spec fn was_missed(lock: Lock, outcomes: [Outcome]) -> Bool {
   any outcome in outcomes { outcome is :swept(_) and not outcome.saw(lock) }
 }
 
+// `size` is the file's in the last sweep that saw the lock.
+spec fn is_latest_size(size: Position, sightings: [Size], outcomes: [Outcome]) -> Bool {
+  sightings.last() is some(latest)
+    and outcomes.get(latest) is some(:swept(findings))
+    and findings.file_size == size
+    and every index in sightings { index <= latest }
+}
+
+spec fn could_mask(other: Lock, lock: Lock) -> Bool {
+  other.mode == lock.mode and (lock.mode is :reading or other.process == lock.process)
+}
+
+spec fn masks(outcome: Outcome, lock: Lock, byte: Int) -> Bool {
+  outcome is :swept(findings)
+    and any other in findings.locks { could_mask(other, lock) and other.bytes.has(byte) }
+}
+
+// The sweep finished, and some byte of the lock was under nothing that could have hidden it.
+spec fn found_gone(outcome: Outcome, lock: Lock) -> Bool {
+  outcome is :swept(_)
+    and not outcome.saw(lock)
+    and any byte in lock.bytes.first..=lock.bytes.last { not masks(outcome, lock, byte) }
+}
+
+// Among the first `count` sweeps, a passing lock was seen and later found gone, and a new one was
+// found gone only before it was seen.
+spec fn is_fair(verdict: Verdict, lock: Lock, outcomes: [Outcome], count: Int) -> Bool {
+  require count <= outcomes.size
+
+  was_ever_gone = any index in 0..count { found_gone(outcomes[index], lock) }
+  went_away = any later in 0..count {
+    found_gone(outcomes[later], lock) and any earlier in 0..later { outcomes[earlier].saw(lock) }
+  }
+
+  (verdict is :passing) == went_away and (verdict is :new) == (was_ever_gone and not went_away)
+}
+
 // Returns one History for each lock that any sweep saw.
 pub fn histories(outcomes: [Outcome]) -> List<History> {
   claim every outcome in outcomes {
@@ -51,6 +88,9 @@ pub fn histories(outcomes: [Outcome]) -> List<History> {
   claim every each in result {
     if each.verdict is :passing | :new { was_missed(each.lock, outcomes) }
   }
+
+  claim every each in result { is_fair(each.verdict, each.lock, outcomes, outcomes.size) }
+  claim every each in result { is_latest_size(each.file_size, each.sightings, outcomes) }
 
   covers = outcomes.map(outcome => cover_of(outcome))
   trails(outcomes).map((lock, trail) => History {
@@ -76,6 +116,8 @@ fn trails(outcomes: [Outcome]) -> Map<Lock, Trail> {
     }
   }
 
+  claim every _, trail in result { is_latest_size(trail.file_size, trail.sightings, outcomes) }
+
   var by_lock = Map<Lock, Trail>()
   for index, outcome in outcomes {
     invariant every each: Lock {
@@ -84,8 +126,14 @@ fn trails(outcomes: [Outcome]) -> Map<Lock, Trail> {
       }
     }
 
+    invariant every _, each in by_lock { is_latest_size(each.file_size, each.sightings, outcomes) }
+
     :swept(findings) = outcome else continue
     for lock in findings.locks {
+      invariant every _, each in by_lock {
+        is_latest_size(each.file_size, each.sightings, outcomes)
+      }
+
       invariant every each: Lock {
         every at: Size {
           lists(by_lock, each, at)
@@ -104,11 +152,19 @@ fn trails(outcomes: [Outcome]) -> Map<Lock, Trail> {
 
 fn judge(lock: Lock, outcomes: [Outcome], covers: [Cover]) -> Verdict {
   require covers.size == outcomes.size
+  proved require every index, outcome in outcomes { covers[index].is_of(outcome) }
+  claim is_fair(result, lock, outcomes, outcomes.size)
   claim (result is :persistent) == every outcome in outcomes { outcome.saw(lock) }
   claim if result is :passing | :new { was_missed(lock, outcomes) }
 
   var verdict = Verdict.persistent, was_seen = false
   for index, outcome in outcomes {
+    invariant was_seen == any earlier in 0..index { outcomes[earlier].saw(lock) }
+    invariant verdict is not :passing and is_fair(verdict, lock, outcomes, index)
+
+    prove found_gone(outcome, lock)
+      == (outcome is :swept(_) and not outcome.saw(lock) and not covers[index].could_hide(lock))
+
     if outcome.saw(lock) {
       was_seen = true
     } else if outcome is :skipped(_) or covers[index].could_hide(lock) {
@@ -165,15 +221,41 @@ fn group_of(lock: Lock) -> Group {
 // The bytes that each group had locked in one sweep.
 data Cover { by_group: Map<Group, SpanSet> }
 
+spec fn Cover.has(self, lock: Lock, byte: Int) -> Bool {
+  @by_group.get(group_of(lock)) is some(bytes) and bytes.has(byte)
+}
+
+spec fn Cover.is_of(self, outcome: Outcome) -> Bool {
+  every lock: Lock {
+    every byte: Int { @has(lock, byte) == masks(outcome, lock, byte) }
+  }
+}
+
 fn cover_of(outcome: Outcome) -> Cover {
+  claim result.is_of(outcome)
+
   var parts = Map<Group, List<Span>>()
   if outcome is :swept(findings) {
-    for lock in findings.locks { parts.get_or_insert(group_of(lock), []).push(lock.bytes) }
+    for lock in findings.locks {
+      invariant every group, listed in parts {
+        every bytes in listed {
+          any other in findings.locks { group_of(other) == group and other.bytes == bytes }
+        }
+      }
+
+      invariant every other in findings.locks {
+        _rest.has(other) or (parts.get(group_of(other)) is some(listed) and listed.has(other.bytes))
+      }
+
+      parts.get_or_insert(group_of(lock), []).push(lock.bytes)
+    }
   }
 
   Cover { by_group: Map.of_pairs(parts.map((group, bytes) => (group, SpanSet.of(bytes)))) }
 }
 
 fn Cover.could_hide(self, lock: Lock) -> Bool {
+  claim result == every byte in lock.bytes.first..=lock.bytes.last { @has(lock, byte) }
+
   @by_group.get(group_of(lock)) is some(bytes) and bytes.covers(lock.bytes)
 }
