@@ -12,7 +12,7 @@ pub fn writer(first: Position, last: Position, process: ProcessId? = 7) -> Lock 
 }
 
 // What a file is like from when it's opened until it's closed.
-pub data Visit { size: Position = 1000, locks: List<Lock> }
+pub data Visit { size: Position = 1000, locks: List<Lock>, is_refused: Bool = false }
 
 // Each open begins the next visit. Like Linux, it answers a query with the first lock in its list
 // that overlaps.
@@ -21,6 +21,10 @@ pub shared type FakeKernel { pub visits: List<Visit>, pub opened: List<Text> = [
 pub FakeKernel is Kernel {
   fn open(edit self, _folder: grants.Readable, name: Str) -> DataFile fails glue.LibraryError {
     @opened.push(name)
+    if @visits[@opened.size - 1].is_refused {
+      fail glue.LibraryError { message: "Permission denied" }
+    }
+
     kernel.fake_file(@opened.size)
   }
 

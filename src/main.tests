@@ -1,6 +1,6 @@
 import system { FakeDisk, FakeEnv, FakeLog, FakeStdout }
 import ./fake_kernel { FakeKernel, Visit, writer }
-import ./kernel { Kernel }
+import ./kernel { Kernel, Lock }
 
 fn shop_disk() -> FakeDisk {
   var disk = FakeDisk.new()
@@ -63,4 +63,125 @@ test "a file that the table leaves out is named, and isn't opened" {
 test "a missing folder is refused" {
   expect run("shed layouts.csv") == 2
   expect Log.lines == ["lockmap: shed: no such file or folder"]
+}
+
+// Each file has four slots of 7 bytes, and each slot has one lock, which some of three sweeps see.
+type Length = Int where 1 <= it <= 7
+type Small = Int where 0 <= it <= 9
+data Slot { length: Length, is_held: [Bool; 3] }
+data ModelFile { header: Small, record: Length, slots: [Slot; 4], is_refused: [Bool; 3] }
+
+fn ModelFile.lock(self, slot: Size) -> Lock {
+  writer(7 * slot, 7 * slot + @slots[slot].length - 1, slot + 1)
+}
+
+fn ModelFile.visit(self, sweep: Size) -> Visit {
+  var locks = List<Lock>()
+  for slot in [2, 0, 3, 1] {
+    if @slots[slot].is_held[sweep] { locks.push(@lock(slot)) }
+  }
+
+  Visit { locks, is_refused: @is_refused[sweep] }
+}
+
+// # is a sweep that saw the lock, . one that didn't, and ? a skipped one.
+fn ModelFile.timeline(self, slot: Size) -> Text {
+  var marks = ""
+  for sweep in 0..3 {
+    marks.push(
+      if @is_refused[sweep] { '?' } else if @slots[slot].is_held[sweep] { '#' } else { '.' }
+    )
+  }
+
+  marks
+}
+
+// The number of the record that each of the lock's bytes is in, or 0 for the header.
+fn ModelFile.labels(self, slot: Size) -> List<Int> {
+  var labels = List.filled(@header, 0)
+  for number in 1..=28 { labels.grow_by(@record, number) }
+  copy labels[7 * slot..7 * slot + @slots[slot].length]
+}
+
+// The numbers from 1 to 28 that pass the test, as in ["1", "3-5"].
+fn runs_where(is_in: fn(Int) -> Bool) -> List<Text> {
+  var runs = List<Text>(), start = 1
+  for number in 1..=29 {
+    if number <= 28 and is_in(number) { continue }
+    if start == number - 1 { runs.push("{start}") }
+    if start < number - 1 { runs.push("{start}-{number - 1}") }
+    start = number + 1
+  }
+
+  runs
+}
+
+fn sweeps_marked(timeline: Str, mark: u8) -> Text {
+  runs_where(number => timeline.get(number - 1) == mark).join(",")
+}
+
+fn status_of(timeline: Str) -> Text {
+  if timeline == "###" { return "persistent" }
+  if timeline.replace("?", "").contains("#.") { return "passing" }
+  if timeline.has('.') { "new" } else { "unclear" }
+}
+
+fn ModelFile.row(self, slot: Size) -> Text {
+  (labels, timeline, bytes) = (@labels(slot), @timeline(slot), @lock(slot).bytes)
+  var held = runs_where(number => labels.has(number))
+  if labels.has(0) { held.insert(0, "header") }
+  sweeps = sweeps_marked(timeline, '#')
+  "{held.join(", ")}|writing|{slot + 1}|{status_of(timeline)}|{sweeps}|{bytes.first}-{bytes.last}"
+}
+
+fn ModelFile.lines(self) -> List<Text> {
+  var lines = List<Text>()
+  skips = @timeline(0).count("?")
+  if skips > 0 {
+    noun = if skips == 1 { "sweep" } else { "sweeps" }
+    lines.push("NOT SURVEYED in {noun} {sweeps_marked(@timeline(0), '?')}: Permission denied")
+  }
+
+  seen = [0, 1, 2, 3].filter(slot => @timeline(slot).has('#'))
+  if not seen.is_empty() { lines.push("RECORDS|MODE|PROCESS|STATUS|SWEEPS|BYTES") }
+  if seen.is_empty() and skips == 0 { lines.push("No locks seen.") }
+  if seen.is_empty() and skips is 1 | 2 { lines.push("The other sweeps saw no locks.") }
+  for status in ["persistent", "unclear", "new", "passing"] {
+    for slot in seen {
+      if status_of(@timeline(slot)) == status { lines.push(@row(slot)) }
+    }
+  }
+
+  steady = runs_where(number => [0, 1, 2].all(sweep => {
+    seen.any(slot => @timeline(slot)[sweep] == '#' and @labels(slot).has(number))
+  }))
+
+  if not steady.is_empty() {
+    lines.push("Records that every sweep found locked: {steady.join(", ")}")
+  }
+
+  lines
+}
+
+// The lines under a file's name, with bars between a table's cells, and without its notes.
+fn printed_under(name: Str) -> List<Text> {
+  printed = Stdout.out.utf8_lossy()
+  (_, some(rest)) = printed.cut_text("\n\n{name}\n") else return []
+  rest.cut_text("\n\n").0.lines().map(line => {
+    cells = line.split_text("  ").filter(cell => not cell.is_blank())
+    cells.first_items(6).map(cell => copy cell.trim()).join("|")
+  })
+}
+
+test "the printed report agrees with a plain model" (a: ModelFile, b: ModelFile) {
+  Fs.files["shop/b"] = []
+  Fs.files["layouts.csv"] =
+    concat(["file,header,record\nb,{b.header},{b.record}\na,{a.header},{a.record}\n"])
+  Kernel.visits = []
+  for sweep in 0..3 { Kernel.visits.append([b.visit(sweep), a.visit(sweep)]) }
+
+  was_refused = a.is_refused.has(true) or b.is_refused.has(true)
+  expect run("--sweeps 3 shop layouts.csv") == if was_refused { 1 } else { 0 }
+  expect printed_under("a") == a.lines()
+  expect printed_under("b") == b.lines()
 }
