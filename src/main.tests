@@ -53,6 +53,13 @@ test "there's no survey without a check for leases" {
   expect Log.lines == ["lockmap: /proc/locks: no such file or folder"]
 }
 
+test "a lease that can't be understood stops the survey before any file is opened" {
+  Fs.files["/proc/locks"] = concat(["1: LEASE ACTIVE WRITE 7 12 0 EOF\n"])
+  expect run("shop layouts.csv") == 2
+  expect Log.lines == ["lockmap: can't understand a lease in /proc/locks"]
+  expect Stdout.out.is_empty() and Kernel.opened.is_empty()
+}
+
 test "a file that the table leaves out is named, and isn't opened" {
   for path in ["shop/b", "shop/c", "shop/old/d"] { Fs.files[path] = [] }
   expect run("--sweeps 2 shop layouts.csv") == 0

@@ -88,3 +88,14 @@ test "a slow sweep notices a lease that's granted partway through"
 
   expect outcomes_of(["a", "b"])[1] == [:skipped(:leased), :skipped(:leased)]
 }
+
+test "a lease that's missing from one reading of a long list is found by the next" {
+  stat = io.stat("shop/a") else panic("it's on the disk")
+  Fs.files["/proc/locks"] = concat(["1: LEASE ACTIVE WRITE 7 fe:00:{stat.inode} 0 EOF\n"])
+
+  // The first reading is a full chunk with no lease in it.
+  Disk.read_at_yielding.answer_next(:ok(3900))
+  Disk.read_at_yielding.answer_next(:ok(0))
+
+  expect outcomes_of(["a"]) == [[:skipped(:leased), :skipped(:leased)]]
+}
