@@ -53,9 +53,10 @@ were skipped or found other locks that could have hidden it. `--sweeps N` and `-
 - The kernel may never reveal a read lock that lies wholly under other read locks. Its records are
   still shown as locked, but its holder isn't named.
 - Opening a file breaks a write lease, such as a Samba oplock, so a file that /proc/locks shows as
-  leased is skipped. A lease can still be broken if it's missing from that list: one granted in the
-  last tenth of a second, or one held from outside the survey's container. The kernel can also drop
-  lines from a long list while it changes, so that's read three times, which makes a miss unlikely.
+  leased is skipped. A lease can still be broken if it's missing from that list: one held from outside
+  the survey's container, or one granted since the list was read. A reading is used for up to a tenth
+  of a second after it ends. The kernel can also drop lines from a long list while it changes, so
+  that's read three times, which makes a miss unlikely.
 - No writer is refused a lock or queued behind one, but the kernel handles one lock call on a file
   at a time, and a query is such a call. It searches all the file's locks, so a sweep takes about
   40 ms for 1,000 locks on one file, and 4 s for 10,000. Reading a page of /proc/locks likewise
@@ -63,29 +64,44 @@ were skipped or found other locks that could have hidden it. `--sweeps N` and `-
 
 ## What's proved, and what's tested
 
-Proved, for any answers that the kernel gives:
+Proved, for any answers that the kernel gives, of a run that doesn't crash:
 
-- Every lock that a survey collects is the answer to a query.
-- When a sweep of a file finishes, each byte is in a lock that it found, or in a range that a query
-  found free. A failed query fails that sweep. Recording it as skipped is only tested.
-- A range of bytes maps to exactly the records that it overlaps. It straddles if and only if it
-  overlaps two neighboring records, and is past the end if and only if its last byte is. Which sweep's
-  file size is used for that is only tested.
-- Comparing the sweeps neither adds nor loses a lock, and gives each exactly the sweeps that saw it.
-  A lock is persistent if and only if every sweep saw it. It's passing or new only if a finished
-  sweep missed it.
-- A data file is opened only after it was found to be a regular file that isn't among the leased
-  ones. Finding the leases, and that the check and the open name the same file, are only tested.
+- Each sweep visits each listed file once, by its own name, and the outcome is recorded for that
+  file and that sweep.
+- A finished visit has exactly the locks that its own queries revealed. Each byte is in one of them,
+  or in a range that one of those queries found free.
+- A visit is recorded as skipped if and only if the file is missing, leased or not a regular file,
+  a call on it failed, or an answer lay outside the range that was asked about.
+- Comparing the sweeps neither adds nor loses a lock. A lock is persistent if and only if every sweep
+  saw it. It's passing if and only if a sweep found it gone after one saw it, and new if and only if
+  it was found gone only before that. A sweep doesn't find it gone if it was skipped, or if all its
+  bytes were under locks that could have hidden it.
+- Each lock gets a row of cells. As text, they give exactly the records that it overlaps, counted
+  from 1, the header if it touches that, its mode, process, status and bytes, and the sweeps that saw
+  it. They say "onward" if and only if it reaches the largest offset, "straddles records" if and only
+  if it overlaps two, and "past the end" if and only if it was so in the last sweep that saw it.
+  Lining the cells up as a table is only tested.
+- The line of records that every sweep found locked has exactly those records.
+- If any sweep skipped a file, its first line begins "NOT SURVEYED". Outside the table, a file gets
+  "No locks seen." if and only if no sweep skipped it or saw a lock.
+- A survey that exits with 0 or 1 has printed just the report, which has a section for each file, and
+  the caution that a lock may have been released between sweeps. The code is then 1 if and only if a
+  file was skipped.
+- A data file is opened only after that name was found to be a regular file, whose inode isn't in the
+  latest list of leases. Making that list, and keeping it fresh, are only tested.
 - The Stet code never calls for a lock. That the C code doesn't is only tested.
 
 Only tested:
 
-- src/kernel.c, which opens the files and makes the queries. The scripts in test/ try it on real
-  locks and leases, run it beside busy writers, and trace its system calls.
-- That a sweep ends, even beside a program that keeps locking new records.
-- The choice among passing, new and unclear, the header and mid-record notes, and the line of records
-  that every sweep found locked.
-- Reading the table, the exit codes, and the report's text, including its record numbers and that a
-  skipped file never gets "No locks seen".
+- src/kernel.c, which opens the files and makes the queries, and that it's given the same folder that
+  was checked. The scripts in test/ try it on real locks and leases, beside busy writers, and with
+  locks that change between two sweeps or two queries. They check its system calls, while each open,
+  query and size call fails in turn. That uses seccomp notifications, and is never skipped.
+- That a sweep ends, even beside a program that keeps locking new records, and the pause between sweeps.
+- The table's layout, the order of its rows, and which sweeps a "NOT SURVEYED" line names. Those are
+  compared with a plain model, on generated locks and failures.
+- The mid-record notes, the reasons for a skip, the key to the statuses, and the list of files that
+  aren't in the table.
+- Reading the options and the table of layouts, and exit codes 2 and 3.
 
 Checked on every query: the answer is a valid range, and overlaps the one that was asked about.

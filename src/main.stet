@@ -35,7 +35,7 @@ fn main() -> u8 {
   claim Disk.lock never called
   claim FileControl.flock never called
 
-  // The survey is of the table's files, and its report is all that's printed after it.
+  // The survey is of the table's files, and its report is all that's printed.
   claim survey.run.calls.size <= 1
   claim before survey.run(_, _, listed, _) {
     last catalog.parse returned parsed and listed == parsed
