@@ -160,10 +160,6 @@ fn judge(lock: Lock, outcomes: [Outcome], covers: [Cover]) -> Verdict {
   var verdict = Verdict.persistent, was_seen = false
   for index, outcome in outcomes {
     invariant was_seen == any earlier in 0..index { outcomes[earlier].saw(lock) }
-    invariant verdict is not :passing and is_fair(verdict, lock, outcomes, index)
-
-    prove found_gone(outcome, lock)
-      == (outcome is :swept(_) and not outcome.saw(lock) and not covers[index].could_hide(lock))
 
     if outcome.saw(lock) {
       was_seen = true

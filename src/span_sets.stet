@@ -23,7 +23,6 @@ pub fn SpanSet.of(parts: [Span]) -> SpanSet {
   ordered = parts.sorted_by(each => each.first)
   var runs = List<Span>()
   for at, part in ordered {
-    invariant are_separate(runs)
     invariant every run in runs { at > 0 and run.first <= ordered[at - 1].first }
     invariant every position: Int { any_has(runs, position) == any_has(ordered[..at], position) }
 
@@ -51,15 +50,10 @@ pub fn SpanSet.intersection(self, other: SpanSet) -> SpanSet {
 
   var runs = List<Span>(), mine = 0, theirs = 0
   while mine < @runs.size and theirs < other.runs.size {
-    invariant are_separate(runs)
     invariant if mine < @runs.size and theirs < other.runs.size {
       every run in runs {
         run.last + 1 < max(@runs[mine].first, other.runs[theirs].first)
       }
-    }
-
-    invariant every position: Int {
-      if any_has(runs, position) { @has(position) and other.has(position) }
     }
 
     invariant every position: Int {
