@@ -99,3 +99,15 @@ test "a lease that's missing from one reading of a long list is found by the nex
 
   expect outcomes_of(["a"]) == [[:skipped(:leased), :skipped(:leased)]]
 }
+
+test "a lease is found even if the list seems to end before it" {
+  stat = io.stat("shop/a") else panic("it's on the disk")
+  Fs.files["/proc/locks"] = concat(["1: LEASE ACTIVE WRITE 7 fe:00:{stat.inode} 0 EOF\n"])
+  Kernel.visits = [Visit { locks: [] }]
+
+  // The kernel does this if the next lock has a page of waiters, and earlier ones are released.
+  Disk.read_at_yielding.answer_next(:ok(549))
+  Disk.read_at_yielding.answer_next(:ok(0))
+
+  expect outcomes_of(["a"]) == [[:skipped(:leased), :skipped(:leased)]]
+}
