@@ -1,8 +1,11 @@
 #!/usr/bin/env python3
 """Checks that a survey leaves the other programs alone."""
+import contextlib
 import fcntl
+import itertools
 import os
 import signal
+import threading
 
 import shop
 from shop import READ, UNLOCK, WRITE
@@ -53,33 +56,73 @@ def check_lease_survives(mode, exit_code, expected):
     assert expected in report, report
 
 
-def lock_and_release(number, done):
+def lock_and_release(number, batch, done):
     descriptor = os.open("shop/line.dat", os.O_RDWR)
     while not done.is_set():
-        for index in range(5):
-            shop.lock(descriptor, WRITE, 100 * number + 16 * index, 8)
+        for index in range(batch):
+            shop.lock(descriptor, WRITE, 16 * (batch * number + index), 8)
         shop.lock(descriptor, UNLOCK, 0, 0)
 
 
-def check_many_leases_survive_while_locks_change():
-    """The list of leases is several pages long, and its lines shift as it's being read."""
-    names = [f"cached{number}.dat" for number in range(300)]
-    shop.create(("line.dat", 0, 8, 100), *[(name, 0, 8, 1) for name in names])
-    signal.signal(signal.SIGIO, signal.SIG_IGN)
+@contextlib.contextmanager
+def busy_writers(batch):
+    """Two programs keep locking `batch` records each, and releasing them all at once."""
     done = shop.processes.Event()
-    writers = [shop.processes.Process(target=lock_and_release, args=(n, done)) for n in range(2)]
+    writers = [shop.processes.Process(target=lock_and_release, args=(n, batch, done)) for n in range(2)]
     for writer in writers:
         writer.start()
     try:
-        files = [open(f"shop/{name}", "rb") for name in names]
-        for file in files:
-            fcntl.fcntl(file, fcntl.F_SETLEASE, WRITE)
-        shop.survey(sweeps=200, exit_code=1)
-        assert [file.name for file in files if fcntl.fcntl(file, fcntl.F_GETLEASE) != WRITE] == []
+        yield
     finally:
         done.set()
         for writer in writers:
             writer.join()
+
+
+@contextlib.contextmanager
+def on_last_processor():
+    """The kernel lists locks by the processor that took them, and then the newest first."""
+    processors = os.sched_getaffinity(0)
+    os.sched_setaffinity(0, {max(processors)})
+    yield
+    os.sched_setaffinity(0, processors)
+
+
+@contextlib.contextmanager
+def queue_of(count):
+    """Keeps `count` readers waiting for a forgotten lock."""
+    with open("shop/stuck.dat", "rb") as file, contextlib.ExitStack() as stack:
+        request = (file, READ, 0, 8, fcntl.F_SETLKW)
+        readers = [threading.Thread(target=shop.lock, args=request) for _ in range(count)]
+        with on_last_processor():
+            stack.enter_context(shop.holder("stuck.dat", [(WRITE, 0, 8)]))
+        for reader in readers:
+            reader.start()
+        yield
+        stack.close()
+        for reader in readers:
+            reader.join()
+
+
+def count_broken_leases(leases, waiters, batch):
+    names = [f"cached{number}.dat" for number in range(leases)]
+    shop.create(("line.dat", 0, 8, 100), *[(name, 0, 8, 1) for name in ["stuck.dat", *names]])
+    with busy_writers(batch), contextlib.ExitStack() as stack:
+        files = [stack.enter_context(open(f"shop/{name}", "rb")) for name in names]
+        with on_last_processor():
+            for file in files:
+                fcntl.fcntl(file, fcntl.F_SETLEASE, WRITE)
+        with queue_of(waiters):
+            shop.survey(sweeps=200, exit_code=1)
+        return sum(fcntl.fcntl(file, fcntl.F_GETLEASE) != WRITE for file in files)
+
+
+def check_leases_survive_while_locks_change():
+    """The kernel's list takes several pages, and its lines shift as it's being read."""
+    signal.signal(signal.SIGIO, signal.SIG_IGN)
+    cases = itertools.product((5, 300), (0, 80), (5, 60))
+    broken = {case: count_broken_leases(*case) for case in cases}
+    assert not any(broken.values()), f"broken leases, by (leases, waiters, batch): {broken}"
 
 
 def check_pipe_is_skipped():
@@ -92,5 +135,5 @@ def check_pipe_is_skipped():
 check_busy_writers_are_never_refused()
 check_lease_survives(WRITE, 1, "would break another program's lease")
 check_lease_survives(READ, 0, "No locks seen.")
-check_many_leases_survive_while_locks_change()
+check_leases_survive_while_locks_change()
 check_pipe_is_skipped()
