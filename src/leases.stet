@@ -12,25 +12,42 @@ const max_age = 100ms
 // from the one that stat gives. At worst, that skips a file for a lease on another disk.
 pub type Leases { pub readonly inodes: Set<u64>, read_at: MonotonicTime }
 
-// The kernel lists up to a page at once, and resumes by line number. So if locks are released
-// between two reads, it skips some lines there. A long list is read three times, with its breaks in
-// different places, so that each pass has the lines that the others may have lost.
-const chunk_size = 3900
-const first_chunk_sizes = [3900, 2600, 1300]
+// The kernel lists a bufferful at once, and resumes by counting locks. So if some are released
+// between two reads, it skips as many there, and may even seem to be at the end. Nothing shows that
+// a pass lost lines, so there are many passes, with their breaks in different places. A long list
+// gets fewer, since each of its reads holds up the lock calls for longer.
+const min_passes = 3
+const max_passes = 24
+const enough_bytes = 1_000_000
+
+// Each pass's first break is about a third of a page after the last one's, within two pages.
+const break_step = 1300
+const break_range = 8192
+
+// This is large, so that the kernel fills its buffer and breaks the list as seldom as it can.
+const chunk_size = 65_536
 
 pub fn Leases.read() -> Leases {
-  var inodes = Set<u64>()
-  for first_chunk_size in first_chunk_sizes {
-    listing = read_listing(first_chunk_size)
+  file = io.open("/proc/locks")
+  make_room_for_queues(file)
+
+  var inodes = Set<u64>(), bytes_read = 0
+  for pass in 1..=max_passes {
+    listing = read_listing(file, pass * break_step % break_range)
     inodes.add_all(leased_inodes(listing))
-    if listing.size < first_chunk_size { break }
+    bytes_read += listing.size
+    if pass >= min_passes and bytes_read >= enough_bytes { break }
   }
 
   Leases { inodes, read_at: Clock.monotonic() }
 }
 
-fn read_listing(first_chunk_size: Size) -> Text {
-  file = io.open("/proc/locks")
+// A lock is listed with all its waiters. If they overflow the kernel's buffer, every pass breaks
+// there and may lose the same lines. A read from far ahead makes the kernel double its buffer until
+// each lock on the way fits. It can't be much farther, since lock calls wait for that whole walk.
+fn make_room_for_queues(file: io.File) { _ = file.read_exact(250_000, 1) }
+
+fn read_listing(file: io.File, first_chunk_size: Size) -> Text {
   var listing = List<u8>(), chunk = List.filled(first_chunk_size, u8(0))
   loop {
     count = file.read_at(listing.size, edit chunk)

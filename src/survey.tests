@@ -81,12 +81,21 @@ test "nothing is opened if the leases can't be listed" {
 
 test "a slow sweep notices a lease that's granted partway through"
     with Clock = FakeClock { step: 200 } {
+  // Every pass of the sweep's first reading finds the list empty.
+  _ = Leases.read()
+  reads = Disk.read_at_yielding.calls.size
+  for _ in 0..reads { Disk.read_at_yielding.answer_next(:ok(0)) }
+
   stat = io.stat("shop/b") else panic("it's on the disk")
   Fs.files["/proc/locks"] = concat(["1: LEASE ACTIVE WRITE 7 fe:00:{stat.inode} 0 EOF\n"])
-  Disk.read_at_yielding.answer_next(:ok(0))  // The list is empty when the sweep begins.
   Kernel.visits = List.filled(4, Visit { locks: [] })
 
   expect outcomes_of(["a", "b"])[1] == [:skipped(:leased), :skipped(:leased)]
+}
+
+// The first read is the one from far ahead, which isn't part of a pass.
+fn end_first_pass_at(size: Size) {
+  for count in [0, size, 0] { Disk.read_at_yielding.answer_next(:ok(count)) }
 }
 
 test "a lease that's missing from one reading of a long list is found by the next" {
@@ -94,8 +103,7 @@ test "a lease that's missing from one reading of a long list is found by the nex
   Fs.files["/proc/locks"] = concat(["1: LEASE ACTIVE WRITE 7 fe:00:{stat.inode} 0 EOF\n"])
 
   // The first reading is a full chunk with no lease in it.
-  Disk.read_at_yielding.answer_next(:ok(3900))
-  Disk.read_at_yielding.answer_next(:ok(0))
+  end_first_pass_at(1300)
 
   expect outcomes_of(["a"]) == [[:skipped(:leased), :skipped(:leased)]]
 }
@@ -106,8 +114,7 @@ test "a lease is found even if the list seems to end before it" {
   Kernel.visits = [Visit { locks: [] }]
 
   // The kernel does this if the next lock has a page of waiters, and earlier ones are released.
-  Disk.read_at_yielding.answer_next(:ok(549))
-  Disk.read_at_yielding.answer_next(:ok(0))
+  end_first_pass_at(549)
 
   expect outcomes_of(["a"]) == [[:skipped(:leased), :skipped(:leased)]]
 }

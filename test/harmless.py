@@ -120,7 +120,7 @@ def count_broken_leases(leases, waiters, batch):
 def check_leases_survive_while_locks_change():
     """The kernel's list takes several pages, and its lines shift as it's being read."""
     signal.signal(signal.SIGIO, signal.SIG_IGN)
-    cases = itertools.product((5, 300), (0, 80), (5, 60))
+    cases = itertools.product((5, 300), (0, 100), (5, 60))
     broken = {case: count_broken_leases(*case) for case in cases}
     assert not any(broken.values()), f"broken leases, by (leases, waiters, batch): {broken}"
 
