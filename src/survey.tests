@@ -118,3 +118,29 @@ test "a lease is found even if the list seems to end before it" {
 
   expect outcomes_of(["a"]) == [[:skipped(:leased), :skipped(:leased)]]
 }
+
+// Time passes only while the list of leases is read, and while a file is visited.
+type WorkClock { per_read: Duration, per_visit: Duration }
+
+fn WorkClock.time_reading(self) -> Duration { @per_read * Disk.read_at_yielding.calls.size }
+fn WorkClock.time_visiting(self) -> Duration { @per_visit * Kernel.opened.size }
+
+WorkClock is Clock {
+  forward now, monotonic_micros
+
+  fn monotonic(self) -> MonotonicTime { Clock.monotonic() + @time_reading() + @time_visiting() }
+}
+
+fn sweep_idle_files(count: Size, clock: WorkClock) {
+  Kernel.visits = List.filled(count, Visit { locks: [] })
+  entry = Entry { name: "a", layout: Layout { header_size: 0, record_size: 10 } }
+  with Clock = clock {
+    _ = sweep_folder("shop", grants.readable("shop"), List.filled(count, entry))
+  }
+}
+
+test "a second of queries doesn't cost many readings of a list that takes seconds" {
+  clock = WorkClock { per_read: 100ms, per_visit: 50ms }
+  sweep_idle_files(20, clock)
+  expect clock.time_reading() < 3s
+}
