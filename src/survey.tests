@@ -144,3 +144,19 @@ test "a second of queries doesn't cost many readings of a list that takes second
   sweep_idle_files(20, clock)
   expect clock.time_reading() < 3s
 }
+
+type Small = Int where 1 <= it <= 40
+
+test "the leases are read again as often as they can be, without outweighing the visits" (
+  files: Small,
+  read_ms: Small,
+  visit_ms: Small,
+) {
+  clock = WorkClock { per_read: read_ms * 1ms, per_visit: visit_ms * 1ms }
+  sweep_idle_files(files, clock)
+
+  readings = Disk.open.calls.size
+  one_reading = clock.time_reading() / readings
+  expect clock.time_reading() - one_reading <= clock.time_visiting()
+  expect clock.time_visiting() / readings <= max(100ms, one_reading) + clock.per_visit
+}
