@@ -55,7 +55,8 @@ were skipped or found other locks that could have hidden it. `--sweeps N` and `-
 - Opening a file breaks a write lease, such as a Samba oplock, so a file that /proc/locks shows as
   leased is skipped. A lease can still be broken if it's missing from that list: one held from outside
   the survey's container, or one granted since the list was read. A reading is used for up to a tenth
-  of a second after it ends. The kernel can also drop lines from the list while it changes, so
+  of a second after it ends, or for as long as it took if that's longer.
+  The kernel can also drop lines from the list while it changes, so
   that's read up to 24 times.
 - No writer is refused a lock or queued behind one, but the kernel handles one lock call on a file
   at a time, and a query is such a call. It searches all the file's locks, so a sweep takes about

@@ -5,12 +5,13 @@ import io
 pub data UnknownFormat {}
 
 // Reading the list briefly holds up every lock call on the machine, so it isn't read for each file.
-// But one sweep can take seconds, and a lease may be granted meanwhile.
-const max_age = 100ms
+// But one sweep can take seconds, and a lease may be granted meanwhile. So a reading is used for
+// this long, or for as long as it took if that's longer, lest a sweep do little else but read.
+const min_lifetime = 100ms
 
 // Only inode numbers are compared, since on btrfs and overlays the device that's listed differs
 // from the one that stat gives. At worst, that skips a file for a lease on another disk.
-pub type Leases { pub readonly inodes: Set<u64>, read_at: MonotonicTime }
+pub type Leases { pub readonly inodes: Set<u64>, expires: MonotonicTime }
 
 // The kernel lists a bufferful at once, and resumes by counting locks. So if some are released
 // between two reads, it skips as many there, and may even seem to be at the end. Nothing shows that
@@ -28,6 +29,7 @@ const break_range = 8192
 const chunk_size = 65_536
 
 pub fn Leases.read() -> Leases {
+  started = Clock.monotonic()
   file = io.open("/proc/locks")
   make_room_for_queues(file)
 
@@ -39,7 +41,8 @@ pub fn Leases.read() -> Leases {
     if pass >= min_passes and bytes_read >= enough_bytes { break }
   }
 
-  Leases { inodes, read_at: Clock.monotonic() }
+  ended = Clock.monotonic()
+  Leases { inodes, expires: ended + max(min_lifetime, ended - started) }
 }
 
 // A lock is listed with all its waiters. If they overflow the kernel's buffer, every pass breaks
@@ -57,7 +60,7 @@ fn read_listing(file: io.File, first_chunk_size: Size) -> Text {
   }
 }
 
-pub fn Leases.is_stale(self) -> Bool { Clock.monotonic() - @read_at > max_age }
+pub fn Leases.is_stale(self) -> Bool { Clock.monotonic() > @expires }
 
 // A line looks like "1: LEASE  ACTIVE    WRITE 2215 fe:00:9978008 0 EOF".
 fn leased_inodes(listing: Str) -> Set<u64> {

@@ -128,7 +128,9 @@ fn WorkClock.time_visiting(self) -> Duration { @per_visit * Kernel.opened.size }
 WorkClock is Clock {
   forward now, monotonic_micros
 
-  fn monotonic(self) -> MonotonicTime { Clock.monotonic() + @time_reading() + @time_visiting() }
+  fn monotonic(self) -> MonotonicTime {
+    MonotonicTime.distant_past() + @time_reading() + @time_visiting()
+  }
 }
 
 fn sweep_idle_files(count: Size, clock: WorkClock) {
