@@ -97,6 +97,29 @@ def check_steady_record_while_its_lock_shrinks():
         assert len(queries) > moment and f"{STEADY}9\n" in report, report
 
 
+def check_steady_record_while_its_lock_moves():
+    """Record 2 is never free, since one of its ends is locked before the other is released."""
+    for moment in range(6):
+        queries = []
+
+        def on_call(call):
+            if call.is_query():
+                if len(queries) == moment:
+                    shop.lock(file, WRITE, 19, 1)
+                    shop.lock(file, UNLOCK, 10, 1)
+                queries.append(call)
+
+        shop.create(("orders.dat", 0, 10, 4))
+        with (
+            shop.holder("orders.dat", [(WRITE, 30, 10)]),
+            shop.holder("orders.dat", [(WRITE, 0, 10)]),
+            open("shop/orders.dat", "r+b") as file,
+        ):
+            shop.lock(file, WRITE, 10, 1)
+            report = watcher.survey(on_call)
+        assert len(queries) > moment and f"{STEADY}1-2, 4\n" in report, report
+
+
 def check_lease_granted_at_the_last_moment():
     """It's too late to spare this lease, but the survey mustn't wait for it or give the all-clear."""
     shop.create(("orders.dat", 100, 10, 20))
@@ -113,4 +136,5 @@ check_retaken_lock_is_not_called_continuous()
 check_lock_that_changes_mode()
 check_lock_that_merges_with_its_neighbor()
 check_steady_record_while_its_lock_shrinks()
+check_steady_record_while_its_lock_moves()
 check_lease_granted_at_the_last_moment()
