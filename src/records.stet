@@ -14,6 +14,11 @@ pub spec fn Layout.record_overlaps(self, index: Int, bytes: Span) -> Bool {
   index >= 0 and @start_of(index) <= bytes.last and bytes.first < @start_of(index + 1)
 }
 
+// The last possible record is cut short by the largest offset.
+pub spec fn Layout.record_is_within(self, index: Int, bytes: Span) -> Bool {
+  bytes.first <= @start_of(index) and min(@start_of(index + 1) - 1, Int.max_value()) <= bytes.last
+}
+
 pub spec fn Layout.straddles(self, bytes: Span) -> Bool {
   any index: Int {
     @record_overlaps(index, bytes) and @record_overlaps(index + 1, bytes)

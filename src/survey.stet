@@ -95,8 +95,8 @@ fn unlisted_files(folder: Path, entries: [Entry]) -> List<Text> {
 // Returns one outcome for each entry.
 fn sweep_folder(folder: Path, access: grants.Readable, entries: [Entry]) -> List<Outcome> {
   // Each file is visited once, in order, and gets the outcome of its own visit.
-  claim before visit(path, _, name, _) {
-    path == folder and entries.get(visit.calls.size)?.name == name
+  claim before visit(path, _, visited, _) {
+    path == folder and entries.get(visit.calls.size) == visited
   }
 
   claim if succeeds {
@@ -120,15 +120,15 @@ fn sweep_folder(folder: Path, access: grants.Readable, entries: [Entry]) -> List
   var leased = Leases.read(), outcomes = List<Outcome>()
   for entry in entries {
     if leased.is_stale() { leased = Leases.read() }
-    outcomes.push(visit(folder, access, entry.name, leased.inodes))
+    outcomes.push(visit(folder, access, entry, leased.inodes))
   }
 
   outcomes
 }
 
 // These claims see only this visit's queries, so an answer for another file or sweep won't do.
-fn visit(folder: Path, access: grants.Readable, name: Str, leased: Set<u64>) -> Outcome {
-  claim before Kernel.open(_, opened) { opened == name }
+fn visit(folder: Path, access: grants.Readable, entry: Entry, leased: Set<u64>) -> Outcome {
+  claim before Kernel.open(_, opened) { opened == entry.name }
   claim before Kernel.find_lock(file, _) {
     any Kernel.open returned opened { identical(file, opened) }
   }
@@ -136,13 +136,14 @@ fn visit(folder: Path, access: grants.Readable, name: Str, leased: Set<u64>) -> 
   claim if result is :swept(findings) {
     sweep.are_the_answers(findings.locks)
       and sweep.account_for_every_byte(findings.locks)
+      and sweep.account_for_every_record(findings.locks, entry.layout)
       and last Kernel.size returned size
       and size == findings.file_size
   }
 
   claim (result is :skipped(_)) == met_obstacle(leased)
 
-  Outcome.swept(sweep_file(folder, access, name, leased)) catch e {
+  Outcome.swept(sweep_file(folder, access, entry, leased)) catch e {
     :skipped(match e {
       Obstacle(obstacle) => obstacle
       sweep.StrayAnswer(_) => :stray_answer
@@ -166,22 +167,23 @@ spec fn met_obstacle(leased: Set<u64>) -> Bool {
 }
 
 // The file is open only for this one sweep, since nobody can get a write lease on it meanwhile.
-fn sweep_file(folder: Path, access: grants.Readable, name: Str, leased: Set<u64>) -> Findings {
+fn sweep_file(folder: Path, access: grants.Readable, entry: Entry, leased: Set<u64>) -> Findings {
   claim if succeeds {
     sweep.are_the_answers(result.locks) and sweep.account_for_every_byte(result.locks)
   }
 
+  claim if succeeds { sweep.account_for_every_record(result.locks, entry.layout) }
   claim if succeeds { Kernel.find_lock never failed }
-  claim before io.stat(path) { path == path_of(folder, name) }
+  claim before io.stat(path) { path == path_of(folder, entry.name) }
   claim before Kernel.open(_, _) { was_found_safe_to_open(leased) }
 
-  stat = io.stat(path_of(folder, name)) else fail Obstacle.missing
+  stat = io.stat(path_of(folder, entry.name)) else fail Obstacle.missing
 
   // Merely opening a pipe or a device can affect whoever is using it.
   if stat.kind is not :file { fail Obstacle.not_a_file }
   if leased.has(u64.wrap(stat.inode)) { fail Obstacle.leased }
 
-  file = DataFile.open(access, name)
+  file = DataFile.open(access, entry.name)
   locks = sweep.find_locks(file)
   Findings { file_size: file.size(), locks }
 }

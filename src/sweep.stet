@@ -1,5 +1,6 @@
 // Maps a file's locks, by queries that each reveal only one.
 import ./kernel { DataFile, Kernel, Lock }
+import ./records { Layout }
 import ./spans { Position, Span }
 
 // The file system answered with a lock outside the range that was asked about.
@@ -24,6 +25,21 @@ pub spec fn are_the_answers(locks: Set<Lock>) -> Bool {
 pub spec fn account_for_every_byte(locks: Set<Lock>) -> Bool {
   every byte: Position {
     was_found_free(byte) or any lock in locks { lock.bytes.has(byte) }
+  }
+}
+
+// A record counts as free only if one query found all of it so. Between two queries, a lock could
+// move from one part of it to the other.
+spec fn account_for_record(locks: Set<Lock>, layout: Layout, index: Int) -> Bool {
+  (any lock in locks { layout.record_overlaps(index, lock.bytes) })
+    or any Kernel.find_lock(_, asked) returned answer {
+      answer is none and layout.record_is_within(index, asked)
+    }
+}
+
+pub spec fn account_for_every_record(locks: Set<Lock>, layout: Layout) -> Bool {
+  every index: Int {
+    if layout.record_overlaps(index, spans.everything) { account_for_record(locks, layout, index) }
   }
 }
 
