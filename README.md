@@ -70,7 +70,8 @@ Proved, for any answers that the kernel gives, of a run that doesn't crash:
 - Each sweep visits each listed file once, by its own name, and the outcome is recorded for that
   file and that sweep.
 - A finished visit has exactly the locks that its own queries revealed. Each byte is in one of them,
-  or in a range that one of those queries found free.
+  or in a range that one of those queries found free. A record that none of them overlaps was found
+  wholly free by a single query.
 - A visit is recorded as skipped if and only if the file is missing, leased or not a regular file,
   a call on it failed, or an answer lay outside the range that was asked about.
 - Comparing the sweeps neither adds nor loses a lock. A lock is persistent if and only if every sweep

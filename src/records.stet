@@ -38,6 +38,18 @@ pub fn Layout.records_of(self, bytes: Span) -> Span? {
   }
 }
 
+// Returns the start of the record that this byte is in. A byte of the header is returned as it is.
+pub fn Layout.round_down(self, byte: Position) -> Position {
+  claim result <= byte
+  claim every index: Int {
+    if @record_overlaps(index, Span { first: result, last: byte }) {
+      @start_of(index) == result and byte < @start_of(index + 1)
+    }
+  }
+
+  if byte < @header_size { byte } else { byte - (byte - @header_size) % @record_size }
+}
+
 // Where a range of bytes lies in a file.
 pub data Placement {
   records: Span?,

@@ -184,7 +184,7 @@ fn sweep_file(folder: Path, access: grants.Readable, entry: Entry, leased: Set<u
   if leased.has(u64.wrap(stat.inode)) { fail Obstacle.leased }
 
   file = DataFile.open(access, entry.name)
-  locks = sweep.find_locks(file)
+  locks = sweep.find_locks(file, entry.layout)
   Findings { file_size: file.size(), locks }
 }
 

@@ -52,9 +52,10 @@ pub spec fn has_query_failed() -> Bool {
 
 // Asks about the whole file, and then about the gaps on both sides of each lock that's revealed.
 // A read lock that lies wholly under other read locks may never be the answer to any query.
-pub fn find_locks(file: DataFile) -> Set<Lock> {
+pub fn find_locks(file: DataFile, layout: Layout) -> Set<Lock> {
   claim if succeeds { are_the_answers(result) }
   claim if succeeds { account_for_every_byte(result) }
+  claim if succeeds { account_for_every_record(result, layout) }
   claim fails == has_query_failed()
 
   var locks = Set<Lock>(), gaps: List<Span> = [spans.everything]
@@ -66,27 +67,48 @@ pub fn find_locks(file: DataFile) -> Set<Lock> {
         or (any left in gaps { left.has(byte) })
     }
 
+    invariant every index: Int {
+      if layout.record_overlaps(index, spans.everything) {
+        account_for_record(locks, layout, index)
+          or any left in gaps { layout.record_is_within(index, left) }
+      }
+    }
+
     lock = file.find_lock(gap) else continue
     if not lock.bytes.overlaps(gap) { fail StrayAnswer {} }
     locks.add(lock)
-    gaps.append(gaps_around(lock.bytes, gap))
+    gaps.append(gaps_around(lock.bytes, gap, layout))
   }
 
   locks
 }
 
-// Returns what's left of `gap`, lowest first, and cut at its middle. The sweep takes the highest
+// Returns what's left of `gap`, lowest first, and cut near its middle. The sweep takes the highest
 // piece first, so that it gets ahead of a program that's locking one new record after another.
 // Without the cut, it could follow that program forever.
-fn gaps_around(locked: Span, gap: Span) -> List<Span> {
+fn gaps_around(locked: Span, gap: Span, layout: Layout) -> List<Span> {
   require locked.overlaps(gap)
   claim every byte: Int {
     (any piece in result { piece.has(byte) }) == (gap.has(byte) and not locked.has(byte))
   }
 
-  if gap.first == gap.last { return [] }
-  middle = gap.first + (gap.last - gap.first) / 2
-  lower = Span { first: gap.first, last: middle }
-  upper = Span { first: middle + 1, last: gap.last }
+  claim every index: Position {
+    if layout.record_is_within(index, gap)
+        and not layout.record_overlaps(index, locked)
+        and layout.record_overlaps(index, gap) {
+      any piece in result { layout.record_is_within(index, piece) }
+    }
+  }
+
+  cut = cut_near(gap.last - (gap.last - gap.first) / 2, locked, layout)
+  if cut <= gap.first { return gap.without(locked) }
+  lower = Span { first: gap.first, last: cut - 1 }
+  upper = Span { first: cut, last: gap.last }
   lower.without(locked) + upper.without(locked)
+}
+
+// Returns the first byte above the cut. Only a record that's known to be locked is cut in two.
+fn cut_near(middle: Position, locked: Span, layout: Layout) -> Position {
+  start = layout.round_down(middle)
+  if locked.overlaps(Span { first: start, last: middle }) { middle } else { start }
 }

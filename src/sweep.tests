@@ -11,20 +11,23 @@ fn open_with(locks: [Lock]) -> DataFile {
   DataFile.open(grants.readable("shop"), "parts.dat")
 }
 
+// Its records are single bytes, a few bytes, or larger than any real file.
+fn each_layout() -> Layout { Layout { header_size: 3, record_size: each(1, 7, 1 << 50) } }
+
 test "a file with no locks takes one query" {
-  expect find_locks(open_with([])).is_empty()
+  expect find_locks(open_with([]), each_layout()).is_empty()
   expect Kernel.find_lock.calls.size == 1
 }
 
 test "locks are found on both sides of the first answer, out to the largest offset" {
   largest = Int.max_value()
   locks = [writer(50, 59), reader(0, 0), writer(largest, largest), reader(60, largest - 1)]
-  expect find_locks(open_with(locks)) == Set.of(locks)
+  expect find_locks(open_with(locks), each_layout()) == Set.of(locks)
 }
 
 test "a wide read lock that's met on both sides of another is listed once, and whole" {
   locks = [reader(10, 19, 1), reader(0, 99, 2)]
-  expect find_locks(open_with(locks)) == Set.of(locks)
+  expect find_locks(open_with(locks), each_layout()) == Set.of(locks)
 }
 
 type Small = Int where 0 <= it <= 20
@@ -40,13 +43,13 @@ test "it finds just what a query for each byte would" (ranges: List<(Small, Smal
     }
   }
 
-  expect find_locks(open_with(locks)) == visible
+  expect find_locks(open_with(locks), each_layout()) == visible
 }
 
 test "separate locks take at most three queries each" {
   var locks = List.filled_by(300, index => writer(index * 10, index * 10 + 4))
   if each(false, true) { locks.reverse() }
-  expect find_locks(open_with(locks)) == Set.of(locks)
+  expect find_locks(open_with(locks), each_layout()) == Set.of(locks)
   expect Kernel.find_lock.calls.size <= 3 * 300 + 1
 }
 
@@ -65,11 +68,11 @@ Appender is Kernel {
 
 test "a sweep doesn't follow a program that keeps appending" {
   file = open_with([])
-  with Kernel = Appender {} { expect 1 <= find_locks(file).size <= 64 }
+  with Kernel = Appender {} { expect 1 <= find_locks(file, each_layout()).size <= 64 }
 }
 
 test "an answer outside the range that was asked about fails the sweep" {
   file = open_with([])
   for _ in 0..2 { Kernel.find_lock.answer_next(writer(0, 9)) }
-  expect find_locks(file) fails StrayAnswer {}
+  expect find_locks(file, each_layout()) fails StrayAnswer {}
 }
