@@ -68,3 +68,12 @@ test "a record is locked in every sweep even if no one lock is" {
   outcomes.push(:skipped(:leased))
   expect locked_in_every_sweep(layout, outcomes).runs.is_empty()
 }
+
+// This is a day, at one sweep a second. Comparing each sweep's lock with each other sweep would go
+// over a test's limit.
+const long_survey = 86_400
+
+test "a long survey of passing locks is judged quickly" {
+  outcomes = List.filled_by(long_survey, sweep => survey.found([writer(sweep, sweep)]))
+  expect histories(outcomes).count(each => each.verdict is :passing) == long_survey - 1
+}
