@@ -73,7 +73,28 @@ test "a record is locked in every sweep even if no one lock is" {
 // over a test's limit.
 const long_survey = 86_400
 
-test "a long survey of passing locks is judged quickly" {
-  outcomes = List.filled_by(long_survey, sweep => survey.found([writer(sweep, sweep)]))
-  expect histories(outcomes).count(each => each.verdict is :passing) == long_survey - 1
+type Shift = passing | hidden | growing | half_skipped | many_holders
+
+fn Shift.outcome(self, sweep: Size) -> Outcome {
+  match self {
+    :passing => survey.found([writer(sweep, sweep)])
+    :hidden => survey.found([reader(sweep, sweep, 1), reader(0, long_survey, 2)])
+    :growing => survey.found([writer(0, sweep)])
+    :half_skipped if sweep < long_survey / 2 => :skipped(:leased)
+    :half_skipped => survey.found([writer(sweep, sweep)])
+    :many_holders => survey.found([writer(0, 9, sweep + 1)])
+  }
+}
+
+test "a long survey is judged quickly, whatever its locks do" {
+  (shift, verdict, count) = each(
+    (Shift.hidden, Verdict.unclear, long_survey),
+    (Shift.passing, Verdict.passing, long_survey - 1),
+    (Shift.growing, Verdict.new, long_survey - 1),
+    (Shift.half_skipped, Verdict.passing, long_survey / 2 - 1),
+    (Shift.many_holders, Verdict.passing, long_survey - 1),
+  )
+
+  outcomes = List.filled_by(long_survey, sweep => shift.outcome(sweep))
+  expect histories(outcomes).count(seen => seen.verdict == verdict) == count
 }
