@@ -52,17 +52,21 @@ spec fn found_gone(outcome: Outcome, lock: Lock) -> Bool {
     and any byte in lock.bytes.first..=lock.bytes.last { not masks(outcome, lock, byte) }
 }
 
-// Among the first `count` sweeps, a passing lock was seen and later found gone, and a new one was
-// found gone only before it was seen.
-spec fn is_fair(verdict: Verdict, lock: Lock, outcomes: [Outcome], count: Int) -> Bool {
-  require count <= outcomes.size
+// These two leave out the sweeps before `from`.
+spec fn was_ever_gone(lock: Lock, outcomes: [Outcome], from: Size) -> Bool {
+  any index in from..outcomes.size { found_gone(outcomes[index], lock) }
+}
 
-  was_ever_gone = any index in 0..count { found_gone(outcomes[index], lock) }
-  went_away = any later in 0..count {
-    found_gone(outcomes[later], lock) and any earlier in 0..later { outcomes[earlier].saw(lock) }
+spec fn went_away(lock: Lock, outcomes: [Outcome], from: Size) -> Bool {
+  any index in from..outcomes.size {
+    outcomes[index].saw(lock) and was_ever_gone(lock, outcomes, index + 1)
   }
+}
 
-  (verdict is :passing) == went_away and (verdict is :new) == (was_ever_gone and not went_away)
+// A passing lock was seen and later found gone. A new one was found gone only before it was seen.
+spec fn is_fair(verdict: Verdict, lock: Lock, outcomes: [Outcome]) -> Bool {
+  (verdict is :passing) == went_away(lock, outcomes, 0)
+    and (verdict is :new) == (was_ever_gone(lock, outcomes, 0) and not went_away(lock, outcomes, 0))
 }
 
 // Returns one History for each lock that any sweep saw.
@@ -89,15 +93,15 @@ pub fn histories(outcomes: [Outcome]) -> List<History> {
     if each.verdict is :passing | :new { was_missed(each.lock, outcomes) }
   }
 
-  claim every each in result { is_fair(each.verdict, each.lock, outcomes, outcomes.size) }
+  claim every each in result { is_fair(each.verdict, each.lock, outcomes) }
   claim every each in result { is_latest_size(each.file_size, each.sightings, outcomes) }
 
-  covers = outcomes.map(outcome => cover_of(outcome))
+  absences = absences_in(outcomes)
   trails(outcomes).map((lock, trail) => History {
     lock,
     sightings: trail.sightings,
     file_size: trail.file_size,
-    verdict: judge(lock, outcomes, covers),
+    verdict: judge(lock, outcomes, absences),
   })
 }
 
@@ -150,29 +154,58 @@ fn trails(outcomes: [Outcome]) -> Map<Lock, Trail> {
   by_lock
 }
 
-fn judge(lock: Lock, outcomes: [Outcome], covers: [Cover]) -> Verdict {
-  require covers.size == outcomes.size
-  proved require every index, outcome in outcomes { covers[index].is_of(outcome) }
-  claim is_fair(result, lock, outcomes, outcomes.size)
+// `passing` has the locks that were seen and later found gone. `common` has what was covered in
+// every sweep that finished, and is none if none did.
+data Absences { passing: Set<Lock>, common: Cover? }
+
+fn Absences.was_gone(self, lock: Lock) -> Bool {
+  @common is some(cover) and not cover.could_hide(lock)
+}
+
+spec fn Absences.are_of(self, outcomes: [Outcome], from: Size) -> Bool {
+  (every lock: Lock { @was_gone(lock) == was_ever_gone(lock, outcomes, from) })
+    and every lock: Lock { @passing.has(lock) == went_away(lock, outcomes, from) }
+}
+
+// Goes back from the last sweep, so that a lock is compared with all the later ones at once.
+fn absences_in(outcomes: [Outcome]) -> Absences {
+  claim result.are_of(outcomes, 0)
+
+  var absences = Absences { passing: Set(), common: none }
+  for at, outcome in reverse outcomes {
+    invariant absences.are_of(outcomes, at)
+
+    absences.add_earlier(outcome)
+  }
+
+  absences
+}
+
+fn Absences.add_earlier(edit self, outcome: Outcome) {
+  claim every lock: Lock {
+    @was_gone(lock) == ((old self).was_gone(lock) or found_gone(outcome, lock))
+  }
+
+  claim every lock: Lock {
+    @passing.has(lock)
+      == ((old @passing).has(lock) or (outcome.saw(lock) and (old self).was_gone(lock)))
+  }
+
+  :swept(findings) = outcome else return
+  @passing.add_all(findings.locks.filter(lock => @was_gone(lock)))
+  cover = cover_of(outcome)
+  @common = if @common is some(later) { cover.intersection(later) } else { cover }
+}
+
+fn judge(lock: Lock, outcomes: [Outcome], absences: Absences) -> Verdict {
+  proved require absences.are_of(outcomes, 0)
+  claim is_fair(result, lock, outcomes)
   claim (result is :persistent) == every outcome in outcomes { outcome.saw(lock) }
   claim if result is :passing | :new { was_missed(lock, outcomes) }
 
-  var verdict = Verdict.persistent, was_seen = false
-  for index, outcome in outcomes {
-    invariant was_seen == any earlier in 0..index { outcomes[earlier].saw(lock) }
-
-    if outcome.saw(lock) {
-      was_seen = true
-    } else if outcome is :skipped(_) or covers[index].could_hide(lock) {
-      if verdict is :persistent { verdict = :unclear }
-    } else if was_seen {
-      return :passing
-    } else {
-      verdict = :new
-    }
-  }
-
-  verdict
+  if absences.passing.has(lock) { return :passing }
+  if absences.was_gone(lock) { return :new }
+  if outcomes.all(outcome => outcome.saw(lock)) { :persistent } else { :unclear }
 }
 
 pub spec fn found_locked(outcome: Outcome, layout: Layout, record: Int) -> Bool {
@@ -254,4 +287,26 @@ fn Cover.could_hide(self, lock: Lock) -> Bool {
   claim result == every byte in lock.bytes.first..=lock.bytes.last { @has(lock, byte) }
 
   @by_group.get(group_of(lock)) is some(bytes) and bytes.covers(lock.bytes)
+}
+
+fn Cover.intersection(self, other: Cover) -> Cover {
+  claim every lock: Lock {
+    every byte: Int {
+      result.has(lock, byte) == (@has(lock, byte) and other.has(lock, byte))
+    }
+  }
+
+  var by_group = Map<Group, SpanSet>()
+  for group, mine in @by_group {
+    invariant every lock: Lock {
+      every byte: Int {
+        (by_group.get(group_of(lock)) is some(bytes) and bytes.has(byte))
+          == (not _rest.has(group_of(lock)) and @has(lock, byte) and other.has(lock, byte))
+      }
+    }
+
+    if other.by_group.get(group) is some(theirs) { by_group[group] = mine.intersection(theirs) }
+  }
+
+  Cover { by_group }
 }
