@@ -64,6 +64,17 @@ def check_thousands_of_locks():
     assert [int(row[0]) for row in shop.rows(report)] == list(range(1, 4000, 2))
 
 
+def check_names_that_need_escapes():
+    """Stet escapes the bytes of a name that aren't UTF-8, and its own escape characters."""
+    name = "caf\u00e9\U0010ffe9.dat"
+    shop.create((name, 0, 10, 5))
+    with shop.holder(name, [(WRITE, 20, 10)]):
+        for folder in (b"caf\xe9", bytes(range(0x80, 0x100)), "\U0010fee9".encode()):
+            os.rename(b"shop", folder)
+            assert [row[0] for row in shop.rows(shop.survey(folder=folder))] == ["3"], folder
+            os.rename(folder, b"shop")
+
+
 def check_lost_output():
     shop.create(("idle.dat", 0, 1, 0))
     with open("/dev/full", "w") as full:
@@ -76,4 +87,5 @@ check_each_kind_of_lock()
 check_largest_offsets()
 check_lock_inside_last_possible_record()
 check_thousands_of_locks()
+check_names_that_need_escapes()
 check_lost_output()

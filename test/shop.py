@@ -49,10 +49,10 @@ def holder(name, locks, command=fcntl.F_SETLK):
         process.join()
 
 
-def survey(sweeps=2, exit_code=0, wrapper=(), stdin=None, stderr=""):
+def survey(sweeps=2, exit_code=0, wrapper=(), stdin=None, stderr="", folder="shop"):
     """Returns the report. `stderr` is a pattern for all of standard error."""
     options = ["--sweeps", str(sweeps), "--pause", "0s"]
-    command = [*wrapper, os.environ["PROGRAM"], *options, "shop", "layouts.csv"]
+    command = [*wrapper, os.environ["PROGRAM"], *options, folder, "layouts.csv"]
     result = subprocess.run(command, stdin=stdin, capture_output=True, text=True, timeout=240)
     assert result.returncode == exit_code and re.fullmatch(stderr, result.stderr), result
     return result.stdout
