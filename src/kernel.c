@@ -1,6 +1,7 @@
 // The C side of kernel.stet.
 #include <errno.h>
 #include <fcntl.h>
+#include <limits.h>
 #include <stdlib.h>
 #include <string.h>
 #include <sys/stat.h>
@@ -15,12 +16,31 @@ struct DataFile {
 
 static StetOutcome fail_with_errno(int number) { return stet_fail("%s", strerror(number)); }
 
+// Stet's text has U+10FE00 + b for each byte b of a path that isn't UTF-8. This undoes that, as
+// system.encode_file_name would. It's done here, since the Stet code can't see a grant's path.
+static bool encode_path(Text text, char path[PATH_MAX]) {
+  const unsigned char *rest = (const unsigned char *)text.data;
+  for (size_t size = 0; size < PATH_MAX; size++) {
+    bool is_escape = rest[0] == 0xf4 && rest[1] == 0x8f && (rest[2] == 0xba || rest[2] == 0xbb);
+    path[size] = is_escape ? (rest[2] & 0x03) << 6 | (rest[3] & 0x3f) : rest[0];
+    if (rest[0] == 0) return true;
+    rest += is_escape ? 4 : 1;
+  }
+
+  return false;
+}
+
 static StetOutcome kernel_DataFile_open(Text folder, Text name, StetOutcome ok(DataFile *result)) {
   if (strlen(name.data) != name.size) return fail_with_errno(EINVAL);
 
-  int parent = open(folder.data, O_PATH | O_DIRECTORY | O_CLOEXEC);
+  char folder_path[PATH_MAX], file_name[PATH_MAX];
+  if (!encode_path(folder, folder_path) || !encode_path(name, file_name)) {
+    return fail_with_errno(ENAMETOOLONG);
+  }
+
+  int parent = open(folder_path, O_PATH | O_DIRECTORY | O_CLOEXEC);
   if (parent < 0) return fail_with_errno(errno);
-  int descriptor = openat(parent, name.data, O_RDONLY | O_NONBLOCK | O_NOCTTY | O_CLOEXEC);
+  int descriptor = openat(parent, file_name, O_RDONLY | O_NONBLOCK | O_NOCTTY | O_CLOEXEC);
   int open_error = errno;
   close(parent);
   if (descriptor < 0) return fail_with_errno(open_error);
