@@ -141,6 +141,8 @@ fn visit(folder: Path, access: grants.Readable, entry: Entry, leased: Set<u64>) 
       and size == findings.file_size
   }
 
+  // No file is skipped without being looked for.
+  claim io.stat.calls.size == 1
   claim (result is :skipped(_)) == met_obstacle(leased)
 
   Outcome.swept(sweep_file(folder, access, entry, leased)) catch e {
