@@ -7,6 +7,16 @@
   overlaps two or more records, and says separately if a lock starts or ends inside a record.
 - How long must a lock last to be persistent? The survey calls it so if every sweep saw it, and
   leaves the number of sweeps and the pause between them to the user.
+- Is the remaining risk to leases acceptable? Linux has no query without an open, and no sure list of
+  leases, so rule 1 has the exceptions in README.md. Beside a program that took a lease every 10 ms,
+  300 sweeps broke 7. The sure cure is to turn off oplocks for the folder.
+- If the shop uses no leases, should there be an option not to read /proc/locks? That reading is what
+  slows writers on a machine with tens of thousands of locks.
+- Do any programs use whole-file `flock` locks? Such a file gets "No locks seen." /proc/locks would
+  show them, and also the readers that another reader hides, but no query does.
+- Should the report say when a file was replaced between sweeps? It follows the name and says nothing,
+  so a lock that's still held on the old file is called passing.
+- Should Ctrl-C print a report of the sweeps so far? It prints nothing.
 
 ## Rules that must always hold
 1. The survey never takes a lock, and never makes a writer wait.
@@ -28,7 +38,8 @@
 - Files are reported in the table's order. A file's locks are ordered by status (persistent,
   unclear, new, passing), and then by offset.
 - A name in the table is of a file directly in the folder. It may be a link, but one that leads out
-  of the folder is reported as not surveyed.
+  of the folder, even by `..` and back in, is reported as not surveyed.
+- If the folder itself is replaced during a survey, the later sweeps skip its files.
 - A table that lists no file, or a file twice, is refused. Extra columns are ignored.
 - Files that are in the folder but not in the table are named, and don't affect the exit code.
 - If a query fails, all that its sweep found in that file is dropped, and the next sweep tries again.

@@ -52,16 +52,24 @@ were skipped or found other locks that could have hidden it. `--sweeps N` and `-
 - A lock that comes and goes between sweeps isn't seen, and nor is a whole-file `flock` lock.
 - The kernel may never reveal a read lock that lies wholly under other read locks. Its records are
   still shown as locked, but its holder isn't named.
-- Opening a file breaks a write lease, such as a Samba oplock, so a file that /proc/locks shows as
-  leased is skipped. A lease can still be broken if it's missing from that list: one held from outside
-  the survey's container, or one granted since the list was read. A reading is used for up to a tenth
-  of a second after it ends, or for as long as it took if that's longer.
-  The kernel can also drop lines from the list while it changes, so
-  that's read up to 24 times.
-- No writer is refused a lock or queued behind one, but the kernel handles one lock call on a file
-  at a time, and a query is such a call. It searches all the file's locks, so a sweep takes about
-  40 ms for 1,000 locks on one file, and 4 s for 10,000. Reading a page of /proc/locks likewise
-  holds up other lock calls for an instant.
+- A lock on a file that has been replaced isn't seen, and so may be called passing while it's held.
+- Opening a file breaks a write lease, such as a Samba oplock, so a data file that /proc/locks shows
+  as leased is skipped. A lease can still be broken in these cases:
+  - It's held from outside the survey's container, or it's on the table of layouts.
+  - It was granted since the list was read. A reading is used for a tenth of a second after it ends,
+    or for as long as it took if that's longer.
+  - Its file was renamed into place between the survey's check and its open.
+  - The kernel left it out, as it can while other locks change. The list is read from 3 to 24 times,
+    which makes that unlikely, except beside a lock that dozens of programs are waiting for. There
+    it still happens if the queue just fills the kernel's buffer, at about 75 or 150 waiters, and
+    can with any long queue on a machine that has over 4,000 locks.
+- A program that asks for a write lease is refused it while a sweep has that file open.
+- No writer is refused a record lock or queued behind one, but the kernel handles one lock call on a
+  file at a time, and a query is such a call. It searches all the file's locks, so a sweep takes about
+  40 ms for 1,000 locks on one file, and 4 s for 10,000.
+- Each read of /proc/locks holds up every lock call on the machine. With 10,000 locks, the longest
+  wait that was measured is 6 ms. With 50,000 it's 30 ms, and a sweep spends several seconds reading,
+  during which a program that does nothing but lock runs over ten times slower.
 
 ## What's proved, and what's tested
 
@@ -72,8 +80,8 @@ Proved, for any answers that the kernel gives, of a run that doesn't crash:
 - A finished visit has exactly the locks that its own queries revealed. Each byte is in one of them,
   or in a range that one of those queries found free. A record that none of them overlaps was found
   wholly free by a single query.
-- A visit is recorded as skipped if and only if the file is missing, leased or not a regular file,
-  a call on it failed, or an answer lay outside the range that was asked about.
+- A visit is recorded as skipped if and only if the file is missing, listed as leased or not a
+  regular file, a call on it failed, or an answer lay outside the range that was asked about.
 - Comparing the sweeps neither adds nor loses a lock. A lock is persistent if and only if every sweep
   saw it. It's passing if and only if a sweep found it gone after one saw it, and new if and only if
   it was found gone only before that. A sweep doesn't find it gone if it was skipped, or if all its
@@ -100,10 +108,12 @@ Only tested:
   locks that change between two sweeps or two queries. They check its system calls, while each open,
   query and size call fails in turn. That uses seccomp notifications, and is never skipped.
 - That a sweep ends, even beside a program that keeps locking new records, and the pause between sweeps.
+- That a long survey is judged quickly.
 - The table's layout, the order of its rows, and which sweeps a "NOT SURVEYED" line names. Those are
   compared with a plain model, on generated locks and failures.
 - The mid-record notes, the reasons for a skip, the key to the statuses, and the list of files that
   aren't in the table.
-- Reading the options and the table of layouts, and exit codes 2 and 3.
+- Reading the options and the table of layouts, and that exit codes 2 and 3 are given only for
+  the reasons above.
 
 Checked on every query: the answer is a valid range, and overlaps the one that was asked about.
