@@ -1,19 +1,8 @@
 # Notes
 
 ## Open questions
-- Do the shop's programs number their records from 0 or from 1? The survey calls the first record
-  after the header record 1.
-- Does a lock on several whole records "straddle" them? The survey says so of every lock that
-  overlaps two or more records, and says separately if a lock starts or ends inside a record.
-- How long must a lock last to be persistent? The survey calls it so if every sweep saw it, and
-  leaves the number of sweeps and the pause between them to the user.
-- Is the remaining risk to leases acceptable? Linux has no query without an open, and no sure list of
-  leases, so rule 1 has the exceptions in README.md. Beside a program that took a lease every 10 ms,
-  300 sweeps broke 7. The sure cure is to turn off oplocks for the folder.
-- If the shop uses no leases, should there be an option not to read /proc/locks? That reading is what
-  slows writers on a machine with tens of thousands of locks.
 - Do any programs use whole-file `flock` locks? Such a file gets "No locks seen." /proc/locks would
-  show them, and also the readers that another reader hides, but no query does.
+  show them, but no query does.
 - Should the report say when a file was replaced between sweeps? It follows the name and says nothing,
   so a lock that's still held on the old file is called passing.
 - Should Ctrl-C print a report of the sweeps so far? It prints nothing.
@@ -27,7 +16,13 @@
    between.
 6. A file that couldn't be surveyed is never shown as free of locks.
 
+The owner accepts the exceptions to rule 1 that README.md gives, for leases and for the delay beside
+tens of thousands of locks. They mustn't be widened.
+
 ## Other rules
+- A lock straddles records if it overlaps two or more, even if it covers them whole. Starting or
+  ending inside a record is noted separately.
+- The kernel's list of locks is always read. There's no option to skip it.
 - Two sightings count as one lock if they have the same file name, range, mode and process. All
   unknown holders count as the same process.
 - Each sweep opens a file afresh by its name, so locks on a file that has since been replaced or

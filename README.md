@@ -54,7 +54,8 @@ were skipped or found other locks that could have hidden it. `--sweeps N` and `-
   still shown as locked, but its holder isn't named.
 - A lock on a file that has been replaced isn't seen, and so may be called passing while it's held.
 - Opening a file breaks a write lease, such as a Samba oplock, so a data file that /proc/locks shows
-  as leased is skipped. A lease can still be broken in these cases:
+  as leased is skipped. **Turn oplocks off for the folder,** since a lease can still be broken in
+  these cases:
   - It's held from outside the survey's container, or it's on the table of layouts.
   - It was granted since the list was read. A reading is used for a tenth of a second after it ends,
     or for as long as it took if that's longer.
