@@ -8,6 +8,7 @@ import signal
 import shop
 import watcher
 from shop import READ, UNLOCK, WRITE
+from watcher import survey_with
 
 CAUTION = "A lock that was seen again may have been released in between.\n"
 STEADY = "Records that every sweep found locked: "
@@ -19,19 +20,6 @@ def orders():
     shop.create(("orders.dat", 100, 10, 20))
     with open("shop/orders.dat", "r+b") as file:
         yield lambda mode, record, count=1: shop.lock(file, mode, 90 + 10 * record, 10 * count)
-
-
-def survey_with(*changes, exit_code=0):
-    """Makes a sweep for each change, which happens just before that sweep opens the file."""
-    waiting = list(changes)
-
-    def on_call(call):
-        if call.opens():
-            waiting.pop(0)()
-
-    report = watcher.survey(on_call, sweeps=len(changes), exit_code=exit_code)
-    assert not waiting
-    return report
 
 
 def statuses(report):

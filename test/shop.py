@@ -62,3 +62,9 @@ def rows(report):
     """Returns the cells of each row that describes a lock."""
     lines = [line.strip() for line in report.splitlines() if re.search("  (read|writ)ing  ", line)]
     return [re.split("  +", line) for line in lines]
+
+
+def section(report, name):
+    """Returns the lines under a file's name, with single spaces and no headings."""
+    lines = report.split(f"\n\n{name}\n")[1].split("\n\n")[0].splitlines()
+    return [" ".join(line.split()) for line in lines if not line.startswith("  RECORDS")]

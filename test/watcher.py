@@ -110,6 +110,19 @@ def survey(on_call, **options):
         return report.result()
 
 
+def survey_with(*changes, exit_code=0):
+    """Makes a sweep for each change, which happens just before that sweep opens the file."""
+    waiting = list(changes)
+
+    def on_call(call):
+        if call.opens():
+            waiting.pop(0)()
+
+    report = survey(on_call, sweeps=len(changes), exit_code=exit_code)
+    assert not waiting
+    return report
+
+
 def notifications(listener, is_done):
     """A helper process can outlast the survey by a moment, so this goes on until that ends too."""
     ready = select.poll()

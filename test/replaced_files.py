@@ -1,0 +1,110 @@
+#!/usr/bin/env python3
+"""Checks the report when another file takes a data file's name.
+
+Each change comes at the last moment, after the sweep has checked the name and before it opens it.
+"""
+import contextlib
+import os
+
+import shop
+from shop import UNLOCK, WRITE
+from watcher import survey_with
+
+ORDERS = "shop/orders.dat"
+RECORD_3, RECORD_5 = (256, 64), (384, 64)
+STEADY = "Records that every sweep found locked: 3"
+A = os.getpid()
+
+
+def replaced(sweeps):
+    return f"Replaced before {sweeps}: locks on the file that it replaced can't be seen."
+
+
+def nothing():
+    pass
+
+
+def new_file(path):
+    with open(path, "wb") as file:
+        file.truncate(1408)
+
+
+def replace():
+    new_file("shop/new")
+    os.rename("shop/new", ORDERS)
+
+
+@contextlib.contextmanager
+def holding_record_3():
+    with open(ORDERS, "r+b") as file:
+        shop.lock(file, WRITE, *RECORD_3)
+        yield file
+
+
+def check_lock_left_on_the_old_file():
+    new_file("shop/new")
+    with holding_record_3(), shop.holder("new", [(WRITE, *RECORD_5)]) as b:
+        report = survey_with(nothing, nothing, lambda: os.rename("shop/new", ORDERS), nothing)
+    assert shop.section(report, "orders.dat") == [
+        replaced("sweep 3"),
+        f"3 writing {A} unclear 1-2 256-319",
+        f"5 writing {b} unclear 3-4 384-447",
+    ], report
+    assert "different file" in report.split("\nunclear: ")[1], report
+
+
+def check_lock_released_before_the_replacement():
+    with holding_record_3() as file:
+        report = survey_with(nothing, lambda: shop.lock(file, UNLOCK, *RECORD_3), replace, nothing)
+    assert shop.section(report, "orders.dat") == [
+        replaced("sweep 3"),
+        f"3 writing {A} passing 1 256-319",
+    ], report
+
+
+def check_file_moved_aside_and_back():
+    def move_aside():
+        os.rename(ORDERS, "aside")
+        new_file(ORDERS)
+
+    with holding_record_3():
+        report = survey_with(nothing, move_aside, lambda: os.rename("aside", ORDERS), nothing)
+    assert shop.section(report, "orders.dat") == [
+        replaced("sweeps 2-3"),
+        f"3 writing {A} unclear 1,3-4 256-319",
+    ], report
+
+
+def check_same_record_locked_in_both_files():
+    def replace_and_lock():
+        replace()
+        files.enter_context(holding_record_3())
+
+    with holding_record_3(), contextlib.ExitStack() as files:
+        report = survey_with(nothing, nothing, replace_and_lock, nothing)
+    assert shop.section(report, "orders.dat") == [
+        replaced("sweep 3"),
+        f"3 writing {A} unclear 1-2 256-319",
+        f"3 writing {A} unclear 3-4 256-319",
+        STEADY,
+    ], report
+
+
+def check_file_rewritten_in_place():
+    def rewrite():
+        file.truncate(0)
+        os.pwrite(file.fileno(), b"x" * 1408, 0)
+        os.utime(ORDERS, (0, 0))
+        os.chmod(ORDERS, 0o664)
+
+    with holding_record_3() as file:
+        report = survey_with(nothing, nothing, rewrite, nothing)
+    assert shop.section(report, "orders.dat") == [f"3 writing {A} persistent 1-4 256-319", STEADY], report
+
+
+shop.create(("orders.dat", 128, 64, 20))
+check_lock_left_on_the_old_file()
+check_lock_released_before_the_replacement()
+check_file_moved_aside_and_back()
+check_same_record_locked_in_both_files()
+check_file_rewritten_in_place()
