@@ -1,6 +1,6 @@
 import glue
 import grants
-import ./kernel { DataFile, Kernel, Lock, ProcessId }
+import ./kernel { DataFile, FileId, FileStat, Kernel, Lock, ProcessId }
 import ./spans { Position, Span }
 
 pub fn reader(first: Position, last: Position, process: ProcessId? = 7) -> Lock {
@@ -11,8 +11,15 @@ pub fn writer(first: Position, last: Position, process: ProcessId? = 7) -> Lock 
   Lock { bytes: Span { first, last }, mode: :writing, process }
 }
 
+pub fn file_id(inode: u64) -> FileId { FileId { device: 1, inode, birth_nanos: none } }
+
 // What a file is like from when it's opened until it's closed.
-pub data Visit { size: Position = 1000, locks: List<Lock>, is_refused: Bool = false }
+pub data Visit {
+  inode: u64 = 1,
+  size: Position = 1000,
+  locks: List<Lock>,
+  is_refused: Bool = false,
+}
 
 // Each open begins the next visit. Like Linux, it answers a query with the first lock in its list
 // that overlaps.
@@ -28,8 +35,9 @@ pub FakeKernel is Kernel {
     kernel.fake_file(@opened.size)
   }
 
-  fn size(self, _file: DataFile) -> Position fails glue.LibraryError {
-    @visits[@opened.size - 1].size
+  fn stat(self, _file: DataFile) -> FileStat fails glue.LibraryError {
+    visit = @visits[@opened.size - 1]
+    FileStat { id: file_id(visit.inode), size: visit.size }
   }
 
   fn find_lock(self, _file: DataFile, bytes: Span) -> Lock? fails glue.LibraryError {

@@ -5,6 +5,7 @@
 #include <stdlib.h>
 #include <string.h>
 #include <sys/stat.h>
+#include <sys/sysmacros.h>
 #include <unistd.h>
 #include "stet.h"
 
@@ -56,10 +57,18 @@ static void kernel_free_DataFile(DataFile *self) {
   free(self);
 }
 
-static StetOutcome kernel_DataFile_size(DataFile *self, StetOutcome ok(int64_t result)) {
-  struct stat status;
-  if (fstat(self->descriptor, &status) != 0) return fail_with_errno(errno);
-  return ok(status.st_size);
+static StetOutcome kernel_DataFile_stat(DataFile *self, StetOutcome ok(FileStat result)) {
+  struct statx found;
+  unsigned wanted = STATX_INO | STATX_BTIME | STATX_SIZE;
+  if (statx(self->descriptor, "", AT_EMPTY_PATH, wanted, &found) != 0) return fail_with_errno(errno);
+
+  FileId id = {
+      .device = makedev(found.stx_dev_major, found.stx_dev_minor),
+      .inode = found.stx_ino,
+      .birth_nanos.is_some = (found.stx_mask & STATX_BTIME) != 0,
+      .birth_nanos.value = (uint64_t)found.stx_btime.tv_sec * 1000000000 + found.stx_btime.tv_nsec,
+  };
+  return ok((FileStat){.id = id, .size = found.stx_size});
 }
 
 static StetOutcome kernel_DataFile_find_lock(DataFile *self, Span bytes,

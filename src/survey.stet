@@ -4,7 +4,7 @@ import grants
 import io
 import tasks
 import ./catalog { Entry }
-import ./kernel { DataFile, Kernel, Lock }
+import ./kernel { DataFile, FileId, Kernel, Lock }
 import ./leases { Leases }
 import ./spans { Position }
 import ./sweep
@@ -15,7 +15,7 @@ pub type SweepCount = Int where it >= 2
 pub data Plan { sweeps: SweepCount, pause: Duration }
 
 pub type Obstacle = missing | not_a_file | leased | stray_answer | system_error(Text)
-pub data Findings { file_size: Position, locks: Set<Lock> }
+pub data Findings { file: FileId, file_size: Position, locks: Set<Lock> }
 pub type Outcome = swept(Findings) | skipped(Obstacle)
 
 pub fn Outcome.saw(self, lock: Lock) -> Bool {
@@ -133,12 +133,19 @@ fn visit(folder: Path, access: grants.Readable, entry: Entry, leased: Set<u64>) 
     any Kernel.open returned opened { identical(file, opened) }
   }
 
+  // The name may have passed to another file meanwhile, so it's the open file that's identified.
+  claim Kernel.open.calls.size <= 1
+  claim before Kernel.stat(file) {
+    any Kernel.open returned opened { identical(file, opened) }
+  }
+
   claim if result is :swept(findings) {
     sweep.are_the_answers(findings.locks)
       and sweep.account_for_every_byte(findings.locks)
       and sweep.account_for_every_record(findings.locks, entry.layout)
-      and last Kernel.size returned size
-      and size == findings.file_size
+      and last Kernel.stat returned stat
+      and stat.id == findings.file
+      and stat.size == findings.file_size
   }
 
   // No file is skipped without being looked for.
@@ -165,7 +172,7 @@ spec fn met_obstacle(leased: Set<u64>) -> Bool {
   not was_found_safe_to_open(leased)
     or Kernel.open failed _
     or sweep.has_query_failed()
-    or Kernel.size failed _
+    or Kernel.stat failed _
 }
 
 // The file is open only for this one sweep, since nobody can get a write lease on it meanwhile.
@@ -187,7 +194,8 @@ fn sweep_file(folder: Path, access: grants.Readable, entry: Entry, leased: Set<u
 
   file = DataFile.open(access, entry.name)
   locks = sweep.find_locks(file, entry.layout)
-  Findings { file_size: file.size(), locks }
+  opened = file.stat()
+  Findings { file: opened.id, file_size: opened.size, locks }
 }
 
 fn path_of(folder: Path, name: Str) -> Path { "{folder}/{name}" }

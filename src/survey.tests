@@ -1,6 +1,6 @@
 import clock { FakeClock }
 import system { FakeDisk }
-import ./fake_kernel { FakeKernel, Visit, reader, writer }
+import ./fake_kernel { FakeKernel, Visit, file_id, reader, writer }
 import ./kernel { Kernel }
 import ./records { Layout }
 
@@ -19,21 +19,21 @@ fn outcomes_of(names: [Str]) -> List<List<Outcome>> {
   survey.files.map(file => file.outcomes)
 }
 
-pub fn found(locks: [Lock], file_size: Position = 1000) -> Outcome {
-  :swept(Findings { file_size, locks: Set.of(locks) })
+pub fn found(locks: [Lock], file_size: Position = 1000, inode: u64 = 1) -> Outcome {
+  :swept(Findings { file: file_id(inode), file_size, locks: Set.of(locks) })
 }
 
 test "each sweep visits every file afresh, with one pause between sweeps" {
   Kernel.visits = [
     Visit { locks: [writer(0, 9)] },
     Visit { locks: [] },
-    Visit { locks: [], size: 20 },
+    Visit { locks: [], size: 20, inode: 2 },
     Visit { locks: [reader(5, 6)] },
   ]
 
   start = Clock.now()
   expect outcomes_of(["a", "b"])
-    == [[found([writer(0, 9)]), found([], 20)], [found([]), found([reader(5, 6)])]]
+    == [[found([writer(0, 9)]), found([], 20, inode: 2)], [found([]), found([reader(5, 6)])]]
   expect Kernel.opened == ["a", "b", "a", "b"]
   expect (Clock.now() - start).seconds() == 60
 }
@@ -56,13 +56,13 @@ test "a sweep that fails partway counts as skipped, and the next one tries again
     == [[:skipped(:system_error("No locks available")), found([writer(0, 9)])]]
 }
 
-test "a failed open, a failed size and a stray answer each skip only their own visit" {
+test "a failed open, a failed stat and a stray answer each skip only their own visit" {
   Kernel.visits = List.filled(4, Visit { locks: [writer(0, 9)] })
   error = glue.LibraryError { message: "Input/output error" }
   var obstacle = Obstacle.system_error(error.message)
-  match each("open", "size", "stray") {
+  match each("open", "stat", "stray") {
     "open" => Kernel.open.answer_next(error)
-    "size" => Kernel.size.answer_next(error)
+    "stat" => Kernel.stat.answer_next(error)
     else => {
       for _ in 0..2 { Kernel.find_lock.answer_next(writer(0, 9)) }
       obstacle = :stray_answer

@@ -57,7 +57,7 @@ test "separate locks take at most three queries each" {
 type Appender { next: Position = 0 }
 
 Appender is Kernel {
-  forward open, size
+  forward open, stat
 
   fn find_lock(edit self, _file: DataFile, bytes: Span) -> Lock? fails glue.LibraryError {
     lock = writer(@next, @next + 9)
