@@ -69,6 +69,19 @@ spec fn is_fair(verdict: Verdict, lock: Lock, outcomes: [Outcome]) -> Bool {
     and (verdict is :new) == (was_ever_gone(lock, outcomes, 0) and not went_away(lock, outcomes, 0))
 }
 
+// A sweep saw the lock, and a later one looked at the very same file and didn't.
+spec fn left_its_file(lock: Lock, outcomes: [Outcome]) -> Bool {
+  any earlier in 0..outcomes.size {
+    outcomes[earlier] is :swept(first)
+      and first.locks.has(lock)
+      and any later in earlier + 1..outcomes.size {
+        outcomes[later] is :swept(second)
+          and second.file == first.file
+          and not second.locks.has(lock)
+      }
+  }
+}
+
 // Returns one History for each lock that any sweep saw.
 pub fn histories(outcomes: [Outcome]) -> List<History> {
   claim every outcome in outcomes {
@@ -91,6 +104,10 @@ pub fn histories(outcomes: [Outcome]) -> List<History> {
   // A sweep that couldn't look is never the reason that a lock is dismissed.
   claim every each in result {
     if each.verdict is :passing | :new { was_missed(each.lock, outcomes) }
+  }
+
+  claim every each in result {
+    if each.verdict is :passing { left_its_file(each.lock, outcomes) }
   }
 
   claim every each in result { is_fair(each.verdict, each.lock, outcomes) }
