@@ -1,31 +1,36 @@
 // Compares the sweeps of one file, to separate passing locks from persistent ones. A verdict is
 // only about what the sweeps saw: a lock may have been released and taken again between any two.
-import ./kernel { Lock, ProcessId }
+// A sweep says nothing about the locks on any other file that has had the same name.
+import ./kernel { FileId, Lock, ProcessId }
 import ./records { Layout }
 import ./span_sets { SpanSet }
 import ./spans { Position, Span }
-import ./survey { Outcome }
+import ./survey { FileLock, Outcome }
 
 pub table Verdict | meaning: Str {
   persistent      | "seen in every sweep"
-  unclear         | "missed only by sweeps that were skipped, or where other locks could have hidden it"
+  unclear         | "missed only by sweeps that were skipped or surveyed a different file under that name, or where other locks could have hidden it"
   new             | "appeared during the survey, and no later sweep found it gone"
   passing         | "seen, and then a later sweep found it gone"
 }
 
 // `sightings` has the indexes of the sweeps that saw the lock, and `file_size` is from the last.
-pub data History { lock: Lock, sightings: List<Size>, file_size: Position, verdict: Verdict }
+pub data History { target: FileLock, sightings: List<Size>, file_size: Position, verdict: Verdict }
 
 data Trail { sightings: List<Size>, file_size: Position }
 
-spec fn are_sightings(indexes: [Size], lock: Lock, outcomes: [Outcome]) -> Bool {
+spec fn are_sightings(indexes: [Size], target: FileLock, outcomes: [Outcome]) -> Bool {
   every index: Size {
-    indexes.has(index) == (index < outcomes.size and outcomes[index].saw(lock))
+    indexes.has(index) == (index < outcomes.size and outcomes[index].saw(target))
   }
 }
 
-spec fn was_missed(lock: Lock, outcomes: [Outcome]) -> Bool {
-  any outcome in outcomes { outcome is :swept(_) and not outcome.saw(lock) }
+spec fn surveyed(outcome: Outcome, file: FileId) -> Bool {
+  outcome is :swept(findings) and findings.file == file
+}
+
+spec fn was_missed(target: FileLock, outcomes: [Outcome]) -> Bool {
+  any outcome in outcomes { surveyed(outcome, target.file) and not outcome.saw(target) }
 }
 
 // `size` is the file's in the last sweep that saw the lock.
@@ -45,39 +50,43 @@ spec fn masks(outcome: Outcome, lock: Lock, byte: Int) -> Bool {
     and any other in findings.locks { could_mask(other, lock) and other.bytes.has(byte) }
 }
 
-// The sweep finished, and some byte of the lock was under nothing that could have hidden it.
-spec fn found_gone(outcome: Outcome, lock: Lock) -> Bool {
-  outcome is :swept(_)
-    and not outcome.saw(lock)
-    and any byte in lock.bytes.first..=lock.bytes.last { not masks(outcome, lock, byte) }
+// The sweep surveyed the lock's file, and some of its bytes were under nothing that could hide it.
+spec fn found_gone(outcome: Outcome, target: FileLock) -> Bool {
+  surveyed(outcome, target.file)
+    and not outcome.saw(target)
+    and any byte in target.lock.bytes.first..=target.lock.bytes.last {
+      not masks(outcome, target.lock, byte)
+    }
 }
 
 // These two leave out the sweeps before `from`.
-spec fn was_ever_gone(lock: Lock, outcomes: [Outcome], from: Size) -> Bool {
-  any index in from..outcomes.size { found_gone(outcomes[index], lock) }
+spec fn was_ever_gone(target: FileLock, outcomes: [Outcome], from: Size) -> Bool {
+  any index in from..outcomes.size { found_gone(outcomes[index], target) }
 }
 
-spec fn went_away(lock: Lock, outcomes: [Outcome], from: Size) -> Bool {
+spec fn went_away(target: FileLock, outcomes: [Outcome], from: Size) -> Bool {
   any index in from..outcomes.size {
-    outcomes[index].saw(lock) and was_ever_gone(lock, outcomes, index + 1)
+    outcomes[index].saw(target) and was_ever_gone(target, outcomes, index + 1)
   }
 }
 
 // A passing lock was seen and later found gone. A new one was found gone only before it was seen.
-spec fn is_fair(verdict: Verdict, lock: Lock, outcomes: [Outcome]) -> Bool {
-  (verdict is :passing) == went_away(lock, outcomes, 0)
-    and (verdict is :new) == (was_ever_gone(lock, outcomes, 0) and not went_away(lock, outcomes, 0))
+spec fn is_fair(verdict: Verdict, target: FileLock, outcomes: [Outcome]) -> Bool {
+  (verdict is :passing) == went_away(target, outcomes, 0)
+    and (verdict is :new)
+      == (was_ever_gone(target, outcomes, 0) and not went_away(target, outcomes, 0))
 }
 
 // A sweep saw the lock, and a later one looked at the very same file and didn't.
-spec fn left_its_file(lock: Lock, outcomes: [Outcome]) -> Bool {
+spec fn left_its_file(target: FileLock, outcomes: [Outcome]) -> Bool {
   any earlier in 0..outcomes.size {
     outcomes[earlier] is :swept(first)
-      and first.locks.has(lock)
+      and first.file == target.file
+      and first.locks.has(target.lock)
       and any later in earlier + 1..outcomes.size {
         outcomes[later] is :swept(second)
           and second.file == first.file
-          and not second.locks.has(lock)
+          and not second.locks.has(target.lock)
       }
   }
 }
@@ -85,63 +94,63 @@ spec fn left_its_file(lock: Lock, outcomes: [Outcome]) -> Bool {
 // Returns one History for each lock that any sweep saw.
 pub fn histories(outcomes: [Outcome]) -> List<History> {
   claim every outcome in outcomes {
-    every lock: Lock {
-      if outcome.saw(lock) {
-        any each in result { each.lock == lock }
+    every target: FileLock {
+      if outcome.saw(target) {
+        any each in result { each.target == target }
       }
     }
   }
 
   claim every each in result {
-    any outcome in outcomes { outcome.saw(each.lock) }
+    any outcome in outcomes { outcome.saw(each.target) }
   }
 
-  claim every each in result { are_sightings(each.sightings, each.lock, outcomes) }
+  claim every each in result { are_sightings(each.sightings, each.target, outcomes) }
   claim every each in result {
-    (each.verdict is :persistent) == every outcome in outcomes { outcome.saw(each.lock) }
+    (each.verdict is :persistent) == every outcome in outcomes { outcome.saw(each.target) }
   }
 
   // A sweep that couldn't look is never the reason that a lock is dismissed.
   claim every each in result {
-    if each.verdict is :passing | :new { was_missed(each.lock, outcomes) }
+    if each.verdict is :passing | :new { was_missed(each.target, outcomes) }
   }
 
   claim every each in result {
-    if each.verdict is :passing { left_its_file(each.lock, outcomes) }
+    if each.verdict is :passing { left_its_file(each.target, outcomes) }
   }
 
-  claim every each in result { is_fair(each.verdict, each.lock, outcomes) }
+  claim every each in result { is_fair(each.verdict, each.target, outcomes) }
   claim every each in result { is_latest_size(each.file_size, each.sightings, outcomes) }
 
   absences = absences_in(outcomes)
-  trails(outcomes).map((lock, trail) => History {
-    lock,
+  trails(outcomes).map((target, trail) => History {
+    target,
     sightings: trail.sightings,
     file_size: trail.file_size,
-    verdict: judge(lock, outcomes, absences),
+    verdict: judge(target, outcomes, absences),
   })
 }
 
-spec fn lists(by_lock: Map<Lock, Trail>, lock: Lock, index: Size) -> Bool {
-  by_lock.get(lock) is some(trail) and trail.sightings.has(index)
+spec fn lists(by_lock: Map<FileLock, Trail>, target: FileLock, index: Size) -> Bool {
+  by_lock.get(target) is some(trail) and trail.sightings.has(index)
 }
 
-fn trails(outcomes: [Outcome]) -> Map<Lock, Trail> {
-  claim every lock, _ in result {
-    any outcome in outcomes { outcome.saw(lock) }
+fn trails(outcomes: [Outcome]) -> Map<FileLock, Trail> {
+  claim every target, _ in result {
+    any outcome in outcomes { outcome.saw(target) }
   }
 
-  claim every lock: Lock {
+  claim every target: FileLock {
     every index: Size {
-      lists(result, lock, index) == (index < outcomes.size and outcomes[index].saw(lock))
+      lists(result, target, index) == (index < outcomes.size and outcomes[index].saw(target))
     }
   }
 
   claim every _, trail in result { is_latest_size(trail.file_size, trail.sightings, outcomes) }
 
-  var by_lock = Map<Lock, Trail>()
+  var by_lock = Map<FileLock, Trail>()
   for index, outcome in outcomes {
-    invariant every each: Lock {
+    invariant every each: FileLock {
       every at: Size {
         lists(by_lock, each, at) == (at < index and outcomes[at].saw(each))
       }
@@ -155,14 +164,15 @@ fn trails(outcomes: [Outcome]) -> Map<Lock, Trail> {
         is_latest_size(each.file_size, each.sightings, outcomes)
       }
 
-      invariant every each: Lock {
+      invariant every each: FileLock {
         every at: Size {
           lists(by_lock, each, at)
-            == (at <= index and outcomes[at].saw(each) and (at < index or not _rest.has(each)))
+            == (at <= index and outcomes[at].saw(each) and (at < index or not _rest.has(each.lock)))
         }
       }
 
-      edit trail = by_lock.get_or_insert(lock, Trail { sightings: [], file_size: 0 })
+      target = FileLock { file: findings.file, lock }
+      edit trail = by_lock.get_or_insert(target, Trail { sightings: [], file_size: 0 })
       trail.sightings.push(index)
       trail.file_size = findings.file_size
     }
@@ -171,24 +181,24 @@ fn trails(outcomes: [Outcome]) -> Map<Lock, Trail> {
   by_lock
 }
 
-// `passing` has the locks that were seen and later found gone. `common` has what was covered in
-// every sweep that finished, and is none if none did.
-data Absences { passing: Set<Lock>, common: Cover? }
+// `passing` has the locks that were seen and later found gone. For each file, `common` has what was
+// covered in every sweep that surveyed it.
+data Absences { passing: Set<FileLock>, common: Map<FileId, Cover> }
 
-fn Absences.was_gone(self, lock: Lock) -> Bool {
-  @common is some(cover) and not cover.could_hide(lock)
+fn Absences.was_gone(self, target: FileLock) -> Bool {
+  @common.get(target.file) is some(cover) and not cover.could_hide(target.lock)
 }
 
 spec fn Absences.are_of(self, outcomes: [Outcome], from: Size) -> Bool {
-  (every lock: Lock { @was_gone(lock) == was_ever_gone(lock, outcomes, from) })
-    and every lock: Lock { @passing.has(lock) == went_away(lock, outcomes, from) }
+  (every target: FileLock { @was_gone(target) == was_ever_gone(target, outcomes, from) })
+    and every target: FileLock { @passing.has(target) == went_away(target, outcomes, from) }
 }
 
 // Goes back from the last sweep, so that a lock is compared with all the later ones at once.
 fn absences_in(outcomes: [Outcome]) -> Absences {
   claim result.are_of(outcomes, 0)
 
-  var absences = Absences { passing: Set(), common: none }
+  var absences = Absences { passing: Set(), common: Map() }
   for at, outcome in reverse outcomes {
     invariant absences.are_of(outcomes, at)
 
@@ -199,30 +209,35 @@ fn absences_in(outcomes: [Outcome]) -> Absences {
 }
 
 fn Absences.add_earlier(edit self, outcome: Outcome) {
-  claim every lock: Lock {
-    @was_gone(lock) == ((old self).was_gone(lock) or found_gone(outcome, lock))
+  claim every target: FileLock {
+    @was_gone(target) == ((old self).was_gone(target) or found_gone(outcome, target))
   }
 
-  claim every lock: Lock {
-    @passing.has(lock)
-      == ((old @passing).has(lock) or (outcome.saw(lock) and (old self).was_gone(lock)))
+  claim every target: FileLock {
+    @passing.has(target)
+      == ((old @passing).has(target) or (outcome.saw(target) and (old self).was_gone(target)))
   }
 
   :swept(findings) = outcome else return
-  @passing.add_all(findings.locks.filter(lock => @was_gone(lock)))
+  seen = findings.locks.map(lock => FileLock { file: findings.file, lock })
+  @passing.extend(seen.filter(target => @was_gone(target)))
   cover = cover_of(outcome)
-  @common = if @common is some(later) { cover.intersection(later) } else { cover }
+  @common[findings.file] = if @common.get(findings.file) is some(later) {
+    cover.intersection(later)
+  } else {
+    cover
+  }
 }
 
-fn judge(lock: Lock, outcomes: [Outcome], absences: Absences) -> Verdict {
+fn judge(target: FileLock, outcomes: [Outcome], absences: Absences) -> Verdict {
   proved require absences.are_of(outcomes, 0)
-  claim is_fair(result, lock, outcomes)
-  claim (result is :persistent) == every outcome in outcomes { outcome.saw(lock) }
-  claim if result is :passing | :new { was_missed(lock, outcomes) }
+  claim is_fair(result, target, outcomes)
+  claim (result is :persistent) == every outcome in outcomes { outcome.saw(target) }
+  claim if result is :passing | :new { was_missed(target, outcomes) }
 
-  if absences.passing.has(lock) { return :passing }
-  if absences.was_gone(lock) { return :new }
-  if outcomes.all(outcome => outcome.saw(lock)) { :persistent } else { :unclear }
+  if absences.passing.has(target) { return :passing }
+  if absences.was_gone(target) { return :new }
+  if outcomes.all(outcome => outcome.saw(target)) { :persistent } else { :unclear }
 }
 
 pub spec fn found_locked(outcome: Outcome, layout: Layout, record: Int) -> Bool {

@@ -1,14 +1,18 @@
-import ./fake_kernel { reader, writer }
+import ./fake_kernel { file_id, reader, writer }
 
 fn verdict_on(lock: Lock, outcomes: [Outcome]) -> Verdict? {
-  histories(outcomes).first_where(history => history.lock == lock)?.verdict
+  histories(outcomes)
+    .first_where(history => history.target == FileLock { file: file_id(1), lock })?.verdict
 }
 
 // In `timeline`, # is a sweep that saw the lock, . one that found nothing, and ? a skipped one.
+// A sweep of another file is an o if it found nothing, and an x if it found the same range locked.
 fn verdict_after(timeline: Str) -> Verdict? {
   outcomes = timeline.bytes.map(mark => match mark {
     '#' => survey.found([writer(0, 9)])
     '.' => survey.found([])
+    'o' => survey.found([], inode: 2)
+    'x' => survey.found([writer(0, 9)], inode: 2)
     else => Outcome.skipped(:missing)
   })
 
@@ -27,6 +31,14 @@ test "new" {
 }
 
 test "unclear" { expect verdict_after(each("#?#", "?##", "##?")) == :unclear }
+
+test "a sweep of another file counts as skipped" {
+  marks = ["#", ".", "?"]
+  (a, b, c) = (each(marks), each(marks), each(marks))
+  timeline = each("_{a}{b}{c}", "{a}_{b}{c}", "{a}{b}_{c}", "{a}{b}{c}_")
+  expect verdict_after(timeline.replace("_", each("o", "x")))
+    == verdict_after(timeline.replace("_", "?"))
+}
 
 // The verdict on a lock if the middle sweep of three saw other locks in its place.
 fn verdict_around(lock: Lock, others: [Lock]) -> Verdict? {
@@ -52,8 +64,14 @@ test "a history has the lock's sweeps, and the file's size in the last of them" 
     survey.found([lock], 20),
     survey.found([], 0),
   ]
-  expect histories(outcomes)
-    == [History { lock, sightings: [0, 2], file_size: 20, verdict: :passing }]
+  expect histories(outcomes) == [
+    History {
+      target: FileLock { file: file_id(1), lock },
+      sightings: [0, 2],
+      file_size: 20,
+      verdict: :passing,
+    },
+  ]
 }
 
 test "a record is locked in every sweep even if no one lock is" {
@@ -73,7 +91,7 @@ test "a record is locked in every sweep even if no one lock is" {
 // over a test's limit.
 const long_survey = 86_400
 
-type Shift = passing | hidden | growing | half_skipped | many_holders
+type Shift = passing | hidden | growing | half_skipped | many_holders | many_files
 
 fn Shift.outcome(self, sweep: Size) -> Outcome {
   match self {
@@ -83,6 +101,7 @@ fn Shift.outcome(self, sweep: Size) -> Outcome {
     :half_skipped if sweep < long_survey / 2 => :skipped(:leased)
     :half_skipped => survey.found([writer(sweep, sweep)])
     :many_holders => survey.found([writer(0, 9, sweep + 1)])
+    :many_files => survey.found([writer(0, 9)], inode: u64(sweep))
   }
 }
 
@@ -93,6 +112,7 @@ test "a long survey is judged quickly, whatever its locks do" {
     (Shift.growing, Verdict.new, long_survey - 1),
     (Shift.half_skipped, Verdict.passing, long_survey / 2 - 1),
     (Shift.many_holders, Verdict.passing, long_survey - 1),
+    (Shift.many_files, Verdict.unclear, long_survey),
   )
 
   outcomes = List.filled_by(long_survey, sweep => shift.outcome(sweep))

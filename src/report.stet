@@ -171,13 +171,15 @@ fn lock_rows(layout: Layout, histories: [History]) -> List<List<Text>> {
   }
 
   histories
-    .sorted_by(each => (Int(each.verdict), each.lock.bytes.first, each.lock.bytes.last))
+    .sorted_by(
+      each => (Int(each.verdict), each.target.lock.bytes.first, each.target.lock.bytes.last)
+    )
     .map(each => lock_row(layout, each))
 }
 
 spec fn describes(row: [Text], layout: Layout, seen: History) -> Bool {
   opaque
-  lock = seen.lock
+  lock = seen.target.lock
   row.size == 7
     and numbering.names_records(row[0], layout, lock.bytes)
     and row[1] == (if lock.mode is :reading { "reading" } else { "writing" })
@@ -192,7 +194,7 @@ spec fn describes(row: [Text], layout: Layout, seen: History) -> Bool {
 fn lock_row(layout: Layout, seen: History) -> List<Text> {
   claim describes(result, layout, seen)
 
-  lock = seen.lock
+  lock = seen.target.lock
   placement = layout.place(lock.bytes, seen.file_size)
   [
     numbering.held_records(placement, lock.bytes.is_endless()),

@@ -18,8 +18,11 @@ pub type Obstacle = missing | not_a_file | leased | stray_answer | system_error(
 pub data Findings { file: FileId, file_size: Position, locks: Set<Lock> }
 pub type Outcome = swept(Findings) | skipped(Obstacle)
 
-pub fn Outcome.saw(self, lock: Lock) -> Bool {
-  self is :swept(findings) and findings.locks.has(lock)
+// A lock on one actual file. Several files may have the same name in the course of a survey.
+pub data FileLock { file: FileId, lock: Lock }
+
+pub fn Outcome.saw(self, target: FileLock) -> Bool {
+  self is :swept(findings) and findings.file == target.file and findings.locks.has(target.lock)
 }
 
 spec fn Outcome.came_from_queries(self) -> Bool {
