@@ -3,8 +3,6 @@
 ## Open questions
 - Do any programs use whole-file `flock` locks? Such a file gets "No locks seen." /proc/locks would
   show them, but no query does.
-- Should the report say when a file was replaced between sweeps? It follows the name and says nothing,
-  so a lock that's still held on the old file is called passing.
 - Should Ctrl-C print a report of the sweeps so far? It prints nothing.
 
 ## Rules that must always hold
@@ -15,6 +13,7 @@
 5. A lock is called persistent only if every sweep saw it, and I'm never told that it was held in
    between.
 6. A file that couldn't be surveyed is never shown as free of locks.
+7. A lock is called passing only if a later sweep of the very same file found it gone.
 
 The owner accepts the exceptions to rule 1 that README.md gives, for leases and for the delay beside
 tens of thousands of locks. They mustn't be widened.
@@ -23,15 +22,13 @@ tens of thousands of locks. They mustn't be widened.
 - A lock straddles records if it overlaps two or more, even if it covers them whole. Starting or
   ending inside a record is noted separately.
 - The kernel's list of locks is always read. There's no option to skip it.
-- Two sightings count as one lock if they have the same file name, range, mode and process. All
-  unknown holders count as the same process.
-- Each sweep opens a file afresh by its name, so locks on a file that has since been replaced or
-  removed aren't seen.
+- Two sightings count as one lock if they have the same file name, actual file, range, mode and
+  process. All unknown holders count as the same process.
 - "Past the end" goes by the file's size at the end of the last sweep that saw the lock.
 - Only a lock that reaches the largest possible offset is shown as "N onward". The records that every
   sweep found locked end that way only if every sweep found such a lock.
 - Files are reported in the table's order. A file's locks are ordered by status (persistent,
-  unclear, new, passing), and then by offset.
+  unclear, new, passing), then by offset, and then by which was seen first.
 - A name in the table is of a file directly in the folder. It may be a link, but one that leads out
   of the folder, even by `..` and back in, is reported as not surveyed.
 - If the folder itself is replaced during a survey, the later sweeps skip its files.

@@ -37,8 +37,15 @@ passing: seen, and then a later sweep found it gone
 
 Records count from 1 and bytes from 0, and a range includes both its ends. A lock may also be `new`,
 if it appeared partway and wasn't then found gone, or `unclear`, if the only sweeps that missed it
-were skipped or found other locks that could have hidden it. `--sweeps N` and `--pause TIME` (such as
-`500ms` or `10s`) set how long to watch.
+were skipped, surveyed a different file under that name, or found other locks that could have hidden
+it. `--sweeps N` and `--pause TIME` (such as `500ms` or `10s`) set how long to watch.
+
+Each sweep opens a file afresh by its name. If it finds a different file from the last one surveyed,
+the report says so. Each file's locks then get their own rows, but the line of records goes by name.
+
+```text
+  Replaced before sweep 3: locks on the file that it replaced can't be seen.
+```
 
 | Exit code | Meaning |
 |-|-|
@@ -52,7 +59,14 @@ were skipped or found other locks that could have hidden it. `--sweeps N` and `-
 - A lock that comes and goes between sweeps isn't seen, and nor is a whole-file `flock` lock.
 - The kernel may never reveal a read lock that lies wholly under other read locks. Its records are
   still shown as locked, but its holder isn't named.
-- A lock on a file that has been replaced isn't seen, and so may be called passing while it's held.
+- A lock on a file that has been replaced or removed isn't seen. Files are told apart by device, inode
+  number and time of birth, so:
+  - A replacement that comes and goes between two sweeps of a name isn't noticed.
+  - Nor is one that reuses the old file's inode number, if the file system keeps no time of birth, or
+    both files were born in the same tick of its clock. A local disk reuses a number only once nobody
+    has the old file open, so its locks are really gone. A server may not wait for that.
+  - A file can be called replaced if its file system changes one of the three, as an overlay does when
+    the file is first opened for writing.
 - Opening a file breaks a write lease, such as a Samba oplock, so a data file that /proc/locks shows
   as leased is skipped. **Turn oplocks off for the folder,** since a lease can still be broken in
   these cases:

@@ -240,6 +240,28 @@ fn judge(target: FileLock, outcomes: [Outcome], absences: Absences) -> Verdict {
   if outcomes.all(outcome => outcome.saw(target)) { :persistent } else { :unclear }
 }
 
+// This sweep surveyed a different file from the last one that was surveyed.
+pub spec fn is_replacement(outcomes: [Outcome], index: Size) -> Bool {
+  outcomes.get(index) is some(:swept(now)) and any earlier in 0..index {
+    outcomes[earlier] is :swept(previous)
+      and previous.file != now.file
+      and every between in earlier + 1..index { outcomes[between] is :skipped(_) }
+  }
+}
+
+pub fn replacements(outcomes: [Outcome]) -> List<Size> {
+  claim every index: Size { result.has(index) == is_replacement(outcomes, index) }
+
+  var indexes = List<Size>(), latest: FileId? = none
+  for index, outcome in outcomes {
+    :swept(findings) = outcome else continue
+    if latest is some(file) and file != findings.file { indexes.push(index) }
+    latest = findings.file
+  }
+
+  indexes
+}
+
 pub spec fn found_locked(outcome: Outcome, layout: Layout, record: Int) -> Bool {
   outcome is :swept(findings)
     and any lock in findings.locks { layout.record_overlaps(record, lock.bytes) }

@@ -73,10 +73,19 @@ test "a missing folder is refused" {
 }
 
 // Each file has four slots of 7 bytes, and each slot has one lock, which some of three sweeps see.
+// In each sweep, one of two actual files has the name.
 type Length = Int where 1 <= it <= 7
 type Small = Int where 0 <= it <= 9
 data Slot { length: Length, is_held: [Bool; 3] }
-data ModelFile { header: Small, record: Length, slots: [Slot; 4], is_refused: [Bool; 3] }
+type Inode = u64 where 1 <= it <= 2
+
+data ModelFile {
+  header: Small,
+  record: Length,
+  slots: [Slot; 4],
+  is_refused: [Bool; 3],
+  inodes: [Inode; 3],
+}
 
 fn ModelFile.lock(self, slot: Size) -> Lock {
   writer(7 * slot, 7 * slot + @slots[slot].length - 1, slot + 1)
@@ -88,16 +97,15 @@ fn ModelFile.visit(self, sweep: Size) -> Visit {
     if @slots[slot].is_held[sweep] { locks.push(@lock(slot)) }
   }
 
-  Visit { locks, is_refused: @is_refused[sweep] }
+  Visit { inode: @inodes[sweep], locks, is_refused: @is_refused[sweep] }
 }
 
-// # is a sweep that saw the lock, . one that didn't, and ? a skipped one.
-fn ModelFile.timeline(self, slot: Size) -> Text {
+// # is a sweep that saw the lock, . one that didn't, and ? one that was skipped or of another file.
+fn ModelFile.timeline(self, slot: Size, inode: Inode) -> Text {
   var marks = ""
   for sweep in 0..3 {
-    marks.push(
-      if @is_refused[sweep] { '?' } else if @slots[slot].is_held[sweep] { '#' } else { '.' }
-    )
+    is_skipped = @is_refused[sweep] or @inodes[sweep] != inode
+    marks.push(if is_skipped { '?' } else if @slots[slot].is_held[sweep] { '#' } else { '.' })
   }
 
   marks
@@ -127,14 +135,20 @@ fn sweeps_marked(timeline: Str, mark: u8) -> Text {
   runs_where(number => timeline.get(number - 1) == mark).join(",")
 }
 
+// As in "sweep 2" or "sweeps 1,3". The list counts from 0.
+fn phrase_for(sweeps: [Size]) -> Text {
+  numbers = runs_where(number => sweeps.any(sweep => sweep + 1 == number)).join(",")
+  if sweeps.size == 1 { "sweep {numbers}" } else { "sweeps {numbers}" }
+}
+
 fn status_of(timeline: Str) -> Text {
   if timeline == "###" { return "persistent" }
   if timeline.replace("?", "").contains("#.") { return "passing" }
   if timeline.has('.') { "new" } else { "unclear" }
 }
 
-fn ModelFile.row(self, slot: Size) -> Text {
-  (labels, timeline, bytes) = (@labels(slot), @timeline(slot), @lock(slot).bytes)
+fn ModelFile.row(self, slot: Size, inode: Inode) -> Text {
+  (labels, timeline, bytes) = (@labels(slot), @timeline(slot, inode), @lock(slot).bytes)
   var held = runs_where(number => labels.has(number))
   if labels.has(0) { held.insert(0, "header") }
   sweeps = sweeps_marked(timeline, '#')
@@ -143,24 +157,41 @@ fn ModelFile.row(self, slot: Size) -> Text {
 
 fn ModelFile.lines(self) -> List<Text> {
   var lines = List<Text>()
-  skips = @timeline(0).count("?")
-  if skips > 0 {
-    noun = if skips == 1 { "sweep" } else { "sweeps" }
-    lines.push("NOT SURVEYED in {noun} {sweeps_marked(@timeline(0), '?')}: Permission denied")
+  all: List<Size> = [0, 1, 2]
+  (skipped, surveyed) = (all.filter(at => @is_refused[at]), all.filter(at => not @is_refused[at]))
+  if not skipped.is_empty() {
+    lines.push("NOT SURVEYED in {phrase_for(skipped)}: Permission denied")
   }
 
-  seen = [0, 1, 2, 3].filter(slot => @timeline(slot).has('#'))
-  if not seen.is_empty() { lines.push("RECORDS|MODE|PROCESS|STATUS|SWEEPS|BYTES") }
-  if seen.is_empty() and skips == 0 { lines.push("No locks seen.") }
-  if seen.is_empty() and skips is 1 | 2 { lines.push("The other sweeps saw no locks.") }
-  for status in ["persistent", "unclear", "new", "passing"] {
-    for slot in seen {
-      if status_of(@timeline(slot)) == status { lines.push(@row(slot)) }
+  replaced = surveyed.filter(sweep => {
+    surveyed.last_where(earlier => earlier < sweep) is some(last)
+      and @inodes[last] != @inodes[sweep]
+  })
+
+  if not replaced.is_empty() {
+    lines.push(
+      "Replaced before {phrase_for(replaced)}: locks on the file that it replaced can't be seen."
+    )
+  }
+
+  var seen = List<(Size, Inode)>()
+  for slot in 0..4 {
+    for sweep in surveyed {
+      if @slots[slot].is_held[sweep] { _ = seen.push_unique((slot, @inodes[sweep])) }
     }
   }
 
-  steady = runs_where(number => [0, 1, 2].all(sweep => {
-    seen.any(slot => @timeline(slot)[sweep] == '#' and @labels(slot).has(number))
+  if not seen.is_empty() { lines.push("RECORDS|MODE|PROCESS|STATUS|SWEEPS|BYTES") }
+  if seen.is_empty() and skipped.is_empty() { lines.push("No locks seen.") }
+  if seen.is_empty() and skipped.size is 1 | 2 { lines.push("The other sweeps saw no locks.") }
+  for status in ["persistent", "unclear", "new", "passing"] {
+    for (slot, inode) in seen {
+      if status_of(@timeline(slot, inode)) == status { lines.push(@row(slot, inode)) }
+    }
+  }
+
+  steady = runs_where(number => all.all(sweep => {
+    seen.any(((slot, inode)) => @timeline(slot, inode)[sweep] == '#' and @labels(slot).has(number))
   }))
 
   if not steady.is_empty() {

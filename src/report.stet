@@ -66,10 +66,14 @@ fn file_lines(file: FileSurvey, histories: [History]) -> List<Text> {
 
   claim if histories.is_empty() { result.has("No locks seen.") == not file.was_skipped() }
   claim if not histories.is_empty() {
-    result == obstacle_lines(file) + lock_table(file.entry.layout, histories) + steady_lines(file)
+    result
+      == obstacle_lines(file)
+        + replaced_lines(file)
+        + lock_table(file.entry.layout, histories)
+        + steady_lines(file)
   }
 
-  var lines = obstacle_lines(file)
+  var lines = obstacle_lines(file) + replaced_lines(file)
   if not histories.is_empty() {
     lines.append(lock_table(file.entry.layout, histories))
   } else if file.is_complete() {
@@ -134,10 +138,18 @@ fn obstacle_lines(file: FileSurvey) -> List<Text> {
     if outcome is :skipped(obstacle) { skipped.get_or_insert(obstacle, []).push(index) }
   }
 
-  skipped.map((obstacle, sweeps) => {
-    noun = if sweeps.size == 1 { "sweep" } else { "sweeps" }
-    "NOT SURVEYED in {noun} {numbering.sweep_numbers(sweeps)}: {explain(obstacle)}"
-  })
+  skipped.map((obstacle, sweeps) => "NOT SURVEYED in {sweeps_phrase(sweeps)}: {explain(obstacle)}")
+}
+
+fn replaced_lines(file: FileSurvey) -> List<Text> {
+  sweeps = history.replacements(file.outcomes)
+  if sweeps.is_empty() { return [] }
+  ["Replaced before {sweeps_phrase(sweeps)}: locks on the file that it replaced can't be seen."]
+}
+
+fn sweeps_phrase(indexes: [Size]) -> Text {
+  noun = if indexes.size == 1 { "sweep" } else { "sweeps" }
+  "{noun} {numbering.sweep_numbers(indexes)}"
 }
 
 fn explain(obstacle: Obstacle) -> Text {

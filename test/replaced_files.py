@@ -5,6 +5,7 @@ Each change comes at the last moment, after the sweep has checked the name and b
 """
 import contextlib
 import os
+import time
 
 import shop
 from shop import UNLOCK, WRITE
@@ -102,9 +103,27 @@ def check_file_rewritten_in_place():
     assert shop.section(report, "orders.dat") == [f"3 writing {A} persistent 1-4 256-319", STEADY], report
 
 
+def check_new_file_with_the_same_inode_number():
+    """ext4 gives a removed file's number to the next one. Only its time of birth differs."""
+
+    def remove_and_create():
+        file.close()
+        os.remove(ORDERS)
+        time.sleep(0.02)
+        new_file(ORDERS)
+
+    with holding_record_3() as file:
+        report = survey_with(nothing, remove_and_create)
+    assert shop.section(report, "orders.dat") == [
+        replaced("sweep 2"),
+        f"3 writing {A} unclear 1 256-319",
+    ], report
+
+
 shop.create(("orders.dat", 128, 64, 20))
 check_lock_left_on_the_old_file()
 check_lock_released_before_the_replacement()
 check_file_moved_aside_and_back()
 check_same_record_locked_in_both_files()
 check_file_rewritten_in_place()
+check_new_file_with_the_same_inode_number()
