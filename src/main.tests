@@ -1,6 +1,8 @@
+import glue
+import grants
 import system { FakeDisk, FakeEnv, FakeLog, FakeStdout }
 import ./fake_kernel { FakeKernel, Visit, writer }
-import ./kernel { Kernel, Lock }
+import ./kernel { DataFile, Kernel, Lock }
 
 fn shop_disk() -> FakeDisk {
   var disk = FakeDisk.new()
@@ -77,7 +79,7 @@ test "a missing folder is refused" {
 type Length = Int where 1 <= it <= 7
 type Small = Int where 0 <= it <= 9
 data Slot { length: Length, is_held: [Bool; 3] }
-type Inode = u64 where 1 <= it <= 2
+type Inode = u64 where 101 <= it <= 102
 
 data ModelFile {
   header: Small,
@@ -85,6 +87,35 @@ data ModelFile {
   slots: [Slot; 4],
   is_refused: [Bool; 3],
   inodes: [Inode; 3],
+}
+
+table LineKind    | words: Str {
+  shared_flock    | "FLOCK  ADVISORY  READ"
+  exclusive_flock | "FLOCK  ADVISORY  WRITE"
+  flock_waiter    | "-> FLOCK  ADVISORY  WRITE"
+  record_lock     | "POSIX  ADVISORY  WRITE"
+  read_lease      | "LEASE  ACTIVE    READ"
+}
+
+// What /proc/locks has during one sweep.
+data Line { kind: LineKind, inode: Inode }
+type Listing = List<Line> where it.size <= 3
+
+fn show_listing(listing: Listing) {
+  lines = listing.map(line => "1: {line.kind.words} 9 fe:00:{line.inode} 0 EOF\n")
+  Fs.files["/proc/locks"] = lines.join("").into_bytes()
+}
+
+// As a sweep opens its last file, this sets the list that the next sweep will read.
+type ListChanger { listings: [Listing; 3] }
+
+ListChanger is Kernel {
+  forward stat, find_lock
+
+  fn open(self, folder: grants.Readable, name: Str) -> DataFile fails glue.LibraryError {
+    if @listings.get((Kernel.opened.size + 1) / 2) is some(next) { show_listing(next) }
+    DataFile.open(folder, name)
+  }
 }
 
 fn ModelFile.lock(self, slot: Size) -> Lock {
@@ -155,7 +186,7 @@ fn ModelFile.row(self, slot: Size, inode: Inode) -> Text {
   "{held.join(", ")}|writing|{slot + 1}|{status_of(timeline)}|{sweeps}|{bytes.first}-{bytes.last}"
 }
 
-fn ModelFile.lines(self) -> List<Text> {
+fn ModelFile.lines(self, listings: [Listing]) -> List<Text> {
   var lines = List<Text>()
   all: List<Size> = [0, 1, 2]
   (skipped, surveyed) = (all.filter(at => @is_refused[at]), all.filter(at => not @is_refused[at]))
@@ -174,6 +205,14 @@ fn ModelFile.lines(self) -> List<Text> {
     )
   }
 
+  flocked = surveyed.filter(sweep => listings[sweep].any(line => {
+    line.kind is :shared_flock | :exclusive_flock and line.inode == @inodes[sweep]
+  }))
+
+  if not flocked.is_empty() {
+    lines.push("Whole-file lock listed in {phrase_for(flocked)}: it isn't mapped to records.")
+  }
+
   var seen = List<(Size, Inode)>()
   for slot in 0..4 {
     for sweep in surveyed {
@@ -182,8 +221,9 @@ fn ModelFile.lines(self) -> List<Text> {
   }
 
   if not seen.is_empty() { lines.push("RECORDS|MODE|PROCESS|STATUS|SWEEPS|BYTES") }
-  if seen.is_empty() and skipped.is_empty() { lines.push("No locks seen.") }
-  if seen.is_empty() and skipped.size is 1 | 2 { lines.push("The other sweeps saw no locks.") }
+  locks = if flocked.is_empty() { "locks" } else { "record locks" }
+  if seen.is_empty() and skipped.is_empty() { lines.push("No {locks} seen.") }
+  if seen.is_empty() and skipped.size is 1 | 2 { lines.push("The other sweeps saw no {locks}.") }
   for status in ["persistent", "unclear", "new", "passing"] {
     for (slot, inode) in seen {
       if status_of(@timeline(slot, inode)) == status { lines.push(@row(slot, inode)) }
@@ -211,7 +251,11 @@ fn printed_under(name: Str) -> List<Text> {
   })
 }
 
-test "the printed report agrees with a plain model" (a: ModelFile, b: ModelFile) {
+test "the printed report agrees with a plain model" (
+  a: ModelFile,
+  b: ModelFile,
+  listings: [Listing; 3],
+) {
   Fs.files["shop/b"] = []
   Fs.files["layouts.csv"] =
     concat(["file,header,record\nb,{b.header},{b.record}\na,{a.header},{a.record}\n"])
@@ -219,7 +263,11 @@ test "the printed report agrees with a plain model" (a: ModelFile, b: ModelFile)
   for sweep in 0..3 { Kernel.visits.append([b.visit(sweep), a.visit(sweep)]) }
 
   was_refused = a.is_refused.has(true) or b.is_refused.has(true)
-  expect run("--sweeps 3 shop layouts.csv") == if was_refused { 1 } else { 0 }
-  expect printed_under("a") == a.lines()
-  expect printed_under("b") == b.lines()
+  show_listing(listings[0])
+  with Kernel = ListChanger { listings } {
+    expect run("--sweeps 3 shop layouts.csv") == if was_refused { 1 } else { 0 }
+  }
+
+  expect printed_under("a") == a.lines(listings)
+  expect printed_under("b") == b.lines(listings)
 }
