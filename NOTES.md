@@ -1,8 +1,6 @@
 # Notes
 
 ## Open questions
-- Do any programs use whole-file `flock` locks? Such a file gets "No locks seen." /proc/locks would
-  show them, but no query does.
 - Should Ctrl-C print a report of the sweeps so far? It prints nothing.
 
 ## Rules that must always hold
@@ -36,3 +34,5 @@ tens of thousands of locks. They mustn't be widened.
 - Files that are in the folder but not in the table are named, and don't affect the exit code.
 - If a query fails, all that its sweep found in that file is dropped, and the next sweep tries again.
 - Leases are matched by inode number alone, so a lease on another disk can, rarely, cause a skip.
+- A whole-file lock is reported only for the sweeps that surveyed the file. One that a program is only
+  waiting for doesn't count.

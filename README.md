@@ -47,6 +47,14 @@ the report says so. Each file's locks then get their own rows, but the line of r
   Replaced before sweep 3: locks on the file that it replaced can't be seen.
 ```
 
+A whole-file `flock` lock, shared or exclusive, is taken from the kernel's list in /proc/locks. It gets
+no row. Neither this line nor the one above changes the exit code.
+
+```text
+  Whole-file lock listed in sweeps 1-4: it isn't mapped to records.
+  No record locks seen.
+```
+
 | Exit code | Meaning |
 |-|-|
 | 0 | Every listed file was surveyed in every sweep, whether or not it had locks. |
@@ -56,7 +64,13 @@ the report says so. Each file's locks then get their own rows, but the line of r
 
 ## What it can't promise
 
-- A lock that comes and goes between sweeps isn't seen, and nor is a whole-file `flock` lock.
+- A lock that comes and goes between sweeps isn't seen.
+- The kernel's list is as fallible for whole-file locks as for leases (below). One can be missed, and
+  its file get "No locks seen.", if it's held from outside the survey's container or on another
+  machine, was taken since the list was read, or was left out by the kernel. In a container, the
+  kernel also leaves out an inherited lock once the process that took it has ended. A lock can be
+  listed just after its release. Only inode numbers are compared, so one on another disk can, rarely,
+  be taken for this file's.
 - The kernel may never reveal a read lock that lies wholly under other read locks. Its records are
   still shown as locked, but its holder isn't named.
 - A lock on a file that has been replaced or removed isn't seen. Files are told apart by device, inode

@@ -5,7 +5,7 @@ import io
 import system
 import unix { FileControl }
 import ./catalog
-import ./leases
+import ./lock_list
 import ./report
 import ./survey { Plan, SweepCount }
 
@@ -61,7 +61,7 @@ fn main() -> u8 {
   whole = survey.run(folder, grants.readable(folder), entries, plan) catch e {
     return match e {
       io.Error(error) => stop(:no_survey, error.unquoted())
-      leases.UnknownFormat(_) => stop(:no_survey, "can't understand a lease in /proc/locks")
+      lock_list.UnknownFormat(_) => stop(:no_survey, "can't understand a lease in /proc/locks")
     }
   }
 

@@ -64,22 +64,22 @@ fn file_lines(file: FileSurvey, histories: [History]) -> List<Text> {
     result.first() is some(line) and line.starts_with("NOT SURVEYED")
   }
 
-  claim if histories.is_empty() { result.has("No locks seen.") == not file.was_skipped() }
-  claim if not histories.is_empty() {
-    result
-      == obstacle_lines(file)
-        + replaced_lines(file)
-        + lock_table(file.entry.layout, histories)
-        + steady_lines(file)
+  claim if histories.is_empty() {
+    result.has("No locks seen.") == not (file.was_skipped() or was_flocked(file))
   }
 
-  var lines = obstacle_lines(file) + replaced_lines(file)
+  claim if not histories.is_empty() {
+    result == warnings(file) + lock_table(file.entry.layout, histories) + steady_lines(file)
+  }
+
+  var lines = warnings(file)
+  locks = if flocked_sweeps(file).is_empty() { "locks" } else { "record locks" }
   if not histories.is_empty() {
     lines.append(lock_table(file.entry.layout, histories))
   } else if file.is_complete() {
-    lines.push("No locks seen.")
+    lines.push("No {locks} seen.")
   } else if file.outcomes.any(outcome => outcome is :swept(_)) {
-    lines.push("The other sweeps saw no locks.")
+    lines.push("The other sweeps saw no {locks}.")
   }
 
   lines + steady_lines(file)
@@ -127,6 +127,11 @@ fn steady_records(file: FileSurvey) -> List<Text> {
   runs.map(run => numbering.range(run, is_endless and run.last == last_record))
 }
 
+// What the file's table can't show.
+fn warnings(file: FileSurvey) -> List<Text> {
+  obstacle_lines(file) + replaced_lines(file) + flocked_lines(file)
+}
+
 fn obstacle_lines(file: FileSurvey) -> List<Text> {
   claim result.is_empty() == not file.was_skipped()
   claim every line in result { line.starts_with("NOT SURVEYED") }
@@ -145,6 +150,30 @@ fn replaced_lines(file: FileSurvey) -> List<Text> {
   sweeps = history.replacements(file.outcomes)
   if sweeps.is_empty() { return [] }
   ["Replaced before {sweeps_phrase(sweeps)}: locks on the file that it replaced can't be seen."]
+}
+
+spec fn was_flocked(file: FileSurvey) -> Bool {
+  any outcome in file.outcomes { outcome is :swept(findings) and findings.is_flocked }
+}
+
+fn flocked_sweeps(file: FileSurvey) -> List<Size> {
+  claim every index: Size {
+    result.has(index)
+      == (file.outcomes.get(index) is some(:swept(findings)) and findings.is_flocked)
+  }
+
+  var indexes = List<Size>()
+  for index, outcome in file.outcomes {
+    if outcome is :swept(findings) and findings.is_flocked { indexes.push(index) }
+  }
+
+  indexes
+}
+
+fn flocked_lines(file: FileSurvey) -> List<Text> {
+  sweeps = flocked_sweeps(file)
+  if sweeps.is_empty() { return [] }
+  ["Whole-file lock listed in {sweeps_phrase(sweeps)}: it isn't mapped to records."]
 }
 
 fn sweeps_phrase(indexes: [Size]) -> Text {

@@ -5,7 +5,7 @@ import io
 import tasks
 import ./catalog { Entry }
 import ./kernel { DataFile, FileId, Kernel, Lock }
-import ./leases { Leases }
+import ./lock_list { Listed, LockList }
 import ./spans { Position }
 import ./sweep
 
@@ -15,7 +15,10 @@ pub type SweepCount = Int where it >= 2
 pub data Plan { sweeps: SweepCount, pause: Duration }
 
 pub type Obstacle = missing | not_a_file | leased | stray_answer | system_error(Text)
-pub data Findings { file: FileId, file_size: Position, locks: Set<Lock> }
+
+// `is_flocked` says whether the kernel's list showed a whole-file lock, which isn't among `locks`.
+pub data Findings { file: FileId, file_size: Position, locks: Set<Lock>, is_flocked: Bool }
+
 pub type Outcome = swept(Findings) | skipped(Obstacle)
 
 // A lock on one actual file. Several files may have the same name in the course of a survey.
@@ -117,20 +120,20 @@ fn sweep_folder(folder: Path, access: grants.Readable, entries: [Entry]) -> List
   }
 
   claim before visit(_, _, _, inodes) {
-    last Leases.read returned latest and identical(inodes, latest.inodes)
+    last LockList.read returned latest and identical(inodes, latest.inodes)
   }
 
-  var leased = Leases.read(), outcomes = List<Outcome>()
+  var list = LockList.read(), outcomes = List<Outcome>()
   for entry in entries {
-    if leased.is_stale() { leased = Leases.read() }
-    outcomes.push(visit(folder, access, entry, leased.inodes))
+    if list.is_stale() { list = LockList.read() }
+    outcomes.push(visit(folder, access, entry, list.inodes))
   }
 
   outcomes
 }
 
 // These claims see only this visit's queries, so an answer for another file or sweep won't do.
-fn visit(folder: Path, access: grants.Readable, entry: Entry, leased: Set<u64>) -> Outcome {
+fn visit(folder: Path, access: grants.Readable, entry: Entry, listed: Listed) -> Outcome {
   claim before Kernel.open(_, opened) { opened == entry.name }
   claim before Kernel.find_lock(file, _) {
     any Kernel.open returned opened { identical(file, opened) }
@@ -149,13 +152,14 @@ fn visit(folder: Path, access: grants.Readable, entry: Entry, leased: Set<u64>) 
       and last Kernel.stat returned stat
       and stat.id == findings.file
       and stat.size == findings.file_size
+      and findings.is_flocked == listed.flocked.has(stat.id.inode)
   }
 
   // No file is skipped without being looked for.
   claim io.stat.calls.size == 1
-  claim (result is :skipped(_)) == met_obstacle(leased)
+  claim (result is :skipped(_)) == met_obstacle(listed.leased)
 
-  Outcome.swept(sweep_file(folder, access, entry, leased)) catch e {
+  Outcome.swept(sweep_file(folder, access, entry, listed)) catch e {
     :skipped(match e {
       Obstacle(obstacle) => obstacle
       sweep.StrayAnswer(_) => :stray_answer
@@ -179,7 +183,7 @@ spec fn met_obstacle(leased: Set<u64>) -> Bool {
 }
 
 // The file is open only for this one sweep, since nobody can get a write lease on it meanwhile.
-fn sweep_file(folder: Path, access: grants.Readable, entry: Entry, leased: Set<u64>) -> Findings {
+fn sweep_file(folder: Path, access: grants.Readable, entry: Entry, listed: Listed) -> Findings {
   claim if succeeds {
     sweep.are_the_answers(result.locks) and sweep.account_for_every_byte(result.locks)
   }
@@ -187,18 +191,23 @@ fn sweep_file(folder: Path, access: grants.Readable, entry: Entry, leased: Set<u
   claim if succeeds { sweep.account_for_every_record(result.locks, entry.layout) }
   claim if succeeds { Kernel.find_lock never failed }
   claim before io.stat(path) { path == path_of(folder, entry.name) }
-  claim before Kernel.open(_, _) { was_found_safe_to_open(leased) }
+  claim before Kernel.open(_, _) { was_found_safe_to_open(listed.leased) }
 
   stat = io.stat(path_of(folder, entry.name)) else fail Obstacle.missing
 
   // Merely opening a pipe or a device can affect whoever is using it.
   if stat.kind is not :file { fail Obstacle.not_a_file }
-  if leased.has(u64.wrap(stat.inode)) { fail Obstacle.leased }
+  if listed.leased.has(u64.wrap(stat.inode)) { fail Obstacle.leased }
 
   file = DataFile.open(access, entry.name)
   locks = sweep.find_locks(file, entry.layout)
   opened = file.stat()
-  Findings { file: opened.id, file_size: opened.size, locks }
+  Findings {
+    file: opened.id,
+    file_size: opened.size,
+    locks,
+    is_flocked: listed.flocked.has(opened.id.inode),
+  }
 }
 
 fn path_of(folder: Path, name: Str) -> Path { "{folder}/{name}" }

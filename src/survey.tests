@@ -20,7 +20,7 @@ fn outcomes_of(names: [Str]) -> List<List<Outcome>> {
 }
 
 pub fn found(locks: [Lock], file_size: Position = 1000, inode: u64 = 1) -> Outcome {
-  :swept(Findings { file: file_id(inode), file_size, locks: Set.of(locks) })
+  :swept(Findings { file: file_id(inode), file_size, locks: Set.of(locks), is_flocked: false })
 }
 
 test "each sweep visits every file afresh, with one pause between sweeps" {
@@ -82,7 +82,7 @@ test "nothing is opened if the leases can't be listed" {
 test "a slow sweep notices a lease that's granted partway through"
     with Clock = FakeClock { step: 200 } {
   // Every pass of the sweep's first reading finds the list empty.
-  _ = Leases.read()
+  _ = LockList.read()
   reads = Disk.read_at_yielding.calls.size
   for _ in 0..reads { Disk.read_at_yielding.answer_next(:ok(0)) }
 

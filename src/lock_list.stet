@@ -1,5 +1,6 @@
-// Finds the files that mustn't be opened. Any open breaks a write lease, even one that doesn't
-// block: its holder, often a Samba or NFS server, is interrupted and has to flush its writes.
+// Reads the kernel's list of locks, for the two kinds that no query reveals. One is whole-file
+// `flock` locks. The other is write leases, whose files mustn't be opened. Any open breaks one,
+// even if it doesn't block: the holder, often a Samba or NFS server, has to flush its writes.
 import io
 
 pub data UnknownFormat {}
@@ -10,8 +11,10 @@ pub data UnknownFormat {}
 const min_lifetime = 100ms
 
 // Only inode numbers are compared, since on btrfs and overlays the device that's listed differs
-// from the one that stat gives. At worst, that skips a file for a lease on another disk.
-pub type Leases { pub readonly inodes: Set<u64>, expires: MonotonicTime }
+// from the one that stat gives. At worst, a lock on another disk is taken for this file's.
+pub data Listed { leased: Set<u64> = Set(), flocked: Set<u64> = Set() }
+
+pub type LockList { pub readonly inodes: Listed, expires: MonotonicTime }
 
 // The kernel lists a bufferful at once, and resumes by counting locks. So if some are released
 // between two reads, it skips as many there, and may even seem to be at the end. Nothing shows that
@@ -28,21 +31,21 @@ const break_range = 8192
 // This is large, so that the kernel fills its buffer and breaks the list as seldom as it can.
 const chunk_size = 65_536
 
-pub fn Leases.read() -> Leases {
+pub fn LockList.read() -> LockList {
   started = Clock.monotonic()
   file = io.open("/proc/locks")
   make_room_for_queues(file)
 
-  var inodes = Set<u64>(), bytes_read = 0
+  var inodes = Listed {}, bytes_read = 0
   for pass in 1..=max_passes {
     listing = read_listing(file, pass * break_step % break_range)
-    inodes.add_all(leased_inodes(listing))
+    inodes.add(listing)
     bytes_read += listing.size
     if pass >= min_passes and bytes_read >= enough_bytes { break }
   }
 
   ended = Clock.monotonic()
-  Leases { inodes, expires: ended + max(min_lifetime, ended - started) }
+  LockList { inodes, expires: ended + max(min_lifetime, ended - started) }
 }
 
 // A lock is listed with all its waiters. If they overflow the kernel's buffer, every pass breaks
@@ -60,22 +63,26 @@ fn read_listing(file: io.File, first_chunk_size: Size) -> Text {
   }
 }
 
-pub fn Leases.is_stale(self) -> Bool { Clock.monotonic() > @expires }
+pub fn LockList.is_stale(self) -> Bool { Clock.monotonic() > @expires }
 
 // A line looks like "1: LEASE  ACTIVE    WRITE 2215 fe:00:9978008 0 EOF".
-fn leased_inodes(listing: Str) -> Set<u64> {
-  var inodes = Set<u64>()
+// A program that's only waiting has "->" after the number.
+fn Listed.add(edit self, listing: Str) {
   for line in listing.lines() {
     words = line.words().list()
-    if words is not [_, "LEASE" | "DELEG", ..] { continue }
+    match words {
+      // A lease that's BREAKING is listed by what it will become, and may still be a write lease.
+      [_, "LEASE" | "DELEG", "ACTIVE", "READ", ..] => {}
+      [_, "LEASE" | "DELEG", ..] => @leased.add(inode_in(words) else fail UnknownFormat {})
 
-    // A lease that's BREAKING is listed by what it will become, and may still be a write lease.
-    if words is [_, _, "ACTIVE", "READ", ..] { continue }
-
-    [_, _, _, _, _, file, ..] = words else fail UnknownFormat {}
-    (_, some(digits)) = file.cut_last(':') else fail UnknownFormat {}
-    inodes.add(digits.to_u64() else fail UnknownFormat {})
+      // Unlike a lease, this isn't a reason to give up the survey if it names no file.
+      [_, "FLOCK", ..] => if inode_in(words) is some(inode) { @flocked.add(inode) }
+      else => {}
+    }
   }
+}
 
-  inodes
+fn inode_in(words: [Str]) -> u64? {
+  file = try words.get(5)
+  (try file.cut_last(':').1).to_u64()
 }
