@@ -49,11 +49,15 @@ def holder(name, locks, command=fcntl.F_SETLK):
         process.join()
 
 
-def survey(sweeps=2, exit_code=0, wrapper=(), stdin=None, stderr="", folder="shop"):
-    """Returns the report. `stderr` is a pattern for all of standard error."""
-    options = ["--sweeps", str(sweeps), "--pause", "0s"]
+def run(sweeps=2, pause="0s", wrapper=(), stdin=None, folder="shop"):
+    options = ["--sweeps", str(sweeps), "--pause", pause]
     command = [*wrapper, os.environ["PROGRAM"], *options, folder, "layouts.csv"]
-    result = subprocess.run(command, stdin=stdin, capture_output=True, text=True, timeout=240)
+    return subprocess.run(command, stdin=stdin, capture_output=True, text=True, timeout=240)
+
+
+def survey(exit_code=0, stderr="", **options):
+    """Returns the report. `stderr` is a pattern for all of standard error."""
+    result = run(**options)
     assert result.returncode == exit_code and re.fullmatch(stderr, result.stderr), result
     return result.stdout
 

@@ -34,6 +34,7 @@ DESCRIPTORS = {
 
 @dataclasses.dataclass
 class Call:
+    thread: int
     name: str
     arguments: list
     file: str = None  # the data file that it opens, or whose descriptor it uses
@@ -67,7 +68,7 @@ def describe(thread, name, arguments):
             return os.pread(memory.fileno(), size, address)
 
     # Only root can look into the Stet process, but anyone can look into the C code's.
-    call = Call(name, arguments)
+    call = Call(thread, name, arguments)
     with contextlib.suppress(PermissionError):
         if name in ("open", "openat", "openat2"):
             folder, address, flags, *_ = [AT_FDCWD, *arguments] if name == "open" else arguments
@@ -84,15 +85,15 @@ def describe(thread, name, arguments):
     return call
 
 
-def survey(on_call, **options):
-    """Returns the report. If `on_call` returns an error number, that call fails with it."""
+def survey(on_call, run=shop.survey, wrapper=(), **options):
+    """Returns what `run` does. If `on_call` returns an error number, that call fails with it."""
     numbers = call_numbers()
     names = {number: name for name, number in numbers.items()}
     ours, theirs = socket.socketpair()
     ours.settimeout(60)
-    wrapper = [sys.executable, __file__, str(numbers["seccomp"]), str(numbers["sendmsg"])]
+    wrapper = [*wrapper, sys.executable, __file__, str(numbers["seccomp"]), str(numbers["sendmsg"])]
     with ours, theirs, concurrent.futures.ThreadPoolExecutor() as pool:
-        report = pool.submit(shop.survey, wrapper=wrapper, stdin=theirs, **options)
+        report = pool.submit(run, wrapper=wrapper, stdin=theirs, **options)
         [listener] = socket.recv_fds(ours, 1, 1)[1]
         failures = []
         for key, thread, _, number, _, _, *arguments in notifications(listener, report.done):

@@ -1,0 +1,85 @@
+#!/usr/bin/env python3
+"""Checks what a survey prints when it's stopped by a real signal."""
+import os
+import signal
+import threading
+import time
+
+import shop
+import watcher
+
+STEADY = "Records that every sweep found locked: 3"
+TOO_FEW = "lockmap: stopped when fewer than two sweeps had finished, so there's no report\n"
+
+# Each survey has this terminal to itself, and leads the session and its foreground group.
+keyboard, terminal = os.openpty()
+AT_TERMINAL = ["setsid", "sh", "-c", 'exec 3<"$0" && exec "$@"', os.ttyname(terminal)]
+
+
+def type_ctrl_c(_):
+    os.write(keyboard, b"\x03")
+
+
+def interrupt(survey):
+    os.kill(survey, signal.SIGINT)
+
+
+def terminate(survey):
+    os.kill(survey, signal.SIGTERM)
+
+
+def terminate_group(survey):
+    """Like Ctrl-C, this also reaches the process that makes the queries."""
+    os.killpg(survey, signal.SIGTERM)
+
+
+def stop_in_pause(stop, after, pause):
+    """Returns the result, and how many seconds it took from the end of sweep `after`."""
+    ends = []
+
+    def on_call(call):
+        if call.file and call.name == "close":
+            ends.append(time.monotonic())
+            if len(ends) == after:
+                threading.Timer(0.1, stop, [os.getsid(call.thread)]).start()
+
+    result = watcher.survey(on_call, run=shop.run, wrapper=AT_TERMINAL, sweeps=100, pause=pause)
+    return result, time.monotonic() - ends[after - 1]
+
+
+def check_report(result, finished, asked, pause):
+    first, second, *_ = result.stdout.splitlines() or ["", ""]
+    assert (result.returncode, result.stderr) == (1, ""), result
+    assert first.startswith(f"{finished} sweeps, with pauses of {pause}, from "), result
+    assert second == f"Stopped early, after {finished} of {asked} sweeps.", result
+    check_section(result, finished)
+
+
+def check_section(result, finished):
+    row = f"3 writing {holder} persistent 1-{finished} 256-319"
+    assert shop.section(result.stdout, "orders.dat") == [row, STEADY], result
+    assert "NOT SURVEYED" not in result.stdout, result
+
+
+def check_no_report(result):
+    assert (result.returncode, result.stdout, result.stderr) == (2, "", TOO_FEW), result
+
+
+def check_stop_after_three_sweeps():
+    for stop in (type_ctrl_c, terminate):
+        result, seconds = stop_in_pause(stop, after=3, pause="2s")
+        check_report(result, 3, 100, "2s")
+        assert seconds < 1.8, seconds
+
+
+def check_stop_after_one_sweep():
+    for stop in (type_ctrl_c, interrupt, terminate, terminate_group):
+        result, seconds = stop_in_pause(stop, after=1, pause="1h")
+        check_no_report(result)
+        assert seconds < 5, seconds
+
+
+shop.create(("orders.dat", 128, 64, 20))
+with shop.holder("orders.dat", [(shop.WRITE, 256, 64)]) as holder:
+    check_stop_after_three_sweeps()
+    check_stop_after_one_sweep()
