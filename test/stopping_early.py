@@ -1,5 +1,7 @@
 #!/usr/bin/env python3
 """Checks what a survey prints when it's stopped by a real signal."""
+import contextlib
+import itertools
 import os
 import signal
 import threading
@@ -38,7 +40,7 @@ def stop_in_pause(stop, after, pause):
     ends = []
 
     def on_call(call):
-        if call.file and call.name == "close":
+        if call.file == "orders.dat" and call.name == "close":
             ends.append(time.monotonic())
             if len(ends) == after:
                 threading.Timer(0.1, stop, [os.getsid(call.thread)]).start()
@@ -79,7 +81,54 @@ def check_stop_after_one_sweep():
         assert seconds < 5, seconds
 
 
-shop.create(("orders.dat", 128, 64, 20))
+def stop_at_call(moment, number):
+    """Signals the whole group at one of the calls that a survey of three sweeps makes.
+
+    They're counted from the first open of a data file, leaving out most of those on other files.
+    Returns the result, how many data files it opened, and how many it may have.
+    """
+    calls, others, opens, allowed = itertools.count(), itertools.count(), 0, None
+
+    def on_call(call):
+        nonlocal opens, allowed
+        opens += call.opens()
+        if opens and (call.file or next(others) % 16 == 0) and next(calls) == moment:
+            with contextlib.suppress(ProcessLookupError):
+                os.killpg(os.getsid(call.thread), number)
+
+            # A sweep opens two files. Once the second is done with, the next may be under way.
+            is_in_visit = call.file and call.name != "close"
+            allowed = {opens + opens % 2} if is_in_visit or opens % 2 else {opens, opens + 2}
+
+    result = watcher.survey(on_call, run=shop.run, wrapper=["setsid"], sweeps=3)
+    return result, opens, allowed
+
+
+def check_stop_at_any_moment():
+    """The report is always that of some whole sweeps. It loses none, and no further one starts."""
+    outcomes = set()
+    for moment, number in enumerate(itertools.cycle([signal.SIGINT, signal.SIGTERM])):
+        result, opens, allowed = stop_at_call(moment, number)
+        if allowed is None:
+            break
+
+        assert opens in allowed, (moment, opens, allowed, result.returncode)
+        finished = opens // 2
+        outcomes.add(finished)
+        if finished == 1:
+            check_no_report(result)
+        elif finished == 2:
+            check_report(result, 2, 3, "0s")
+        else:
+            assert (result.returncode, result.stderr) == (0, ""), (moment, result)
+            assert "Stopped" not in result.stdout, result
+            check_section(result, 3)
+
+    assert outcomes == {1, 2, 3}, outcomes
+
+
+shop.create(("idle.dat", 0, 1, 0), ("orders.dat", 128, 64, 20))
 with shop.holder("orders.dat", [(shop.WRITE, 256, 64)]) as holder:
+    check_stop_at_any_moment()
     check_stop_after_three_sweeps()
     check_stop_after_one_sweep()
