@@ -1,7 +1,7 @@
 # Notes
 
 ## Open questions
-- Should Ctrl-C print a report of the sweeps so far? It prints nothing.
+None.
 
 ## Rules that must always hold
 1. The survey never takes a lock, and never makes a writer wait.
@@ -12,6 +12,8 @@
    between.
 6. A file that couldn't be surveyed is never shown as free of locks.
 7. A lock is called passing only if a later sweep of the very same file found it gone.
+8. Stopping early never makes a file look skipped, or a lock look gone, in a sweep that the stop cut
+   short.
 
 The owner accepts the exceptions to rule 1 that README.md gives, for leases and for the delay beside
 tens of thousands of locks. They mustn't be widened.
@@ -36,3 +38,4 @@ tens of thousands of locks. They mustn't be widened.
 - Leases are matched by inode number alone, so a lease on another disk can, rarely, cause a skip.
 - A whole-file lock is reported only for the sweeps that surveyed the file. One that a program is only
   waiting for doesn't count.
+- SIGINT stops a survey even if it began with that signal ignored, as after a script's `&`.

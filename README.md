@@ -55,11 +55,16 @@ no row. Neither this line nor the one above changes the exit code.
   No record locks seen.
 ```
 
+Ctrl-C, SIGINT or SIGTERM ends the pause, and no further sweep starts. A sweep that's under way is
+finished first, and further such signals change nothing. If two or more sweeps are finished, you get
+their report, with a second line such as "Stopped early, after 3 of 100 sweeps." If that was all of
+them, it's the usual report.
+
 | Exit code | Meaning |
 |-|-|
 | 0 | Every listed file was surveyed in every sweep, whether or not it had locks. |
-| 1 | Some sweep had to skip a file. The report says `NOT SURVEYED`, and why. |
-| 2 | There's no report: the options, the table, the folder or /proc/locks couldn't be used. |
+| 1 | Some sweep had to skip a file (`NOT SURVEYED` says why), or the survey was `Stopped early`. |
+| 2 | There's no report: the options, the table, the folder or /proc/locks couldn't be used, or it was stopped before two sweeps had finished. |
 | 3 | The report couldn't be written. |
 
 ## What it can't promise
@@ -81,6 +86,9 @@ no row. Neither this line nor the one above changes the exit code.
     has the old file open, so its locks are really gone. A server may not wait for that.
   - A file can be called replaced if its file system changes one of the three, as an overlay does when
     the file is first opened for writing.
+- A stop loses the report if Ctrl-C also ends the program that it's piped to, so use `> FILE` or
+  `tee -i`. Other signals, such as SIGHUP from a closed terminal, end a survey with no report. If a
+  sweep hangs, as on a dead server, use one of those.
 - Opening a file breaks a write lease, such as a Samba oplock, so a data file that /proc/locks shows
   as leased is skipped. **Turn oplocks off for the folder,** since a lease can still be broken in
   these cases:

@@ -7,6 +7,7 @@ import unix { FileControl }
 import ./catalog
 import ./lock_list
 import ./report
+import ./stops { Stops }
 import ./survey { Plan, SweepCount }
 
 // Shows which records of shared data files are locked, without taking any lock.
@@ -37,18 +38,20 @@ fn main() -> u8 {
 
   // The survey is of the table's files, and its report is all that's printed.
   claim survey.run.calls.size <= 1
-  claim before survey.run(_, _, listed, _) {
+  claim before survey.run(_, _, listed, _, _) {
     last catalog.parse returned parsed and listed == parsed
   }
 
   claim if result is 0 | 1 and cli.read never failed {
     any survey.run returned made {
       io.printed() == report.text(made).bytes
-        and (result == 1) == any file in made.files { file.was_skipped() }
+        and (result == 1)
+          == (made.finished < made.plan.sweeps or any file in made.files { file.was_skipped() })
     }
   }
 
   options = cli.read<Options>("lockmap") catch e { return cli.report(e) }
+  stops = Stops.listen()
   entries = catalog.parse(io.read_text(options.layouts.path())) catch e {
     return match e {
       io.Error(error) => stop(:no_survey, error.unquoted())
@@ -58,10 +61,12 @@ fn main() -> u8 {
 
   folder = options.folder.path()
   plan = Plan { sweeps: options.sweeps, pause: options.pause }
-  whole = survey.run(folder, grants.readable(folder), entries, plan) catch e {
+  whole = survey.run(folder, grants.readable(folder), entries, plan, stops) catch e {
     return match e {
       io.Error(error) => stop(:no_survey, error.unquoted())
       lock_list.UnknownFormat(_) => stop(:no_survey, "can't understand a lease in /proc/locks")
+      survey.TooFewSweeps(_) =>
+        stop(:no_survey, "stopped when fewer than two sweeps had finished, so there's no report")
     }
   }
 
@@ -69,7 +74,7 @@ fn main() -> u8 {
     return stop(:output_lost, "the report is incomplete: {e.unquoted()}")
   }
 
-  if whole.files.all(file => file.is_complete()) {
+  if not whole.was_stopped_early() and whole.files.all(file => file.is_complete()) {
     Exit.complete.code
   } else {
     Exit.incomplete.code

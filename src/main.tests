@@ -1,5 +1,6 @@
 import glue
 import grants
+import sockets { FakeSignals, Signals }
 import system { FakeDisk, FakeEnv, FakeLog, FakeStdout }
 import ./fake_kernel { FakeKernel, Visit, writer }
 import ./kernel { DataFile, Kernel, Lock }
@@ -13,6 +14,7 @@ fn shop_disk() -> FakeDisk {
 
 with Env = FakeEnv.new(),
   Fs, Disk, FileInfo, FileControl = shop_disk(),
+  Signals = FakeSignals.new(),
   Log = FakeLog.new(),
   Stdout, Console = FakeStdout.new(),
   Kernel = FakeKernel { visits: List.filled(5, Visit { locks: [writer(120, 129)] }) }
@@ -72,6 +74,62 @@ test "a file that the table leaves out is named, and isn't opened" {
 test "a missing folder is refused" {
   expect run("shed layouts.csv") == 2
   expect Log.lines == ["lockmap: shed: no such file or folder"]
+}
+
+test "a pause isn't cut short, even by a part of a millisecond" {
+  start = Clock.monotonic()
+  (text, pause) = each(("900us", 900us), ("1900us", 1900us))
+  expect run("--pause {text} shop layouts.csv") == 0
+  expect Clock.monotonic() - start >= pause * 4
+}
+
+// All of the report but its starting time.
+fn printed_lines() -> List<Text> {
+  Stdout.out.utf8_lossy().lines().map(line => copy line.cut_text(", from ").0)
+}
+
+type Pauses = Int where 0 <= it <= 5
+
+test "a stopped survey is reported as if its finished sweeps had been asked for" (
+  is_held: [Bool; 5],
+  is_refused: [Bool; 5],
+  pauses: Pauses,
+  is_term: Bool,
+) {
+  Kernel.visits = List.filled_by(5, sweep => Visit {
+    locks: if is_held[sweep] { [writer(120, 129)] } else { [] },
+    is_refused: is_refused[sweep],
+  })
+
+  // The signal comes after this many whole pauses, early in the next one.
+  finished = min(pauses + 1, 5)
+  var code = u8(2), expected = List<Text>()
+  if finished >= 2 {
+    code = run("--sweeps {finished} --pause 1h shop layouts.csv")
+    expected = printed_lines()
+    Stdout.out.clear()
+    Kernel.opened.clear()
+  }
+
+  if finished is 2..=4 {
+    code = 1
+    expected.insert(1, "Stopped early, after {finished} of 5 sweeps.")
+  }
+
+  start = Clock.monotonic()
+  Signals.after(pauses * 1h + 1s, if is_term { :term } else { :int })
+  expect run("--pause 1h shop layouts.csv") == code
+  expect printed_lines() == expected and Kernel.opened.size == finished
+  expect Log.lines.size == if finished < 2 { 1 } else { 0 }
+  expect Clock.monotonic() - start < pauses * 1h + 2s
+}
+
+test "no sweep starts if a signal came before the first" {
+  Signals.scheduled.push(each(:int, :term))
+  expect run("shop layouts.csv") == 2
+  expect Stdout.out.is_empty() and Kernel.opened.is_empty()
+  expect Log.lines
+    == ["lockmap: stopped when fewer than two sweeps had finished, so there's no report"]
 }
 
 // Each file has four slots of 7 bytes, and each slot has one lock, which some of three sweeps see.

@@ -27,8 +27,19 @@ pub fn text(whole: Survey) -> Text {
 
 fn opening(whole: Survey) -> List<Text> {
   claim result.has("A lock that was seen again may have been released in between.")
+  claim result.size == if whole.finished < whole.plan.sweeps { 3 } else { 2 }
+  claim if whole.finished < whole.plan.sweeps {
+    result[1] == "Stopped early, after {whole.finished} of {whole.plan.sweeps} sweeps."
+  }
 
-  ["{whole.plan.sweeps} sweeps, with pauses of {whole.plan.pause}, from {whole.started}.", caution]
+  var lines: List<Text> = [
+    "{whole.finished} sweeps, with pauses of {whole.plan.pause}, from {whole.started}.",
+  ]
+  if whole.was_stopped_early() {
+    lines.push("Stopped early, after {whole.finished} of {whole.plan.sweeps} sweeps.")
+  }
+
+  lines + [caution]
 }
 
 fn closing(unlisted: [Text], sections: [Section]) -> List<Text> {

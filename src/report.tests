@@ -7,6 +7,7 @@ const tens = Layout { header_size: 100, record_size: 10 }
 fn survey_of(outcomes: [Outcome], layout: Layout = tens, name: Str = "a") -> Survey {
   Survey {
     plan: Plan { sweeps: outcomes.size, pause: 1s },
+    finished: outcomes.size,
     started: Moment.epoch(),
     files: [FileSurvey { entry: Entry { name, layout }, outcomes }],
     unlisted: [],

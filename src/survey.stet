@@ -2,11 +2,12 @@
 import glue
 import grants
 import io
-import tasks
+import sockets { Signals }
 import ./catalog { Entry }
 import ./kernel { DataFile, FileId, Kernel, Lock }
 import ./lock_list { Listed, LockList }
 import ./spans { Position }
+import ./stops { Stops }
 import ./sweep
 
 // One sweep couldn't tell a passing lock from a persistent one.
@@ -46,7 +47,18 @@ pub spec fn FileSurvey.was_skipped(self) -> Bool {
 pub fn FileSurvey.is_complete(self) -> Bool { @outcomes.all(outcome => outcome is :swept(_)) }
 
 // `unlisted` names the folder's files that have no entry, and so weren't swept.
-pub data Survey { plan: Plan, started: Moment, files: List<FileSurvey>, unlisted: List<Text> }
+pub data Survey {
+  plan: Plan,
+  finished: SweepCount,
+  started: Moment,
+  files: List<FileSurvey>,
+  unlisted: List<Text>,
+}
+
+pub fn Survey.was_stopped_early(self) -> Bool { @finished < @plan.sweeps }
+
+// The survey was stopped before two sweeps had finished.
+pub data TooFewSweeps {}
 
 // These are what the sweeps so far found, in order, for the file at this place in the table.
 spec fn are_sweeps_of(outcomes: [Outcome], place: Int) -> Bool {
@@ -57,11 +69,20 @@ spec fn are_sweeps_of(outcomes: [Outcome], place: Int) -> Bool {
   }
 }
 
-// `access` is the grant of `folder` to the C code.
-pub fn run(folder: Path, access: grants.Readable, entries: [Entry], plan: Plan) -> Survey {
+spec fn was_signaled() -> Bool { Signals.received returned :ok(_) }
+
+// `access` is the grant of `folder` to the C code. A request to stop is only looked for
+// between sweeps, so that it can't make a file look skipped or a lock look gone.
+pub fn run(
+  folder: Path,
+  access: grants.Readable,
+  entries: [Entry],
+  plan: Plan,
+  stops: Stops,
+) -> Survey {
   claim if succeeds { result.files.map(file => file.entry) == entries }
   claim if succeeds {
-    every file in result.files { file.outcomes.size == plan.sweeps }
+    every file in result.files { file.outcomes.size == result.finished }
   }
 
   claim if succeeds {
@@ -72,22 +93,33 @@ pub fn run(folder: Path, access: grants.Readable, entries: [Entry], plan: Plan) 
 
   // Each sweep is made afresh, and is recorded in its own place.
   claim before sweep_folder(path, _, listed) { path == folder and listed == entries }
-  claim if succeeds { sweep_folder.calls.size == plan.sweeps }
+  claim if succeeds { sweep_folder.calls.size == result.finished }
   claim if succeeds {
     every place, file in result.files { are_sweeps_of(file.outcomes, place) }
   }
 
+  // Only a signal ends the survey early, and no sweep starts after one. Two sweeps are never lost.
+  claim if succeeds { result.plan == plan and result.finished <= plan.sweeps }
+  claim if succeeds { (result.finished < plan.sweeps) == was_signaled() }
+  claim before sweep_folder(_, _, _) {
+    Signals.received.calls.size == sweep_folder.calls.size + 1 and not was_signaled()
+  }
+
+  claim if fails TooFewSweeps(_) { was_signaled() and sweep_folder.calls.size < 2 }
+
   unlisted = unlisted_files(folder, entries)
   started = Clock.now()
-  var files = entries.map(entry => FileSurvey { entry, outcomes: [] })
-  for index in 0..plan.sweeps {
-    if index > 0 and tasks.sleep(plan.pause) is not :woke { panic("nothing cancels a survey") }
+  var files = entries.map(entry => FileSurvey { entry, outcomes: [] }), count = 0
+  while count < plan.sweeps {
+    if stops.comes_within(if count == 0 { 0s } else { plan.pause }) { break }
 
     outcomes = sweep_folder(folder, access, entries)
     for place, outcome in take outcomes { files[place].outcomes.push(outcome) }
+    count += 1
   }
 
-  Survey { plan, started, files, unlisted }
+  finished = SweepCount.of(count) else fail TooFewSweeps {}
+  Survey { plan, finished, started, files, unlisted }
 }
 
 fn unlisted_files(folder: Path, entries: [Entry]) -> List<Text> {

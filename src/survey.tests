@@ -1,4 +1,5 @@
 import clock { FakeClock }
+import sockets { FakeSignals, Signals }
 import system { FakeDisk }
 import ./fake_kernel { FakeKernel, Visit, file_id, reader, writer }
 import ./kernel { Kernel }
@@ -10,12 +11,15 @@ fn shop_disk() -> FakeDisk {
   disk
 }
 
-with Kernel = FakeKernel { visits: [] }, Fs, Disk, FileInfo, FileControl = shop_disk()
+with Kernel = FakeKernel { visits: [] },
+  Signals = FakeSignals.new(),
+  Fs, Disk, FileInfo, FileControl = shop_disk()
 
 // Returns each file's outcomes from two sweeps.
 fn outcomes_of(names: [Str]) -> List<List<Outcome>> {
   entries = names.map(name => Entry { name, layout: Layout { header_size: 0, record_size: 10 } })
-  survey = run("shop", grants.readable("shop"), entries, Plan { sweeps: 2, pause: 1m })
+  plan = Plan { sweeps: 2, pause: 1m }
+  survey = run("shop", grants.readable("shop"), entries, plan, Stops.listen())
   survey.files.map(file => file.outcomes)
 }
 

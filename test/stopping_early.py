@@ -36,17 +36,17 @@ def terminate_group(survey):
 
 
 def stop_in_pause(stop, after, pause):
-    """Returns the result, and how many seconds it took from the end of sweep `after`."""
-    ends = []
+    """Returns the result, and how many seconds it took from the last open of sweep `after`."""
+    opens = []
 
     def on_call(call):
-        if call.file == "orders.dat" and call.name == "close":
-            ends.append(time.monotonic())
-            if len(ends) == after:
+        if call.file == "orders.dat" and call.opens():
+            opens.append(time.monotonic())
+            if len(opens) == after:
                 threading.Timer(0.1, stop, [os.getsid(call.thread)]).start()
 
     result = watcher.survey(on_call, run=shop.run, wrapper=AT_TERMINAL, sweeps=100, pause=pause)
-    return result, time.monotonic() - ends[after - 1]
+    return result, time.monotonic() - opens[after - 1]
 
 
 def check_report(result, finished, asked, pause):
@@ -97,7 +97,7 @@ def stop_at_call(moment, number):
                 os.killpg(os.getsid(call.thread), number)
 
             # A sweep opens two files. Once the second is done with, the next may be under way.
-            is_in_visit = call.file and call.name != "close"
+            is_in_visit = call.opens() or call.is_query()
             allowed = {opens + opens % 2} if is_in_visit or opens % 2 else {opens, opens + 2}
 
     result = watcher.survey(on_call, run=shop.run, wrapper=["setsid"], sweeps=3)
