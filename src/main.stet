@@ -3,6 +3,7 @@ import cli
 import grants
 import io
 import system
+import tasks
 import unix { FileControl }
 import ./catalog
 import ./lock_list
@@ -26,6 +27,8 @@ table Exit    | code: u8 {
   no_survey   | 2
   output_lost | 3
 }
+
+const too_few_sweeps = "stopped when fewer than two sweeps had finished, so there's no report"
 
 fn stop(exit: Exit, message: Str) -> u8 {
   io.report(exit.code, "lockmap: {system.unquoted_line(message)}")
@@ -52,10 +55,11 @@ fn main() -> u8 {
 
   options = cli.read<Options>("lockmap") catch e { return cli.report(e) }
   stops = Stops.listen()
-  entries = catalog.parse(io.read_text(options.layouts.path())) catch e {
+  entries = catalog.parse(read_table(options.layouts.path(), stops)) catch e {
     return match e {
       io.Error(error) => stop(:no_survey, error.unquoted())
       catalog.Invalid(invalid) => stop(:no_survey, "{options.layouts.text()}: {invalid.message}")
+      survey.TooFewSweeps(_) => stop(:no_survey, too_few_sweeps)
     }
   }
 
@@ -65,8 +69,7 @@ fn main() -> u8 {
     return match e {
       io.Error(error) => stop(:no_survey, error.unquoted())
       lock_list.UnknownFormat(_) => stop(:no_survey, "can't understand a lease in /proc/locks")
-      survey.TooFewSweeps(_) =>
-        stop(:no_survey, "stopped when fewer than two sweeps had finished, so there's no report")
+      survey.TooFewSweeps(_) => stop(:no_survey, too_few_sweeps)
     }
   }
 
@@ -78,5 +81,21 @@ fn main() -> u8 {
     Exit.complete.code
   } else {
     Exit.incomplete.code
+  }
+}
+
+type Reading = done(Text) | failed(io.Error)
+
+// The table may come from a pipe or a terminal, and Ctrl-C has to end that wait too.
+fn read_table(path: Path, stops: Stops) -> Text {
+  (reading, is_stopped) = tasks.race(
+    () => Reading.done(io.read_text(path)) catch e { :failed(e) },
+    () => stops.comes_within(forever),
+  )
+
+  if is_stopped { fail survey.TooFewSweeps {} }
+  match take reading {
+    :done(text) => text
+    :failed(error) => fail error
   }
 }

@@ -4,6 +4,7 @@ import contextlib
 import itertools
 import os
 import signal
+import subprocess
 import threading
 import time
 
@@ -81,6 +82,17 @@ def check_stop_after_one_sweep():
         assert seconds < 5, seconds
 
 
+def check_stop_while_waiting_for_the_table():
+    """The table is a pipe, whose writer is slow."""
+    os.mkfifo("slow.csv")
+    command = [os.environ["PROGRAM"], "shop", "slow.csv"]
+    survey = subprocess.Popen(command, stdout=subprocess.PIPE, stderr=subprocess.PIPE, text=True)
+    with open("slow.csv", "w"):
+        interrupt(survey.pid)
+        stdout, stderr = survey.communicate(timeout=10)
+    check_no_report(subprocess.CompletedProcess(command, survey.returncode, stdout, stderr))
+
+
 def stop_at_call(moment, number):
     """Signals the whole group at one of the calls that a survey of three sweeps makes.
 
@@ -132,3 +144,4 @@ with shop.holder("orders.dat", [(shop.WRITE, 256, 64)]) as holder:
     check_stop_at_any_moment()
     check_stop_after_three_sweeps()
     check_stop_after_one_sweep()
+    check_stop_while_waiting_for_the_table()
