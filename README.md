@@ -113,7 +113,10 @@ them, it's the usual report.
 Proved, for any answers that the kernel gives, of a run that doesn't crash:
 
 - Each sweep visits each listed file once, by its own name, and the outcome is recorded for that
-  file and that sweep.
+  file and that sweep. It has the identity of the file that was opened and queried, and whether that
+  inode had a whole-file lock in the latest list.
+- A survey looks for a signal before each sweep, and is stopped early if and only if it finds one. No
+  sweep starts after that, and a report has the whole of every sweep that started.
 - A finished visit has exactly the locks that its own queries revealed. Each byte is in one of them,
   or in a range that one of those queries found free. A record that none of them overlaps was found
   wholly free by a single query.
@@ -121,8 +124,9 @@ Proved, for any answers that the kernel gives, of a run that doesn't crash:
   regular file, a call on it failed, or an answer lay outside the range that was asked about.
 - Comparing the sweeps neither adds nor loses a lock. A lock is persistent if and only if every sweep
   saw it. It's passing if and only if a sweep found it gone after one saw it, and new if and only if
-  it was found gone only before that. A sweep doesn't find it gone if it was skipped, or if all its
-  bytes were under locks that could have hidden it.
+  it was found gone only before that. Sightings on different actual files are different locks. A sweep
+  doesn't find a lock gone if it was skipped or surveyed a different file, or if all the lock's bytes
+  were under locks that could have hidden it.
 - Each lock gets a row of cells. As text, they give exactly the records that it overlaps, counted
   from 1, the header if it touches that, its mode, process, status and bytes, and the sweeps that saw
   it. They say "onward" if and only if it reaches the largest offset, "straddles records" if and only
@@ -130,24 +134,32 @@ Proved, for any answers that the kernel gives, of a run that doesn't crash:
   Lining the cells up as a table is only tested.
 - The line of records that every sweep found locked has exactly those records.
 - If any sweep skipped a file, its first line begins "NOT SURVEYED". Outside the table, a file gets
-  "No locks seen." if and only if no sweep skipped it or saw a lock.
+  "No locks seen." if and only if no sweep skipped it, saw a lock or had a whole-file lock listed.
+- A file has a "Replaced" line if a sweep surveyed a different file from the last one surveyed, and a
+  "Whole-file lock" line if one was listed for a sweep that surveyed it.
 - A survey that exits with 0 or 1 has printed just the report, which has a section for each file, and
   the caution that a lock may have been released between sweeps. The code is then 1 if and only if a
-  file was skipped.
+  file was skipped or the survey was stopped early. A stopped survey's second line says so, with the
+  number of sweeps that it made.
 - A data file is opened only after that name was found to be a regular file, whose inode isn't in the
   latest list of leases. Making that list, and keeping it fresh, are only tested.
 - The Stet code never calls for a lock. That the C code doesn't is only tested.
 
 Only tested:
 
-- src/kernel.c, which opens the files and makes the queries, and that it's given the same folder that
+- src/kernel.c, which opens, identifies and queries the files, and that it's given the same folder that
   was checked. The scripts in test/ try it on real locks and leases, beside busy writers, and with
   locks that change between two sweeps or two queries. They check its system calls, while each open,
-  query and size call fails in turn. That uses seccomp notifications, and is never skipped.
+  query and stat call fails in turn. That uses seccomp notifications, and is never skipped.
 - That a sweep ends, even beside a program that keeps locking new records, and the pause between sweeps.
+- That real signals are caught, end a pause at once and disturb no call. A script sends them at each
+  of a survey's calls on a data file, and between them.
+- Finding whole-file locks in the kernel's list.
 - That a long survey is judged quickly.
-- The table's layout, the order of its rows, and which sweeps a "NOT SURVEYED" line names. Those are
-  compared with a plain model, on generated locks and failures.
+- The table's layout, the order of its rows, and "No record locks seen." Also which sweeps the "NOT
+  SURVEYED", "Replaced" and "Whole-file lock" lines name, their order, and that the last two appear
+  only when they should. Those are compared with a plain model, on generated locks, failures,
+  replacements and lists.
 - The mid-record notes, the reasons for a skip, the key to the statuses, and the list of files that
   aren't in the table.
 - Reading the options and the table of layouts, and that exit codes 2 and 3 are given only for

@@ -219,8 +219,17 @@ fn Absences.add_earlier(edit self, outcome: Outcome) {
   }
 
   :swept(findings) = outcome else return
-  seen = findings.locks.map(lock => FileLock { file: findings.file, lock })
-  @passing.extend(seen.filter(target => @was_gone(target)))
+  for lock in findings.locks {
+    invariant every each: FileLock {
+      @passing.has(each)
+        == ((old @passing).has(each)
+          or (outcome.saw(each) and not _rest.has(each.lock) and (old self).was_gone(each)))
+    }
+
+    target = FileLock { file: findings.file, lock }
+    if @was_gone(target) { @passing.add(target) }
+  }
+
   cover = cover_of(outcome)
   @common[findings.file] = if @common.get(findings.file) is some(later) {
     cover.intersection(later)
@@ -240,20 +249,31 @@ fn judge(target: FileLock, outcomes: [Outcome], absences: Absences) -> Verdict {
   if outcomes.all(outcome => outcome.saw(target)) { :persistent } else { :unclear }
 }
 
-// This sweep surveyed a different file from the last one that was surveyed.
-pub spec fn is_replacement(outcomes: [Outcome], index: Size) -> Bool {
-  outcomes.get(index) is some(:swept(now)) and any earlier in 0..index {
-    outcomes[earlier] is :swept(previous)
-      and previous.file != now.file
-      and every between in earlier + 1..index { outcomes[between] is :skipped(_) }
+// The last sweep before `index` that wasn't skipped was of this file.
+spec fn was_last_surveyed(file: FileId, outcomes: [Outcome], index: Size) -> Bool {
+  any earlier in 0..min(index, outcomes.size) {
+    surveyed(outcomes[earlier], file)
+      and every later in earlier + 1..min(index, outcomes.size) { outcomes[later] is :skipped(_) }
   }
 }
 
+spec fn is_replacement(outcomes: [Outcome], index: Size) -> Bool {
+  outcomes.get(index) is some(:swept(findings)) and any file: FileId {
+    file != findings.file and was_last_surveyed(file, outcomes, index)
+  }
+}
+
+// The sweeps that surveyed a different file from the last one that was surveyed.
 pub fn replacements(outcomes: [Outcome]) -> List<Size> {
   claim every index: Size { result.has(index) == is_replacement(outcomes, index) }
 
   var indexes = List<Size>(), latest: FileId? = none
   for index, outcome in outcomes {
+    invariant every file: FileId { (latest == file) == was_last_surveyed(file, outcomes, index) }
+    invariant every at: Size {
+      indexes.has(at) == (at < index and is_replacement(outcomes, at))
+    }
+
     :swept(findings) = outcome else continue
     if latest is some(file) and file != findings.file { indexes.push(index) }
     latest = findings.file

@@ -75,6 +75,14 @@ fn file_lines(file: FileSurvey, histories: [History]) -> List<Text> {
     result.first() is some(line) and line.starts_with("NOT SURVEYED")
   }
 
+  claim if was_flocked(file) {
+    any line in result { line.starts_with("Whole-file lock listed") }
+  }
+
+  claim if not history.replacements(file.outcomes).is_empty() {
+    any line in result { line.starts_with("Replaced before") }
+  }
+
   claim if histories.is_empty() {
     result.has("No locks seen.") == not (file.was_skipped() or was_flocked(file))
   }
@@ -158,6 +166,9 @@ fn obstacle_lines(file: FileSurvey) -> List<Text> {
 }
 
 fn replaced_lines(file: FileSurvey) -> List<Text> {
+  claim result.is_empty() == history.replacements(file.outcomes).is_empty()
+  claim every line in result { line.starts_with("Replaced before") }
+
   sweeps = history.replacements(file.outcomes)
   if sweeps.is_empty() { return [] }
   ["Replaced before {sweeps_phrase(sweeps)}: locks on the file that it replaced can't be seen."]
@@ -182,6 +193,9 @@ fn flocked_sweeps(file: FileSurvey) -> List<Size> {
 }
 
 fn flocked_lines(file: FileSurvey) -> List<Text> {
+  claim result.is_empty() == not was_flocked(file)
+  claim every line in result { line.starts_with("Whole-file lock listed") }
+
   sweeps = flocked_sweeps(file)
   if sweeps.is_empty() { return [] }
   ["Whole-file lock listed in {sweeps_phrase(sweeps)}: it isn't mapped to records."]
