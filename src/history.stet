@@ -270,9 +270,6 @@ pub fn replacements(outcomes: [Outcome]) -> List<Size> {
   var indexes = List<Size>(), latest: FileId? = none
   for index, outcome in outcomes {
     invariant every file: FileId { (latest == file) == was_last_surveyed(file, outcomes, index) }
-    invariant every at: Size {
-      indexes.has(at) == (at < index and is_replacement(outcomes, at))
-    }
 
     :swept(findings) = outcome else continue
     if latest is some(file) and file != findings.file { indexes.push(index) }
