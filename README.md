@@ -84,11 +84,11 @@ them, it's the usual report.
   - Nor is one that reuses the old file's inode number, if the file system keeps no time of birth, or
     both files were born in the same tick of its clock. A local disk reuses a number only once nobody
     has the old file open, so its locks are really gone. A server may not wait for that.
-  - A file can be called replaced if its file system changes one of the three, as an overlay does when
+  - A file can be called replaced if its file system changes one of the three, as an overlay may when
     the file is first opened for writing.
 - A stop loses the report if Ctrl-C also ends the program that it's piped to, so use `> FILE` or
   `tee -i`. Other signals, such as SIGHUP from a closed terminal, end a survey with no report. If a
-  sweep hangs, as on a dead server, use one of those.
+  sweep hangs, as on a dead server, or nobody reads the report, it takes SIGKILL.
 - Opening a file breaks a write lease, such as a Samba oplock, so a data file that /proc/locks shows
   as leased is skipped. **Turn oplocks off for the folder,** since a lease can still be broken in
   these cases:

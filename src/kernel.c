@@ -60,7 +60,9 @@ static void kernel_free_DataFile(DataFile *self) {
 static StetOutcome kernel_DataFile_stat(DataFile *self, StetOutcome ok(FileStat result)) {
   struct statx found;
   unsigned wanted = STATX_INO | STATX_BTIME | STATX_SIZE;
-  if (statx(self->descriptor, "", AT_EMPTY_PATH, wanted, &found) != 0) return fail_with_errno(errno);
+  if (statx(self->descriptor, "", AT_EMPTY_PATH, wanted, &found) != 0) {
+    return fail_with_errno(errno);
+  }
 
   FileId id = {
       .device = makedev(found.stx_dev_major, found.stx_dev_minor),

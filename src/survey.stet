@@ -71,8 +71,8 @@ spec fn are_sweeps_of(outcomes: [Outcome], place: Int) -> Bool {
 
 spec fn was_signaled() -> Bool { Signals.received returned :ok(_) }
 
-// `access` is the grant of `folder` to the C code. A request to stop is only looked for
-// between sweeps, so that it can't make a file look skipped or a lock look gone.
+// `access` is the grant of `folder` to the C code. A request to stop is only looked for between
+// sweeps, so that it can't make a file look skipped or a lock look gone.
 pub fn run(
   folder: Path,
   access: grants.Readable,
