@@ -93,10 +93,10 @@ def check_stop_while_waiting_for_the_table():
     check_no_report(subprocess.CompletedProcess(command, survey.returncode, stdout, stderr))
 
 
-def stop_at_call(moment, number):
+def stop_at_call(visit, moment, number):
     """Signals the whole group at one of the calls that a survey of three sweeps makes.
 
-    They're counted from the first open of a data file, leaving out most of those on other files.
+    They're counted from this visit's open up to the next, leaving out most of those on other files.
     Returns the result, how many data files it opened, and how many it may have.
     """
     calls, others, opens, allowed = itertools.count(), itertools.count(), 0, None
@@ -104,7 +104,7 @@ def stop_at_call(moment, number):
     def on_call(call):
         nonlocal opens, allowed
         opens += call.opens()
-        if opens and (call.file or next(others) % 16 == 0) and next(calls) == moment:
+        if opens == visit and (call.file or next(others) % 16 == 0) and next(calls) == moment:
             with contextlib.suppress(ProcessLookupError):
                 os.killpg(os.getsid(call.thread), number)
 
@@ -116,32 +116,29 @@ def stop_at_call(moment, number):
     return result, opens, allowed
 
 
-def check_stop_at_any_moment():
+def check_stop_at_any_moment(visit):
     """The report is always that of some whole sweeps. It loses none, and no further one starts."""
-    outcomes = set()
     for moment, number in enumerate(itertools.cycle([signal.SIGINT, signal.SIGTERM])):
-        result, opens, allowed = stop_at_call(moment, number)
+        result, opens, allowed = stop_at_call(visit, moment, number)
         if allowed is None:
-            break
+            assert moment > 0, result
+            return
 
-        assert opens in allowed, (moment, opens, allowed, result.returncode)
-        finished = opens // 2
-        outcomes.add(finished)
-        if finished == 1:
+        assert opens in allowed, (visit, moment, opens, allowed, result.returncode)
+        if opens == 2:
             check_no_report(result)
-        elif finished == 2:
+        elif opens == 4:
             check_report(result, 2, 3, "0s")
         else:
-            assert (result.returncode, result.stderr) == (0, ""), (moment, result)
+            assert (result.returncode, result.stderr) == (0, ""), (visit, moment, result)
             assert "Stopped" not in result.stdout, result
             check_section(result, 3)
-
-    assert outcomes == {1, 2, 3}, outcomes
 
 
 shop.create(("idle.dat", 0, 1, 0), ("orders.dat", 128, 64, 20))
 with shop.holder("orders.dat", [(shop.WRITE, 256, 64)]) as holder:
-    check_stop_at_any_moment()
+    for visit in range(1, 7):
+        check_stop_at_any_moment(visit)
     check_stop_after_three_sweeps()
     check_stop_after_one_sweep()
     check_stop_while_waiting_for_the_table()
