@@ -1,7 +1,9 @@
 # Notes
 
 ## Open questions
-None.
+1. Are the shop's users all in /etc/passwd? `--who` finds login names only there, so a user from LDAP
+   or a Windows domain is shown by number. Asking those would need the network or another program,
+   and could hang a sweep.
 
 ## Rules that must always hold
 1. The survey never takes a lock, and never makes a writer wait.
@@ -14,6 +16,10 @@ None.
 7. A lock is called passing only if a later sweep of the very same file found it gone.
 8. Stopping early never makes a file look skipped, or a lock look gone, in a sweep that the stop cut
    short.
+9. I'm told that a process waited for a lock only if the kernel listed it in that very lock's queue,
+   for each sweep that's named.
+10. A process is described only as it was found in the sweeps named beside it.
+11. A process's command line is never shown. Without `--who`, no process is looked up.
 
 The owner accepts the exceptions to rule 1 that README.md gives, for leases and for the delay beside
 tens of thousands of locks. They mustn't be widened.
@@ -39,3 +45,14 @@ tens of thousands of locks. They mustn't be widened.
 - A whole-file lock is reported only for the sweeps that surveyed the file. One that a program is only
   waiting for doesn't count.
 - SIGINT stops a survey even if it began with that signal ignored, as after a script's `&`.
+- A sweep's queries "found" a listed lock if one of them gave its range, mode and process. A whole-file
+  lock is never taken for a record lock that covers the whole file.
+- A queue is matched to a file by inode number and device. Devices that have no disk of their own
+  (major number 0) all count as one, since btrfs and overlays give two numbers for the same file.
+- Waiting goes by process numbers, as a lock's own row does. If a number passes to another process,
+  only Processes shows that.
+- A process that waits for a lock that's `not mapped` still counts as a waiter, so it gets no "Look
+  first" line. The holder of such a lock is in Processes only if a query or a queue names it elsewhere.
+- Processes are looked up once in each sweep, after its last file. One that ends before that is `?` for
+  that sweep. If a process goes back to its earlier details, it goes back to their row.
+- TERMINAL alone is `?` if the process has a terminal whose name can't be found.
