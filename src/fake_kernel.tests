@@ -11,7 +11,7 @@ pub fn writer(first: Position, last: Position, process: ProcessId? = 7) -> Lock 
   Lock { bytes: Span { first, last }, mode: :writing, process }
 }
 
-pub fn file_id(inode: u64) -> FileId { FileId { device: 1, inode, birth_nanos: none } }
+pub fn file_id(inode: u64) -> FileId { FileId { device: 0xfe00, inode, birth_nanos: none } }
 
 // What a file is like from when it's opened until it's closed.
 pub data Visit {

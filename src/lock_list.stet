@@ -1,7 +1,9 @@
 // Reads the kernel's list of locks, for the two kinds that no query reveals. One is whole-file
 // `flock` locks. The other is write leases, whose files mustn't be opened. Any open breaks one,
 // even if it doesn't block: the holder, often a Samba or NFS server, has to flush its writes.
+// The same reading shows who is waiting for a lock, which no query does either.
 import io
+import ./queues { Request }
 
 pub data UnknownFormat {}
 
@@ -10,9 +12,13 @@ pub data UnknownFormat {}
 // this long, or for as long as it took if that's longer, lest a sweep do little else but read.
 const min_lifetime = 100ms
 
-// Only inode numbers are compared, since on btrfs and overlays the device that's listed differs
-// from the one that stat gives. At worst, a lock on another disk is taken for this file's.
-pub data Listed { leased: Set<u64> = Set(), flocked: Set<u64> = Set() }
+// The first two have only inode numbers, since on btrfs and overlays the device that's listed
+// differs from the one that stat gives. At worst, a lock on another disk is taken for this file's.
+pub data Listed {
+  leased: Set<u64> = Set(),
+  flocked: Set<u64> = Set(),
+  requests: Set<Request> = Set(),
+}
 
 pub type LockList { pub readonly inodes: Listed, expires: MonotonicTime }
 
@@ -31,7 +37,7 @@ const break_range = 8192
 // This is large, so that the kernel fills its buffer and breaks the list as seldom as it can.
 const chunk_size = 65_536
 
-pub fn LockList.read() -> LockList {
+pub fn LockList.read(with_queues: Bool) -> LockList {
   started = Clock.monotonic()
   file = io.open("/proc/locks")
   make_room_for_queues(file)
@@ -40,6 +46,7 @@ pub fn LockList.read() -> LockList {
   for pass in 1..=max_passes {
     listing = read_listing(file, pass * break_step % break_range)
     inodes.add(listing)
+    if with_queues { inodes.requests.extend(queues.requests_in(listing.lines())) }
     bytes_read += listing.size
     if pass >= min_passes and bytes_read >= enough_bytes { break }
   }

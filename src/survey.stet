@@ -4,8 +4,9 @@ import grants
 import io
 import sockets { Signals }
 import ./catalog { Entry }
-import ./kernel { DataFile, FileId, Kernel, Lock }
+import ./kernel { DataFile, FileId, Kernel, Lock, ProcessId }
 import ./lock_list { Listed, LockList }
+import ./queues { Request }
 import ./spans { Position }
 import ./stops { Stops }
 import ./sweep
@@ -13,12 +14,23 @@ import ./sweep
 // One sweep couldn't tell a passing lock from a persistent one.
 pub type SweepCount = Int where it >= 2
 
-pub data Plan { sweeps: SweepCount, pause: Duration }
+// `who` asks for the waits and the processes too.
+pub data Plan { sweeps: SweepCount, pause: Duration, who: Bool = false }
 
 pub type Obstacle = missing | not_a_file | leased | stray_answer | system_error(Text)
 
+// `lock` is none if the sweep's queries didn't find the lock that was waited for. `waiter` is none
+// if the kernel doesn't name it.
+pub data Wait { lock: Lock?, waiter: ProcessId? }
+
 // `is_flocked` says whether the kernel's list showed a whole-file lock, which isn't among `locks`.
-pub data Findings { file: FileId, file_size: Position, locks: Set<Lock>, is_flocked: Bool }
+pub data Findings {
+  file: FileId,
+  file_size: Position,
+  locks: Set<Lock>,
+  is_flocked: Bool,
+  waits: Set<Wait> = Set(),
+}
 
 pub type Outcome = swept(Findings) | skipped(Obstacle)
 
@@ -92,7 +104,7 @@ pub fn run(
   }
 
   // Each sweep is made afresh, and is recorded in its own place.
-  claim before sweep_folder(path, _, listed) { path == folder and listed == entries }
+  claim before sweep_folder(path, _, listed, _) { path == folder and listed == entries }
   claim if succeeds { sweep_folder.calls.size == result.finished }
   claim if succeeds {
     every place, file in result.files { are_sweeps_of(file.outcomes, place) }
@@ -101,7 +113,7 @@ pub fn run(
   // Only a signal ends the survey early, and no sweep starts after one. Two sweeps are never lost.
   claim if succeeds { result.plan == plan and result.finished <= plan.sweeps }
   claim if succeeds { (result.finished < plan.sweeps) == was_signaled() }
-  claim before sweep_folder(_, _, _) {
+  claim before sweep_folder(_, _, _, _) {
     Signals.received.calls.size == sweep_folder.calls.size + 1 and not was_signaled()
   }
 
@@ -113,7 +125,7 @@ pub fn run(
   while count < plan.sweeps {
     if stops.comes_within(if count == 0 { 0s } else { plan.pause }) { break }
 
-    outcomes = sweep_folder(folder, access, entries)
+    outcomes = sweep_folder(folder, access, entries, plan.who)
     for place, outcome in take outcomes { files[place].outcomes.push(outcome) }
     count += 1
   }
@@ -131,7 +143,12 @@ fn unlisted_files(folder: Path, entries: [Entry]) -> List<Text> {
 }
 
 // Returns one outcome for each entry.
-fn sweep_folder(folder: Path, access: grants.Readable, entries: [Entry]) -> List<Outcome> {
+fn sweep_folder(
+  folder: Path,
+  access: grants.Readable,
+  entries: [Entry],
+  who: Bool,
+) -> List<Outcome> {
   // Each file is visited once, in order, and gets the outcome of its own visit.
   claim before visit(path, _, visited, _) {
     path == folder and entries.get(visit.calls.size) == visited
@@ -155,9 +172,9 @@ fn sweep_folder(folder: Path, access: grants.Readable, entries: [Entry]) -> List
     last LockList.read returned latest and identical(inodes, latest.inodes)
   }
 
-  var list = LockList.read(), outcomes = List<Outcome>()
+  var list = LockList.read(who), outcomes = List<Outcome>()
   for entry in entries {
-    if list.is_stale() { list = LockList.read() }
+    if list.is_stale() { list = LockList.read(who) }
     outcomes.push(visit(folder, access, entry, list.inodes))
   }
 
@@ -239,7 +256,21 @@ fn sweep_file(folder: Path, access: grants.Readable, entry: Entry, listed: Liste
     file_size: opened.size,
     locks,
     is_flocked: listed.flocked.has(opened.id.inode),
+    waits: waits_on(opened.id, locks, listed.requests),
   }
+}
+
+// A lock in the kernel's list is only kept if a query gave it too, so that no range comes from
+// there.
+fn waits_on(file: FileId, locks: Set<Lock>, requests: Set<Request>) -> Set<Wait> {
+  var waits = Set<Wait>()
+  for request in requests {
+    if not request.is_on(file) { continue }
+    was_found = request.lock is some(lock) and locks.has(lock)
+    waits.add(Wait { lock: if was_found { request.lock } else { none }, waiter: request.waiter })
+  }
+
+  waits
 }
 
 fn path_of(folder: Path, name: Str) -> Path { "{folder}/{name}" }

@@ -16,9 +16,9 @@ with Kernel = FakeKernel { visits: [] },
   Fs, Disk, FileInfo, FileControl = shop_disk()
 
 // Returns each file's outcomes from two sweeps.
-fn outcomes_of(names: [Str]) -> List<List<Outcome>> {
+fn outcomes_of(names: [Str], who: Bool = false) -> List<List<Outcome>> {
   entries = names.map(name => Entry { name, layout: Layout { header_size: 0, record_size: 10 } })
-  plan = Plan { sweeps: 2, pause: 1m }
+  plan = Plan { sweeps: 2, pause: 1m, who }
   survey = run("shop", grants.readable("shop"), entries, plan, Stops.listen())
   survey.files.map(file => file.outcomes)
 }
@@ -77,6 +77,37 @@ test "a failed open, a failed stat and a stray answer each skip only their own v
   expect outcomes_of(["a", "b"]) == [[:skipped(obstacle), swept], [swept, swept]]
 }
 
+const queued = """
+  1: POSIX  ADVISORY  READ 7 fe:00:1 0 9
+  1: -> POSIX  ADVISORY  WRITE 21 fe:00:1 5 30
+  2: POSIX  ADVISORY  READ 8 fe:00:1 0 9
+  2: -> POSIX  ADVISORY  WRITE 22 fe:00:1 0 9
+  3: POSIX  ADVISORY  READ 7 fe:00:2 0 9
+  3: -> POSIX  ADVISORY  WRITE 23 fe:00:2 0 9
+  """
+
+fn waits_in(outcome: Outcome) -> List<Wait> {
+  :swept(findings) = outcome else panic("no file is skipped")
+  findings.waits.keys()
+}
+
+test "a wait has its lock only if that visit's queries found the very same one" {
+  Fs.files["/proc/locks"] = concat([queued])
+  other = each(reader(0, 10), reader(1, 9), writer(0, 9), reader(0, 9, none))
+  Kernel.visits = [Visit { locks: [reader(0, 9)] }, Visit { locks: [other] }]
+
+  expect outcomes_of(["a"], who: true)[0].map(waits_in) == [
+    [Wait { lock: reader(0, 9), waiter: 21 }, Wait { lock: none, waiter: 22 }],
+    [Wait { lock: none, waiter: 21 }, Wait { lock: none, waiter: 22 }],
+  ]
+}
+
+test "waits are only kept if they're asked for" {
+  Fs.files["/proc/locks"] = concat([queued])
+  Kernel.visits = List.filled(2, Visit { locks: [reader(0, 9)] })
+  expect outcomes_of(["a"]) == [List.filled(2, found([reader(0, 9)]))]
+}
+
 test "nothing is opened if the leases can't be listed" {
   _ = Fs.files.swap_remove("/proc/locks")
   expect outcomes_of(["a"]) fails io.Error { .. }
@@ -86,7 +117,7 @@ test "nothing is opened if the leases can't be listed" {
 test "a slow sweep notices a lease that's granted partway through"
     with Clock = FakeClock { step: 200 } {
   // Every pass of the sweep's first reading finds the list empty.
-  _ = LockList.read()
+  _ = LockList.read(false)
   reads = Disk.read_at_yielding.calls.size
   for _ in 0..reads { Disk.read_at_yielding.answer_next(:ok(0)) }
 
@@ -141,7 +172,7 @@ fn sweep_idle_files(count: Size, clock: WorkClock) {
   Kernel.visits = List.filled(count, Visit { locks: [] })
   entry = Entry { name: "a", layout: Layout { header_size: 0, record_size: 10 } }
   with Clock = clock {
-    _ = sweep_folder("shop", grants.readable("shop"), List.filled(count, entry))
+    _ = sweep_folder("shop", grants.readable("shop"), List.filled(count, entry), false)
   }
 }
 
