@@ -1,4 +1,4 @@
-// lockmap [--sweeps N] [--pause TIME] FOLDER LAYOUTS
+// lockmap [--sweeps N] [--pause TIME] [--who] FOLDER LAYOUTS
 import cli
 import grants
 import io
@@ -17,6 +17,7 @@ data Options {
   layouts: cli.File,       // a CSV table with the columns file, header and record, sizes in bytes
   sweeps: SweepCount = 5,  // how many times to look at each file
   pause: Duration = 1s,    // how long to wait between sweeps
+  who: Bool,               // also show who is waiting for a lock, and who each process is
 } where pause >= 0s, "--pause can't be negative"
 
 Options is cli.Cli { folder as "FOLDER", layouts as "LAYOUTS" }
@@ -64,7 +65,7 @@ fn main() -> u8 {
   }
 
   folder = options.folder.path()
-  plan = Plan { sweeps: options.sweeps, pause: options.pause }
+  plan = Plan { sweeps: options.sweeps, pause: options.pause, who: options.who }
   whole = survey.run(folder, grants.readable(folder), entries, plan, stops) catch e {
     return match e {
       io.Error(error) => stop(:no_survey, error.unquoted())

@@ -71,6 +71,29 @@ test "a file that the table leaves out is named, and isn't opened" {
   expect Kernel.opened == ["a", "a"]
 }
 
+test "--who adds its lines between the last file and the closing ones, and reads the list no more" {
+  Fs.files["shop/b"] = []
+  Fs.files["/proc/locks"] = concat([
+    "1: POSIX ADVISORY WRITE 7 fe:00:1 120 129\n1: -> POSIX ADVISORY READ 8 fe:00:1 0 EOF\n",
+  ])
+
+  expect run("--sweeps 2 shop layouts.csv") == 0
+  (plain, reads) = (printed_lines(), Disk.read_at_yielding.calls.size)
+  Stdout.out.clear()
+
+  added: List<Text> = [
+    "",
+    "Waiting",
+    "  FILE  RECORDS  HOLDER  WAITER  SWEEPS",
+    "  a     3        7       8       1-2",
+    "  A program that keeps retrying isn't listed as waiting.",
+  ]
+
+  expect run("--who --sweeps 2 shop layouts.csv") == 0
+  expect printed_lines() == plain[..7] + added + plain[7..]
+  expect Disk.read_at_yielding.calls.size == 2 * reads
+}
+
 test "a missing folder is refused" {
   expect run("shed layouts.csv") == 2
   expect Log.lines == ["lockmap: shed: no such file or folder"]

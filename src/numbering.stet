@@ -1,4 +1,5 @@
-// Words ranges of records, sweeps and bytes. Records and sweeps are numbered from 1.
+// Words processes, and ranges of records, sweeps and bytes. Records and sweeps are numbered from 1.
+import ./kernel { ProcessId }
 import ./records { Layout, Placement }
 import ./span_sets { SpanSet }
 import ./spans { Position, Span }
@@ -62,4 +63,8 @@ pub fn sweep_numbers(indexes: [Size]) -> Text {
 
   listed = SpanSet.of(indexes.map(index => Span { first: index, last: index }))
   listed.runs.map(run => range(run, false)).join(",")
+}
+
+pub fn process(id: ProcessId?) -> Text {
+  if id is some(known) { "{known}" } else { "unknown" }
 }

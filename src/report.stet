@@ -7,21 +7,29 @@ import ./records { Layout, Placement }
 import ./span_sets { SpanSet }
 import ./spans { Span }
 import ./survey { FileSurvey, Obstacle, Survey }
+import ./tables
+import ./who
 
 const caution = "A lock that was seen again may have been released in between."
 const headings: List<Text> = ["RECORDS", "MODE", "PROCESS", "STATUS", "SWEEPS", "BYTES", "NOTES"]
 
 pub fn text(whole: Survey) -> Text {
-  // Each file has one section, in order, and only the opening and closing lines are added.
+  // Each file has one section, in order, and only the opening, --who's and closing lines are added.
   claim any parts: List<Section> {
-    lines = opening(whole) + parts.flat_map(part => part.lines) + closing(whole.unlisted, parts)
+    lines = opening(whole)
+      + parts.flat_map(part => part.lines)
+      + who.lines(whole)
+      + closing(whole.unlisted, parts)
     result == lines.join("\n") + "\n"
       and parts.size == whole.files.size
       and every place, file in whole.files { parts[place] == section(file) }
   }
 
   sections = whole.files.map(file => section(file))
-  lines = opening(whole) + sections.flat_map(each => each.lines) + closing(whole.unlisted, sections)
+  lines = opening(whole)
+    + sections.flat_map(each => each.lines)
+    + who.lines(whole)
+    + closing(whole.unlisted, sections)
   lines.join("\n") + "\n"
 }
 
@@ -220,9 +228,7 @@ fn lock_table(layout: Layout, histories: [History]) -> List<Text> {
   claim unicode.format_table.calls.size == 1
   claim before unicode.format_table(cells, _) { cells == [headings] + lock_rows(layout, histories) }
 
-  var rows: List<List<Text>> = [headings]
-  rows.append(lock_rows(layout, histories))
-  unicode.format_table(rows, []).lines().map(line => copy line.trim_end())
+  tables.lines(headings, lock_rows(layout, histories))
 }
 
 // The locks that are likeliest to be stalling someone come first.
@@ -265,7 +271,7 @@ fn lock_row(layout: Layout, seen: History) -> List<Text> {
   [
     numbering.held_records(placement, lock.bytes.is_endless()),
     lock.mode.name,
-    if lock.process is some(id) { "{id}" } else { "unknown" },
+    numbering.process(lock.process),
     seen.verdict.name,
     numbering.sweep_numbers(seen.sightings),
     numbering.byte_offsets(lock.bytes),

@@ -1,0 +1,61 @@
+// Words the sections that --who adds to the report.
+import printf
+import ./catalog { Entry }
+import ./numbering
+import ./records { Layout }
+import ./spans { Span }
+import ./tables
+import ./survey { FileSurvey, Survey }
+import ./waits { Stall }
+
+const wait_headings: List<Text> = ["FILE", "RECORDS", "HOLDER", "WAITER", "SWEEPS"]
+
+pub fn lines(whole: Survey) -> List<Text> {
+  if not whole.plan.who { return [] }
+  section("Waiting", waiting_lines(whole))
+}
+
+fn section(title: Text, body: [Text]) -> List<Text> {
+  opening: List<Text> = ["", title]
+  opening + body.map(line => "  {line}")
+}
+
+fn waiting_lines(whole: Survey) -> List<Text> {
+  rows = whole.files.flat_map(file => wait_rows(file))
+  listed: List<Text> = if rows.is_empty() {
+    ["Nobody was listed as waiting on a file that was surveyed."]
+  } else {
+    tables.lines(wait_headings, rows)
+  }
+
+  listed + ["A program that keeps retrying isn't listed as waiting."]
+}
+
+// The sort is stable, so ties stay in the order of their first sweeps.
+fn wait_rows(file: FileSurvey) -> List<List<Text>> {
+  waits.stalls(file.outcomes)
+    .entry_list()
+    .sorted_by(each => (none_last(each.key.target?.lock.bytes.first), none_last(each.key.waiter)))
+    .map(each => wait_row(file.entry, each.key, each.value))
+}
+
+fn none_last(number: Int?) -> (Bool, Int) { (number is none, number else 0) }
+
+fn wait_row(entry: Entry, stall: Stall, sweeps: [Size]) -> List<Text> {
+  [
+    printf.replace_control_chars(entry.name),
+    if stall.target is some(target) {
+      held_records(entry.layout, target.lock.bytes)
+    } else {
+      "not mapped"
+    },
+    numbering.process(stall.target?.lock.process),
+    numbering.process(stall.waiter),
+    numbering.sweep_numbers(sweeps),
+  ]
+}
+
+// The file's size only matters to a lock's notes, which aren't shown here.
+fn held_records(layout: Layout, bytes: Span) -> Text {
+  numbering.held_records(layout.place(bytes, file_size: 0), bytes.is_endless())
+}

@@ -1,0 +1,70 @@
+import ./fake_kernel { file_id, reader, writer }
+import ./survey { Findings, Outcome, Plan, Wait }
+
+const retrying = "A program that keeps retrying isn't listed as waiting."
+
+fn saw(found: [Wait], inode: u64 = 1) -> Outcome {
+  :swept(Findings {
+    file: file_id(inode),
+    file_size: 1000,
+    locks: Set.of(found.filter_map(wait => wait.lock)),
+    is_flocked: false,
+    waits: Set.of(found),
+  })
+}
+
+fn survey_of(outcomes: [Outcome], name: Str = "a") -> Survey {
+  entry = Entry { name, layout: Layout { header_size: 100, record_size: 10 } }
+  Survey {
+    plan: Plan { sweeps: outcomes.size, pause: 1s, who: true },
+    finished: outcomes.size,
+    started: Moment.epoch(),
+    files: [FileSurvey { entry, outcomes }],
+    unlisted: [],
+  }
+}
+
+fn rows_for(outcomes: [Outcome]) -> List<Text> {
+  wait_rows(survey_of(outcomes).files[0]).map(row => row.join("|"))
+}
+
+test "rows are ordered by offset and then by waiter, with what isn't known last" {
+  (low, high) = (writer(90, 119, 50), reader(190, Int.max_value(), none))
+  outcome = saw([
+    Wait { lock: none, waiter: none },
+    Wait { lock: none, waiter: 3 },
+    Wait { lock: high, waiter: 4 },
+    Wait { lock: low, waiter: none },
+    Wait { lock: low, waiter: 10 },
+    Wait { lock: low, waiter: 9 },
+  ])
+
+  expect rows_for([outcome, :skipped(:leased), outcome]) == [
+    "a|header, 1-2|50|9|1,3",
+    "a|header, 1-2|50|10|1,3",
+    "a|header, 1-2|50|unknown|1,3",
+    "a|10 onward|unknown|4|1,3",
+    "a|not mapped|unknown|3|1,3",
+    "a|not mapped|unknown|unknown|1,3",
+  ]
+}
+
+test "a lock on another actual file gets its own row, but waits that aren't mapped share one" {
+  found = [Wait { lock: writer(100, 109, 7), waiter: 8 }, Wait { lock: none, waiter: 9 }]
+  expect rows_for([saw(found, inode: 2), saw(found), saw(found, inode: 2)])
+    == ["a|1|7|8|1,3", "a|1|7|8|2", "a|not mapped|unknown|9|1-3"]
+}
+
+test "with no waits, a sentence replaces the table" {
+  expect waiting_lines(survey_of([saw([]), :skipped(:missing)]))
+    == ["Nobody was listed as waiting on a file that was surveyed.", retrying]
+}
+
+test "a file's name can't break the table" {
+  outcome = saw([Wait { lock: none, waiter: 9 }])
+  expect waiting_lines(survey_of([outcome, outcome], "a\nb")) == [
+    "FILE  RECORDS     HOLDER   WAITER  SWEEPS",
+    "a\u{fffd}b   not mapped  unknown  9       1-2",
+    retrying,
+  ]
+}
