@@ -86,6 +86,7 @@ test "--who adds its lines between the last file and the closing ones, and reads
     "Waiting",
     "  FILE  RECORDS  HOLDER  WAITER  SWEEPS",
     "  a     3        7       8       1-2",
+    "  Look first at 7: 1 waited on it in sweep 2.",
     "  A program that keeps retrying isn't listed as waiting.",
   ]
 

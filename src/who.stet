@@ -28,7 +28,14 @@ fn waiting_lines(whole: Survey) -> List<Text> {
     tables.lines(wait_headings, rows)
   }
 
-  listed + ["A program that keeps retrying isn't listed as waiting."]
+  listed + look_first_lines(whole) + ["A program that keeps retrying isn't listed as waiting."]
+}
+
+fn look_first_lines(whole: Survey) -> List<Text> {
+  latest = whole.files.flat_map(file => waits.stalls_in(file.outcomes[whole.finished - 1]))
+  waits.blockers(latest).map(
+    each => "Look first at {each.process}: {each.held_up} waited on it in sweep {whole.finished}."
+  )
 }
 
 // The sort is stable, so ties stay in the order of their first sweeps.
@@ -49,7 +56,7 @@ fn wait_row(entry: Entry, stall: Stall, sweeps: [Size]) -> List<Text> {
     } else {
       "not mapped"
     },
-    numbering.process(stall.target?.lock.process),
+    numbering.process(stall.holder()),
     numbering.process(stall.waiter),
     numbering.sweep_numbers(sweeps),
   ]

@@ -68,3 +68,12 @@ test "a file's name can't break the table" {
     retrying,
   ]
 }
+
+test "only the last sweep says where to look first" {
+  (old_wait, new_wait) =
+    (Wait { lock: writer(0, 9, 5), waiter: 6 }, Wait { lock: writer(0, 9, 6), waiter: 7 })
+  expect look_first_lines(survey_of([saw([old_wait]), saw([old_wait]), saw([new_wait])]))
+    == ["Look first at 6: 1 waited on it in sweep 3."]
+  expect look_first_lines(survey_of([saw([old_wait]), each(saw([]), :skipped(:missing))]))
+    .is_empty()
+}
