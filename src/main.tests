@@ -3,6 +3,7 @@ import grants
 import sockets { FakeSignals, Signals }
 import system { FakeDisk, FakeEnv, FakeLog, FakeStdout }
 import ./fake_kernel { FakeKernel, Visit, writer }
+import ./fake_processes { stat_file, status_file }
 import ./kernel { DataFile, Kernel, Lock }
 
 fn shop_disk() -> FakeDisk {
@@ -77,6 +78,10 @@ test "--who adds its lines between the last file and the closing ones, and reads
     "1: POSIX ADVISORY WRITE 7 fe:00:1 120 129\n1: -> POSIX ADVISORY READ 8 fe:00:1 0 EOF\n",
   ])
 
+  Fs.files["/proc/7/stat"] = stat_file(7, concat(["a\n\u{200e}", [0xc3]]), terminal: 0x8803)
+  Fs.files["/proc/7/status"] = status_file(1001)
+  Fs.files["/etc/passwd"] = concat(["bench1:x:1001:100:::\n"])
+
   expect run("--sweeps 2 shop layouts.csv") == 0
   (plain, reads) = (printed_lines(), Disk.read_at_yielding.calls.size)
   Stdout.out.clear()
@@ -88,11 +93,21 @@ test "--who adds its lines between the last file and the closing ones, and reads
     "  a     3        7       8       1-2",
     "  Look first at 7: 1 waited on it in sweep 2.",
     "  A program that keeps retrying isn't listed as waiting.",
+    "",
+    "Processes",
+    "  PROCESS  PROGRAM  USER    TERMINAL  SWEEPS",
+    "  7        a\u{fffd}\u{fffd}\u{fffd}     bench1  pts/3     1-2",
+    "  8        ?        ?       ?         1-2",
   ]
 
   expect run("--who --sweeps 2 shop layouts.csv") == 0
   expect printed_lines() == plain[..7] + added + plain[7..]
   expect Disk.read_at_yielding.calls.size == 2 * reads
+}
+
+test "without --who, no process is looked up" {
+  expect run("shop layouts.csv") == 0
+  expect Fs.read.calls.size == 1  // the table
 }
 
 test "a missing folder is refused" {

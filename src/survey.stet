@@ -6,6 +6,7 @@ import sockets { Signals }
 import ./catalog { Entry }
 import ./kernel { DataFile, FileId, Kernel, Lock, ProcessId }
 import ./lock_list { Listed, LockList }
+import ./processes { Description }
 import ./queues { Request }
 import ./spans { Position }
 import ./stops { Stops }
@@ -58,13 +59,15 @@ pub spec fn FileSurvey.was_skipped(self) -> Bool {
 
 pub fn FileSurvey.is_complete(self) -> Bool { @outcomes.all(outcome => outcome is :swept(_)) }
 
-// `unlisted` names the folder's files that have no entry, and so weren't swept.
+// `unlisted` names the folder's files that have no entry, and so weren't swept. `described` has the
+// indexes of the sweeps in which a process was found to be just so, in order.
 pub data Survey {
   plan: Plan,
   finished: SweepCount,
   started: Moment,
   files: List<FileSurvey>,
   unlisted: List<Text>,
+  described: Map<Description, List<Size>> = Map(),
 }
 
 pub fn Survey.was_stopped_early(self) -> Bool { @finished < @plan.sweeps }
@@ -122,16 +125,37 @@ pub fn run(
   unlisted = unlisted_files(folder, entries)
   started = Clock.now()
   var files = entries.map(entry => FileSurvey { entry, outcomes: [] }), count = 0
+  var described = Map<Description, List<Size>>()
   while count < plan.sweeps {
     if stops.comes_within(if count == 0 { 0s } else { plan.pause }) { break }
 
     outcomes = sweep_folder(folder, access, entries, plan.who)
+
+    // This comes after the last file, lest the time that it takes make the list of locks stale.
+    if plan.who {
+      for each in processes.look_up(processes_in(outcomes)) {
+        described.get_or_insert(each, []).push(count)
+      }
+    }
+
     for place, outcome in take outcomes { files[place].outcomes.push(outcome) }
     count += 1
   }
 
   finished = SweepCount.of(count) else fail TooFewSweeps {}
-  Survey { plan, finished, started, files, unlisted }
+  Survey { plan, finished, started, files, unlisted, described }
+}
+
+// The numbered processes that one sweep saw holding or waiting.
+fn processes_in(outcomes: [Outcome]) -> Set<ProcessId> {
+  var ids = Set<ProcessId>()
+  for outcome in outcomes {
+    :swept(findings) = outcome else continue
+    ids.extend(findings.locks.filter_map(lock => lock.process))
+    ids.extend(findings.waits.filter_map(wait => wait.waiter))
+  }
+
+  ids
 }
 
 fn unlisted_files(folder: Path, entries: [Entry]) -> List<Text> {

@@ -2,6 +2,7 @@
 import printf
 import ./catalog { Entry }
 import ./numbering
+import ./processes { Description }
 import ./records { Layout }
 import ./spans { Span }
 import ./tables
@@ -9,10 +10,13 @@ import ./survey { FileSurvey, Survey }
 import ./waits { Stall }
 
 const wait_headings: List<Text> = ["FILE", "RECORDS", "HOLDER", "WAITER", "SWEEPS"]
+const process_headings: List<Text> = ["PROCESS", "PROGRAM", "USER", "TERMINAL", "SWEEPS"]
 
 pub fn lines(whole: Survey) -> List<Text> {
   if not whole.plan.who { return [] }
-  section("Waiting", waiting_lines(whole))
+  waiting = section("Waiting", waiting_lines(whole))
+  if whole.described.is_empty() { return waiting }
+  waiting + section("Processes", tables.lines(process_headings, process_rows(whole.described)))
 }
 
 fn section(title: Text, body: [Text]) -> List<Text> {
@@ -66,3 +70,22 @@ fn wait_row(entry: Entry, stall: Stall, sweeps: [Size]) -> List<Text> {
 fn held_records(layout: Layout, bytes: Span) -> Text {
   numbering.held_records(layout.place(bytes, file_size: 0), bytes.is_endless())
 }
+
+// Here too, ties stay in the order of their first sweeps.
+fn process_rows(described: Map<Description, List<Size>>) -> List<List<Text>> {
+  described.entry_list()
+    .sorted_by(each => each.key.id)
+    .map(each => process_row(each.key, each.value))
+}
+
+fn process_row(process: Description, sweeps: [Size]) -> List<Text> {
+  [
+    "{process.id}",
+    shown(process.details?.program),
+    shown(process.details?.user),
+    shown(process.details?.terminal),
+    numbering.sweep_numbers(sweeps),
+  ]
+}
+
+fn shown(detail: Str?) -> Text { printf.replace_control_chars(detail else "?") }
