@@ -47,6 +47,10 @@ class Call:
     def is_query(self):
         return self.name == "fcntl" and self.arguments[1] == fcntl.F_GETLK
 
+    def starts_reading_list(self):
+        """Each reading of /proc/locks begins with a read from far ahead. See src/lock_list.stet."""
+        return self.name.startswith("pread") and self.arguments[3] == 250_000
+
 
 @functools.cache
 def call_numbers():

@@ -1,0 +1,153 @@
+#!/usr/bin/env python3
+"""Checks what --who says of real processes that wait for real locks."""
+import fcntl
+import os
+import signal
+import threading
+
+import screens
+import shop
+import watcher
+from screens import survey_after
+
+ORDERS, PARTS = "orders.dat", "parts.dat"
+RETRYING = "A program that keeps retrying isn't listed as waiting."
+
+
+def check(report, waiting, processes):
+    """`processes` has each row's screen and sweeps. Every one of them must have been looked up."""
+    assert shop.section(report, "Waiting") == ["FILE RECORDS HOLDER WAITER SWEEPS", *waiting, RETRYING], report
+    rows = [row.split() for row in shop.section(report, "Processes")[1:]]
+    assert [(row[0], row[-1]) for row in rows] == [(str(each), sweeps) for each, sweeps in processes], report
+    assert not any("?" in row for row in rows), report
+
+
+def start_chain(a, b, d):
+    a.hold(ORDERS, 3)
+    d.hold(ORDERS, 12)
+    b.hold(PARTS, 9)
+    b.wait(ORDERS, 3)
+
+
+def check_chain(report, last, a, b, c, d):
+    waiting = [
+        f"orders.dat 3 {a} {b} 1-{last}",
+        f"parts.dat 9 {b} {c} 2-{last}",
+        f"Look first at {a}: 2 waited on it in sweep {last}.",
+    ]
+    check(report, waiting, [(a, f"1-{last}"), (b, f"1-{last}"), (c, f"2-{last}"), (d, f"1-{last}")])
+
+
+def check_chain_across_files(a, b, c, d):
+    start_chain(a, b, d)
+    report = survey_after(1, lambda: c.wait(PARTS, 9))
+    check_chain(report, 4, a, b, c, d)
+
+    _, orders, parts, _, _, key = report.split("\n\n")
+    assert shop.survey(sweeps=4).split("\n\n")[1:] == [orders, parts, key], report
+
+
+def check_stop_after_three_sweeps(a, b, c, d):
+    start_chain(a, b, d)
+    opens, late = 0, [c]
+
+    def on_call(call):
+        nonlocal opens
+        opens += call.opens()
+        if opens == 2 and call.starts_reading_list() and late:
+            late.pop().wait(PARTS, 9)
+        if opens == 6 and call.opens():
+            threading.Timer(0.1, os.kill, [os.getsid(call.thread), signal.SIGINT]).start()
+
+    report = watcher.survey(on_call, wrapper=["setsid"], sweeps=100, pause="2s", who=True, exit_code=1)
+    check_chain(report, 3, a, b, c, d)
+
+
+def check_deep_queue_and_unnamed_waiters(a, b, c, d):
+    a.hold(ORDERS, 3)
+    b.wait(ORDERS, 3)
+    c.wait(ORDERS, 2, length=3 * 64)
+    d.hold(ORDERS, 1)
+    with screens.started(2) as unnamed:
+        for screen, length in zip(unnamed, (64, 32)):
+            screen.wait(ORDERS, 1, length, fcntl.F_OFD_SETLKW)
+        report = shop.survey(sweeps=4, who=True)
+
+    waiting = [
+        f"orders.dat 1 {d} unknown 1-4",
+        f"orders.dat 3 {a} {b} 1-4",
+        f"orders.dat 3 {a} {c} 1-4",
+        f"Look first at {a}: 2 waited on it in sweep 4.",
+        f"Look first at {d}: 1 waited on it in sweep 4.",
+    ]
+    check(report, waiting, [(each, "1-4") for each in (a, b, c, d)])
+
+
+def check_holder_that_ends(a, b, *_):
+    a.hold(ORDERS, 3)
+    b.wait(ORDERS, 3)
+    report = survey_after(2, lambda: (a.end(), b.until_granted()))
+    check(report, [f"orders.dat 3 {a} {b} 1-2"], [(a, "1-2"), (b, "1-4")])
+
+
+def check_whole_file_lock(a, b, *_):
+    a.do(screens.lock_whole_file, PARTS)
+    b.wait_for_whole_file(PARTS)
+    waiting = [f"parts.dat not mapped unknown {b} 1-4"]
+    check(shop.survey(sweeps=4, who=True), waiting, [(b, "1-4")])
+
+    # B isn't waiting for this record lock, though it has the same range and holder in the list.
+    a.do(screens.lock, PARTS, shop.WRITE, 0, 0)
+    check(shop.survey(sweeps=4, who=True), waiting, [(a, "1-4"), (b, "1-4")])
+
+
+def check_wait_on_another_file(a, b, *_):
+    os.rename(f"shop/{PARTS}", "shop/other.dat")
+    a.hold("other.dat", 3)
+    b.wait("other.dat", 3)
+    report = shop.survey(sweeps=4, who=True, exit_code=1)
+    os.remove("shop/other.dat")
+    nobody = "Nobody was listed as waiting on a file that was surveyed."
+    assert shop.section(report, "Waiting") == [nobody, RETRYING] and "Processes" not in report, report
+
+
+def check_replaced_file(a, b, c, _):
+    a.hold(ORDERS, 3)
+    b.wait(ORDERS, 3)
+
+    def replace():
+        with open("shop/new", "wb") as file:
+            file.truncate(1408)
+        os.rename("shop/new", f"shop/{ORDERS}")
+        c.hold(ORDERS, 3)
+
+    check(survey_after(2, replace), [f"orders.dat 3 {a} {b} 1-2"], [(a, "1-2"), (b, "1-2"), (c, "3-4")])
+
+
+def check_long_chain():
+    """Each one holds a record, and waits for the next one's."""
+    with screens.started(200) as chain:
+        for record, screen in enumerate(chain, 1):
+            screen.hold(ORDERS, record)
+        for record, screen in enumerate(chain[:-1], 2):
+            screen.wait(ORDERS, record)
+        report = shop.survey(sweeps=4, who=True)
+
+    waiting = [f"orders.dat {at + 1} {chain[at]} {chain[at - 1]} 1-4" for at in range(1, 200)]
+    waiting.append(f"Look first at {chain[-1]}: 199 waited on it in sweep 4.")
+    check(report, waiting, [(each, "1-4") for each in chain])
+
+
+for case in (
+    check_chain_across_files,
+    check_stop_after_three_sweeps,
+    check_deep_queue_and_unnamed_waiters,
+    check_holder_that_ends,
+    check_whole_file_lock,
+    check_wait_on_another_file,
+    check_replaced_file,
+):
+    shop.create((ORDERS, 128, 64, 20), (PARTS, 128, 64, 20))
+    with screens.started(4) as four:
+        case(*four)
+check_long_chain()
