@@ -30,7 +30,7 @@ pub data Findings {
   file_size: Position,
   locks: Set<Lock>,
   is_flocked: Bool,
-  waits: Set<Wait> = Set(),
+  waits: List<Wait> = [],
 }
 
 pub type Outcome = swept(Findings) | skipped(Obstacle)
@@ -286,12 +286,12 @@ fn sweep_file(folder: Path, access: grants.Readable, entry: Entry, listed: Liste
 
 // A lock in the kernel's list is only kept if a query gave it too, so that no range comes from
 // there.
-fn waits_on(file: FileId, locks: Set<Lock>, requests: Set<Request>) -> Set<Wait> {
-  var waits = Set<Wait>()
+fn waits_on(file: FileId, locks: Set<Lock>, requests: Set<Request>) -> List<Wait> {
+  var waits = List<Wait>()
   for request in requests {
     if not request.is_on(file) { continue }
     was_found = request.lock is some(lock) and locks.has(lock)
-    waits.add(Wait { lock: if was_found { request.lock } else { none }, waiter: request.waiter })
+    waits.push(Wait { lock: if was_found { request.lock } else { none }, waiter: request.waiter })
   }
 
   waits

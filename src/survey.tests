@@ -88,7 +88,7 @@ const queued = """
 
 fn waits_in(outcome: Outcome) -> List<Wait> {
   :swept(findings) = outcome else panic("no file is skipped")
-  findings.waits.keys()
+  findings.waits
 }
 
 test "a wait has its lock only if that visit's queries found the very same one" {

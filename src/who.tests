@@ -9,7 +9,7 @@ fn saw(found: [Wait], inode: u64 = 1) -> Outcome {
     file_size: 1000,
     locks: Set.of(found.filter_map(wait => wait.lock)),
     is_flocked: false,
-    waits: Set.of(found),
+    waits: found,
   })
 }
 
@@ -76,4 +76,9 @@ test "only the last sweep says where to look first" {
     == ["Look first at 6: 1 waited on it in sweep 3."]
   expect look_first_lines(survey_of([saw([old_wait]), each(saw([]), :skipped(:missing))]))
     .is_empty()
+}
+
+test "two threads that wait for locks that aren't mapped count as one waiter" {
+  outcome = saw(List.filled(2, Wait { lock: none, waiter: 9 }))
+  expect rows_for([outcome, outcome]) == ["a|not mapped|unknown|9|1-2"]
 }
