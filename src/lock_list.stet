@@ -38,6 +38,13 @@ const break_range = 8192
 const chunk_size = 65_536
 
 pub fn LockList.read(with_queues: Bool) -> LockList {
+  claim if succeeds {
+    every request: Request {
+      result.inodes.requests.has(request)
+        == any queues.requests_in returned found { found.has(request) }
+    }
+  }
+
   started = Clock.monotonic()
   file = io.open("/proc/locks")
   make_room_for_queues(file)

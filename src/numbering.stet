@@ -65,6 +65,10 @@ pub fn sweep_numbers(indexes: [Size]) -> Text {
   listed.runs.map(run => range(run, false)).join(",")
 }
 
+pub spec fn names_process(text: [u8], id: ProcessId?) -> Bool {
+  if id is some(known) { text == signed_decimal(known) } else { text == "unknown" }
+}
+
 pub fn process(id: ProcessId?) -> Text {
   if id is some(known) { "{known}" } else { "unknown" }
 }

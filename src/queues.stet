@@ -12,10 +12,41 @@ import ./spans { Position, Span }
 // lock. `waiter` is none if the kernel doesn't name it.
 pub data Request { device: Device, inode: u64, lock: Lock?, waiter: ProcessId? }
 
+// Line `head` is the nearest one above line `at` that isn't a request.
+spec fn is_in_queue(lines: [Str], at: Int, head: Int) -> Bool {
+  0 <= head < at < lines.size
+    and not is_request(lines[head])
+    and every between in head + 1..=at { is_request(lines[between]) }
+}
+
 // The kernel writes a lock and its queue in one step, so no other lock's lines come between them.
 pub fn requests_in(lines: [Str]) -> List<Request> {
+  claim every request in result {
+    any at in 0..lines.size {
+      any head in 0..at {
+        is_in_queue(lines, at, head) and request_for(lines[head], lines[at]) == request
+      }
+    }
+  }
+
+  claim every at in 0..lines.size {
+    every head in 0..at {
+      if is_in_queue(lines, at, head) and request_for(lines[head], lines[at]) is some(request) {
+        result.has(request)
+      }
+    }
+  }
+
   var requests = List<Request>(), head: Size? = none
   for at, line in lines {
+    invariant if head is some(index) {
+      index < at
+        and not is_request(lines[index])
+        and every later in index + 1..at { is_request(lines[later]) }
+    } else {
+      every earlier in 0..at { is_request(lines[earlier]) }
+    }
+
     if not is_request(line) {
       head = at
     } else if head is some(index) and request_for(lines[index], line) is some(request) {

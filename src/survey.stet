@@ -44,7 +44,9 @@ pub fn Outcome.saw(self, target: FileLock) -> Bool {
 
 spec fn Outcome.came_from_queries(self) -> Bool {
   if self is :swept(findings) {
-    every lock in findings.locks { sweep.was_revealed(lock) }
+    (every lock in findings.locks { sweep.was_revealed(lock) }) and every wait in findings.waits {
+      if wait.lock is some(lock) { findings.locks.has(lock) }
+    }
   } else {
     true
   }
@@ -107,7 +109,10 @@ pub fn run(
   }
 
   // Each sweep is made afresh, and is recorded in its own place.
-  claim before sweep_folder(path, _, listed, _) { path == folder and listed == entries }
+  claim before sweep_folder(path, _, listed, who) {
+    path == folder and listed == entries and who == plan.who
+  }
+
   claim if succeeds { sweep_folder.calls.size == result.finished }
   claim if succeeds {
     every place, file in result.files { are_sweeps_of(file.outcomes, place) }
@@ -196,6 +201,8 @@ fn sweep_folder(
     last LockList.read returned latest and identical(inodes, latest.inodes)
   }
 
+  claim before LockList.read(with_queues) { with_queues == who }
+
   var list = LockList.read(who), outcomes = List<Outcome>()
   for entry in entries {
     if list.is_stale() { list = LockList.read(who) }
@@ -226,6 +233,10 @@ fn visit(folder: Path, access: grants.Readable, entry: Entry, listed: Listed) ->
       and stat.id == findings.file
       and stat.size == findings.file_size
       and findings.is_flocked == listed.flocked.has(stat.id.inode)
+  }
+
+  claim if result is :swept(findings) {
+    are_the_waits(findings.waits, findings.file, findings.locks, listed.requests)
   }
 
   // No file is skipped without being looked for.
@@ -284,9 +295,40 @@ fn sweep_file(folder: Path, access: grants.Readable, entry: Entry, listed: Liste
   }
 }
 
+// The request is in this file's list, and the wait has its lock if and only if that's among
+// `locks`.
+spec fn stands_for(wait: Wait, request: Request, file: FileId, locks: Set<Lock>) -> Bool {
+  request.inode == file.inode
+    and request.is_on(file)
+    and wait.waiter == request.waiter
+    and if wait.lock is some(lock) {
+      request.lock == lock and locks.has(lock)
+    } else {
+      not (request.lock is some(listed) and locks.has(listed))
+    }
+}
+
+spec fn are_the_waits(
+  waits: [Wait],
+  file: FileId,
+  locks: Set<Lock>,
+  requests: Set<Request>,
+) -> Bool {
+  (every wait in waits {
+    any request in requests { stands_for(wait, request, file, locks) }
+  })
+    and every request in requests {
+      if request.is_on(file) {
+        any wait in waits { stands_for(wait, request, file, locks) }
+      }
+    }
+}
+
 // A lock in the kernel's list is only kept if a query gave it too, so that no range comes from
 // there.
 fn waits_on(file: FileId, locks: Set<Lock>, requests: Set<Request>) -> List<Wait> {
+  claim are_the_waits(result, file, locks, requests)
+
   var waits = List<Wait>()
   for request in requests {
     if not request.is_on(file) { continue }

@@ -8,17 +8,66 @@ pub data Stall { target: FileLock?, waiter: ProcessId? }
 
 pub fn Stall.holder(self) -> ProcessId? { @target?.lock.process }
 
+pub spec fn was_seen(stall: Stall, outcome: Outcome) -> Bool {
+  outcome is :swept(findings) and any wait in findings.waits {
+    wait.waiter == stall.waiter
+      and if stall.target is some(target) {
+        target.file == findings.file and wait.lock == target.lock
+      } else {
+        wait.lock is none
+      }
+  }
+}
+
+pub spec fn are_sightings(indexes: [Size], stall: Stall, outcomes: [Outcome]) -> Bool {
+  not indexes.is_empty() and every index: Size {
+    indexes.has(index) == (index < outcomes.size and was_seen(stall, outcomes[index]))
+  }
+}
+
+spec fn lists(sightings: Map<Stall, List<Size>>, stall: Stall, index: Size) -> Bool {
+  sightings.get(stall) is some(indexes) and indexes.has(index)
+}
+
 // Gives the indexes of the sweeps that saw each stall, in order.
 pub fn stalls(outcomes: [Outcome]) -> Map<Stall, List<Size>> {
+  claim every stall, indexes in result { are_sightings(indexes, stall, outcomes) }
+  claim every outcome in outcomes {
+    every stall: Stall {
+      if was_seen(stall, outcome) { result.has(stall) }
+    }
+  }
+
   var sightings = Map<Stall, List<Size>>()
   for index, outcome in outcomes {
-    for stall in stalls_in(outcome) { sightings.get_or_insert(stall, []).push(index) }
+    invariant every _, indexes in sightings { not indexes.is_empty() }
+    invariant every each: Stall {
+      every at: Size {
+        lists(sightings, each, at) == (at < index and was_seen(each, outcomes[at]))
+      }
+    }
+
+    seen = stalls_in(outcome)
+    for done, stall in seen {
+      invariant every _, indexes in sightings { not indexes.is_empty() }
+      invariant every each: Stall {
+        every at: Size {
+          lists(sightings, each, at)
+            == ((at < index and was_seen(each, outcomes[at]))
+              or (at == index and seen[..done].has(each)))
+        }
+      }
+
+      sightings.get_or_insert(stall, []).push(index)
+    }
   }
 
   sightings
 }
 
 pub fn stalls_in(outcome: Outcome) -> List<Stall> {
+  claim every stall: Stall { result.has(stall) == was_seen(stall, outcome) }
+
   :swept(findings) = outcome else return []
   findings.waits.map(wait => Stall {
     target: wait.lock.map(lock => FileLock { file: findings.file, lock }),

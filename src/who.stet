@@ -1,6 +1,5 @@
 // Words the sections that --who adds to the report.
 import printf
-import ./catalog { Entry }
 import ./numbering
 import ./processes { Description }
 import ./records { Layout }
@@ -44,15 +43,46 @@ fn look_first_lines(whole: Survey) -> List<Text> {
 
 // The sort is stable, so ties stay in the order of their first sweeps.
 fn wait_rows(file: FileSurvey) -> List<List<Text>> {
+  claim every row in result {
+    any stall: Stall { describes_wait(row, file, stall) }
+  }
+
+  claim every outcome in file.outcomes {
+    every stall: Stall {
+      if waits.was_seen(stall, outcome) {
+        any row in result { describes_wait(row, file, stall) }
+      }
+    }
+  }
+
   waits.stalls(file.outcomes)
     .entry_list()
     .sorted_by(each => (none_last(each.key.target?.lock.bytes.first), none_last(each.key.waiter)))
-    .map(each => wait_row(file.entry, each.key, each.value))
+    .map(each => wait_row(file, each.key, each.value))
 }
 
 fn none_last(number: Int?) -> (Bool, Int) { (number is none, number else 0) }
 
-fn wait_row(entry: Entry, stall: Stall, sweeps: [Size]) -> List<Text> {
+spec fn describes_wait(row: [Text], file: FileSurvey, stall: Stall) -> Bool {
+  opaque
+  row.size == 5
+    and row[0] == printf.replace_control_chars(file.entry.name)
+    and (if stall.target is some(target) {
+      numbering.names_records(row[1], file.entry.layout, target.lock.bytes)
+        and numbering.names_process(row[2], target.lock.process)
+    } else {
+      row[1] == "not mapped" and row[2] == "unknown"
+    })
+    and numbering.names_process(row[3], stall.waiter)
+    and any sweeps: List<Size> {
+      numbering.names_sweeps(row[4], sweeps) and waits.are_sightings(sweeps, stall, file.outcomes)
+    }
+}
+
+fn wait_row(file: FileSurvey, stall: Stall, sweeps: List<Size>) -> List<Text> {
+  claim if waits.are_sightings(sweeps, stall, file.outcomes) { describes_wait(result, file, stall) }
+
+  entry = file.entry
   [
     printf.replace_control_chars(entry.name),
     if stall.target is some(target) {
@@ -68,6 +98,8 @@ fn wait_row(entry: Entry, stall: Stall, sweeps: [Size]) -> List<Text> {
 
 // The file's size only matters to a lock's notes, which aren't shown here.
 fn held_records(layout: Layout, bytes: Span) -> Text {
+  claim numbering.names_records(result, layout, bytes)
+
   numbering.held_records(layout.place(bytes, file_size: 0), bytes.is_endless())
 }
 

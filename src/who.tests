@@ -1,3 +1,4 @@
+import ./catalog { Entry }
 import ./fake_kernel { file_id, reader, writer }
 import ./survey { Findings, Outcome, Plan, Wait }
 
