@@ -4,8 +4,8 @@ import ./numbering
 import ./processes { Description }
 import ./records { Layout }
 import ./spans { Span }
-import ./tables
 import ./survey { FileSurvey, Survey }
+import ./tables
 import ./waits { Stall }
 
 const wait_headings: List<Text> = ["FILE", "RECORDS", "HOLDER", "WAITER", "SWEEPS"]
@@ -35,10 +35,24 @@ fn waiting_lines(whole: Survey) -> List<Text> {
 }
 
 fn look_first_lines(whole: Survey) -> List<Text> {
-  latest = whole.files.flat_map(file => waits.stalls_in(file.outcomes[whole.finished - 1]))
-  waits.blockers(latest).map(
+  waits.blockers(latest_stalls(whole)).map(
     each => "Look first at {each.process}: {each.held_up} waited on it in sweep {whole.finished}."
   )
+}
+
+fn latest_stalls(whole: Survey) -> List<Stall> {
+  claim every stall: Stall {
+    result.has(stall) == any file in whole.files {
+      file.outcomes.get(whole.finished - 1) is some(outcome) and waits.was_seen(stall, outcome)
+    }
+  }
+
+  var latest = List<Stall>()
+  for file in whole.files {
+    latest.append(waits.stalls_in(file.outcomes[whole.finished - 1]))
+  }
+
+  latest
 }
 
 // The sort is stable, so ties stay in the order of their first sweeps.
