@@ -46,6 +46,10 @@ fn main() -> u8 {
     last catalog.parse returned parsed and listed == parsed
   }
 
+  claim before survey.run(_, _, _, planned, _) {
+    last cli.read<Options> returned asked and planned.who == asked.who
+  }
+
   claim if result is 0 | 1 and cli.read never failed {
     any survey.run returned made {
       io.printed() == report.text(made).bytes

@@ -13,6 +13,13 @@ pub data Details { started: u64, program: Text, user: Text, terminal: Text }
 pub data Description { id: ProcessId, details: Details? }
 
 pub fn look_up(ids: Set<ProcessId>) -> List<Description> {
+  claim result.map(each => each.id) == ids.keys()
+  claim every each in result {
+    if each.details is some(details) {
+      any details_of(id, _) returned found { id == each.id and found == details }
+    }
+  }
+
   if ids.is_empty() { return [] }
 
   // If the names can't be read, users are shown by number.
@@ -21,6 +28,12 @@ pub fn look_up(ids: Set<ProcessId>) -> List<Description> {
 }
 
 fn details_of(id: ProcessId, logins: Map<u64, Text>) -> Details? {
+  claim before read_stat(asked) { asked == id }
+  claim if succeeds and result is some(details) {
+    read_stat.calls.size == 2
+      and every read_stat returned found { found?.started == details.started }
+  }
+
   stat = try read_stat(id)
   user = try real_user_in(io.read("/proc/{id}/status"))
 

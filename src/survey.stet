@@ -86,6 +86,24 @@ spec fn are_sweeps_of(outcomes: [Outcome], place: Int) -> Bool {
   }
 }
 
+spec fn was_described(process: Description, index: Size) -> Bool {
+  processes.look_up.calls.get(index) is some(call)
+    and call.result is some(found)
+    and found.has(process)
+}
+
+spec fn lists(described: Map<Description, List<Size>>, process: Description, index: Size) -> Bool {
+  described.get(process) is some(indexes) and indexes.has(index)
+}
+
+spec fn are_the_lookups(described: Map<Description, List<Size>>) -> Bool {
+  every process: Description {
+    every index: Size {
+      lists(described, process, index) == was_described(process, index)
+    }
+  }
+}
+
 spec fn was_signaled() -> Bool { Signals.received returned :ok(_) }
 
 // `access` is the grant of `folder` to the C code. A request to stop is only looked for between
@@ -127,20 +145,31 @@ pub fn run(
 
   claim if fails TooFewSweeps(_) { was_signaled() and sweep_folder.calls.size < 2 }
 
+  // Each sweep ends by looking up its own processes, and what it finds is recorded for that sweep.
+  claim if not plan.who { processes.look_up never called }
+  claim if succeeds and plan.who { processes.look_up.calls.size == result.finished }
+  claim if succeeds { are_the_lookups(result.described) }
+  claim before processes.look_up(ids) {
+    processes.look_up.calls.size + 1 == sweep_folder.calls.size
+      and last sweep_folder returned outcomes
+      and are_involved(ids, outcomes)
+  }
+
   unlisted = unlisted_files(folder, entries)
   started = Clock.now()
   var files = entries.map(entry => FileSurvey { entry, outcomes: [] }), count = 0
   var described = Map<Description, List<Size>>()
   while count < plan.sweeps {
+    invariant are_the_lookups(described)
+    invariant processes.look_up.calls.size == if plan.who { count } else { 0 }
+
     if stops.comes_within(if count == 0 { 0s } else { plan.pause }) { break }
 
     outcomes = sweep_folder(folder, access, entries, plan.who)
 
     // This comes after the last file, lest the time that it takes make the list of locks stale.
     if plan.who {
-      for each in processes.look_up(processes_in(outcomes)) {
-        described.get_or_insert(each, []).push(count)
-      }
+      record(edit described, processes.look_up(processes_in(outcomes)), count)
     }
 
     for place, outcome in take outcomes { files[place].outcomes.push(outcome) }
@@ -151,8 +180,31 @@ pub fn run(
   Survey { plan, finished, started, files, unlisted, described }
 }
 
-// The numbered processes that one sweep saw holding or waiting.
+fn record(edit described: Map<Description, List<Size>>, found: [Description], index: Size) {
+  claim every process: Description {
+    every at: Size {
+      lists(described, process, at)
+        == (lists(old described, process, at) or (at == index and found.has(process)))
+    }
+  }
+
+  for process in found { described.get_or_insert(process, []).push(index) }
+}
+
+// These are the numbered processes that one sweep saw holding or waiting.
+spec fn are_involved(ids: Set<ProcessId>, outcomes: [Outcome]) -> Bool {
+  every id: ProcessId {
+    ids.has(id) == any outcome in outcomes {
+      outcome is :swept(findings)
+        and ((any lock in findings.locks { lock.process == id })
+          or any wait in findings.waits { wait.waiter == id })
+    }
+  }
+}
+
 fn processes_in(outcomes: [Outcome]) -> Set<ProcessId> {
+  claim are_involved(result, outcomes)
+
   var ids = Set<ProcessId>()
   for outcome in outcomes {
     :swept(findings) = outcome else continue

@@ -12,6 +12,8 @@ const wait_headings: List<Text> = ["FILE", "RECORDS", "HOLDER", "WAITER", "SWEEP
 const process_headings: List<Text> = ["PROCESS", "PROGRAM", "USER", "TERMINAL", "SWEEPS"]
 
 pub fn lines(whole: Survey) -> List<Text> {
+  claim result.is_empty() == not whole.plan.who
+
   if not whole.plan.who { return [] }
   waiting = section("Waiting", waiting_lines(whole))
   if whole.described.is_empty() { return waiting }
@@ -24,6 +26,8 @@ fn section(title: Text, body: [Text]) -> List<Text> {
 }
 
 fn waiting_lines(whole: Survey) -> List<Text> {
+  claim result.last() == "A program that keeps retrying isn't listed as waiting."
+
   rows = whole.files.flat_map(file => wait_rows(file))
   listed: List<Text> = if rows.is_empty() {
     ["Nobody was listed as waiting on a file that was surveyed."]
@@ -119,12 +123,37 @@ fn held_records(layout: Layout, bytes: Span) -> Text {
 
 // Here too, ties stay in the order of their first sweeps.
 fn process_rows(described: Map<Description, List<Size>>) -> List<List<Text>> {
+  claim result.size == described.size
+  claim every process, sweeps in described {
+    any row in result { describes_process(row, process, sweeps) }
+  }
+
+  claim every row in result {
+    any process, sweeps in described { describes_process(row, process, sweeps) }
+  }
+
   described.entry_list()
     .sorted_by(each => each.key.id)
     .map(each => process_row(each.key, each.value))
 }
 
+spec fn describes_process(row: [Text], process: Description, sweeps: [Size]) -> Bool {
+  opaque
+  row.size == 5
+    and row[0] == signed_decimal(process.id)
+    and numbering.names_sweeps(row[4], sweeps)
+    and if process.details is some(details) {
+      row[1] == printf.replace_control_chars(details.program)
+        and row[2] == printf.replace_control_chars(details.user)
+        and row[3] == printf.replace_control_chars(details.terminal)
+    } else {
+      row[1] == "?" and row[2] == "?" and row[3] == "?"
+    }
+}
+
 fn process_row(process: Description, sweeps: [Size]) -> List<Text> {
+  claim describes_process(result, process, sweeps)
+
   [
     "{process.id}",
     shown(process.details?.program),
@@ -134,4 +163,6 @@ fn process_row(process: Description, sweeps: [Size]) -> List<Text> {
   ]
 }
 
-fn shown(detail: Str?) -> Text { printf.replace_control_chars(detail else "?") }
+fn shown(detail: Str?) -> Text {
+  if detail is some(text) { printf.replace_control_chars(text) } else { "?" }
+}
