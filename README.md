@@ -67,6 +67,38 @@ them, it's the usual report.
 | 2 | There's no report: the options, the table, the folder or /proc/locks couldn't be used, or it was stopped before two sweeps had finished. |
 | 3 | The report couldn't be written. |
 
+## Who holds each lock, and who is held up
+
+`--who` adds two sections after the last file's. It changes no other line, and no exit code.
+
+```text
+Waiting
+  FILE        RECORDS  HOLDER  WAITER  SWEEPS
+  orders.dat  3        4117    4230    1-4
+  parts.dat   9        4230    4388    2-4
+  Look first at 4117: 2 waited on it in sweep 4.
+  A program that keeps retrying isn't listed as waiting.
+
+Processes
+  PROCESS  PROGRAM   USER    TERMINAL  SWEEPS
+  4117     ordentry  bench1  pts/3     1-4
+  4230     picking   stores  tty2      1-4
+  4388     linefeed  line    none      2-4
+```
+
+Waiting has a row for each lock and each process that /proc/locks showed in its queue. RECORDS are the
+holder's, and not those that the waiter wants. If that sweep's queries didn't find the lock, as with a
+whole-file lock, RECORDS is `not mapped` and HOLDER is `unknown`. Waiters that the kernel doesn't name,
+such as those for open file description locks, count as one, `unknown`.
+
+"Look first" goes by the last finished sweep. It names each process that was waited on and wasn't itself
+waiting, and counts those that waited on it, directly or through others. No chain goes through
+`unknown`, and processes that wait on each other in a circle get no line.
+
+Processes has each numbered holder and waiter, with its short name, real user and terminal, as found
+at the end of each sweep that saw it. It has `?` if it couldn't be looked up. It gets another row if its
+details change, or its number passes to another process. Command lines are never read.
+
 ## What it can't promise
 
 - A lock that comes and goes between sweeps isn't seen.
@@ -76,6 +108,16 @@ them, it's the usual report.
   kernel also leaves out an inherited lock once the process that took it has ended. A lock can be
   listed just after its release. Only inode numbers are compared, so one on another disk can, rarely,
   be taken for this file's.
+- The list is as fallible for waiters. A wait can be missed if the waiter or the holder is outside the
+  survey's container or on another machine, if it began since the list was read, or if the kernel left
+  it out. One can be listed just after it ends, and is then `not mapped` if its lock has gone too. A
+  wait on another disk can, rarely, be taken for this file's, if the inode numbers are the same and
+  neither file system has a device of its own, as with btrfs, overlays, tmpfs and NFS.
+- A process number could pass to another process within one sweep, and the newcomer would then be
+  described for that sweep. A process that ends before the sweep does is `?` for it. So is one that
+  /proc hides from you, as `hidepid` does. /proc has to be that of the survey's own container.
+- A program can give itself any name. Login names come only from /etc/passwd, so a user from LDAP or a
+  Windows domain is shown by number.
 - The kernel may never reveal a read lock that lies wholly under other read locks. Its records are
   still shown as locked, but its holder isn't named.
 - A lock on a file that has been replaced or removed isn't seen. Files are told apart by device, inode
@@ -143,6 +185,18 @@ Proved, for any answers that the kernel gives, of a run that doesn't crash:
   number of sweeps that it made.
 - A data file is opened only after that name was found to be a regular file, whose inode isn't in the
   latest list of leases. Making that list, and keeping it fresh, are only tested.
+- With `--who`, a visit's waits are exactly the requests on its file in the latest list. A request
+  belongs to the nearest lock above it there. The wait has that lock if and only if one of the visit's
+  own queries gave the same range, mode and process, so no range comes from the list alone. Reading the
+  words of a line, and comparing devices, are only tested.
+- Each of a file's waits gets a row of cells, and there's no row without one. As text, they give the
+  file, the lock's records and holder, the waiter, and exactly the sweeps that saw that wait.
+- Of the last finished sweep's waits, a process is picked for "Look first" if and only if it's a holder
+  in one and a waiter in none. Its count is of exactly those that waited on it, directly or through
+  numbered processes.
+- Without `--who`, the survey looks up no process. With it, each sweep looks up exactly the numbered
+  processes that it saw holding or waiting, before the next starts. Each description gets a row of
+  cells, which names exactly the sweeps that found it so.
 - The Stet code never calls for a lock. That the C code doesn't is only tested.
 
 Only tested:
@@ -155,6 +209,11 @@ Only tested:
 - That real signals are caught, end a pause at once and disturb no call. A script sends them at each
   of a survey's calls on a data file, and between them.
 - Finding whole-file locks in the kernel's list.
+- Putting the rows of `--who` into its two sections, their order, and the wording and order of the "Look
+  first" lines. The tables and that order are compared with plain models, and scripts try real queues.
+- Reading a process's name, user, terminal and starting time, which tells it from a later one with the
+  same number. That no command line is read is enforced by the limits in package.stet.
+- That `--who` changes no other line, and reads the kernel's list no more often.
 - That a long survey is judged quickly.
 - The table's layout, the order of its rows, and "No record locks seen." Also which sweeps the "NOT
   SURVEYED", "Replaced" and "Whole-file lock" lines name, their order, and that the last two appear
