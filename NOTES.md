@@ -1,9 +1,9 @@
 # Notes
 
 ## Open questions
-1. Are the shop's users all in /etc/passwd? `--who` finds login names only there, so a user from LDAP
-   or a Windows domain is shown by number. Asking those would need the network or another program,
-   and could hang a sweep.
+1. Is it right that `--short` never counts a skipped file as clear? By the ticket's words, one with no
+   row and no whole-file lock is clear. But it would then lose its "NOT SURVEYED" line and be shown as
+   free of locks, against rule 6. So a file that any sweep skipped keeps its section, and isn't counted.
 
 ## Rules that must always hold
 1. The survey never takes a lock, and never makes a writer wait.
@@ -20,6 +20,9 @@
    for each sweep that's named.
 10. A process is described only as it was found in the sweeps named beside it.
 11. A process's command line is never shown. Without `--who`, no process is looked up.
+12. Each lock in the full report either has the same cells with `--short`, or is counted as not shown.
+13. A lock that the last finished sweep saw always has its row.
+14. `--short` changes only what's printed, and nothing of it shows in a report that didn't ask for it.
 
 The owner accepts the exceptions to rule 1 that README.md gives, for leases and for the delay beside
 tens of thousands of locks. They mustn't be widened.
@@ -56,3 +59,7 @@ tens of thousands of locks. They mustn't be widened.
 - Processes are looked up once in each sweep, after its last file. One that ends before that is `?` for
   that sweep. If a process goes back to its earlier details, it goes back to their row.
 - TERMINAL alone is `?` if the process has a terminal whose name can't be found.
+- With `--short`, a passing lock has no row if the last finished sweep skipped its file, or surveyed
+  another file under that name, since that sweep didn't see it.
+- With `--short`, a file whose rows were all left out is never said to have had no locks.
+- The "Clear" line has the same words for any numbers, as in "1 of 1 files", and no commas in them.
