@@ -1,4 +1,4 @@
-// lockmap [--sweeps N] [--pause TIME] [--who] FOLDER LAYOUTS
+// lockmap [--sweeps N] [--pause TIME] [--who] [--short] FOLDER LAYOUTS
 import cli
 import grants
 import io
@@ -18,6 +18,7 @@ data Options {
   sweeps: SweepCount = 5,  // how many times to look at each file
   pause: Duration = 1s,    // how long to wait between sweeps
   who: Bool,               // also show who is waiting for a lock, and who each process is
+  short: Bool,             // leave out the passing locks that have gone
 } where pause >= 0s, "--pause can't be negative"
 
 Options is cli.Cli { folder as "FOLDER", layouts as "LAYOUTS" }
@@ -52,7 +53,8 @@ fn main() -> u8 {
 
   claim if result is 0 | 1 and cli.read never failed {
     any survey.run returned made {
-      io.printed() == report.text(made).bytes
+      last cli.read<Options> returned asked
+        and io.printed() == report.text(made, asked.short).bytes
         and (result == 1)
           == (made.finished < made.plan.sweeps or any file in made.files { file.was_skipped() })
     }
@@ -78,7 +80,7 @@ fn main() -> u8 {
     }
   }
 
-  io.with_stdout(add => add(report.text(whole))) catch e {
+  io.with_stdout(add => add(report.text(whole, options.short))) catch e {
     return stop(:output_lost, "the report is incomplete: {e.unquoted()}")
   }
 

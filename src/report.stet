@@ -6,14 +6,14 @@ import ./numbering
 import ./records { Layout, Placement }
 import ./span_sets { SpanSet }
 import ./spans { Span }
-import ./survey { FileSurvey, Obstacle, Survey }
+import ./survey { FileSurvey, Obstacle, Outcome, Survey }
 import ./tables
 import ./who
 
 const caution = "A lock that was seen again may have been released in between."
 const headings: List<Text> = ["RECORDS", "MODE", "PROCESS", "STATUS", "SWEEPS", "BYTES", "NOTES"]
 
-pub fn text(whole: Survey) -> Text {
+pub fn text(whole: Survey, is_short: Bool = false) -> Text {
   // Each file has one section, in order, and only the opening, --who's and closing lines are added.
   claim any parts: List<Section> {
     lines = opening(whole)
@@ -22,10 +22,10 @@ pub fn text(whole: Survey) -> Text {
       + closing(whole.unlisted, parts)
     result == lines.join("\n") + "\n"
       and parts.size == whole.files.size
-      and every place, file in whole.files { parts[place] == section(file) }
+      and every place, file in whole.files { parts[place] == section(file, is_short) }
   }
 
-  sections = whole.files.map(file => section(file))
+  sections = whole.files.map(file => section(file, is_short))
   lines = opening(whole)
     + sections.flat_map(each => each.lines)
     + who.lines(whole)
@@ -66,18 +66,34 @@ fn closing(unlisted: [Text], sections: [Section]) -> List<Text> {
 // One file's part of the report, and the verdicts in it, which the closing lines explain.
 data Section { lines: List<Text>, verdicts: List<Verdict> }
 
-fn section(file: FileSurvey) -> Section {
+fn section(file: FileSurvey, is_short: Bool) -> Section {
   claim result.lines
     == ["", printf.replace_control_chars(file.entry.name)]
-      + file_lines(file, history.histories(file.outcomes)).map(line => "  " + line)
+      + file_lines(file, select_locks(file, is_short)).map(line => "  " + line)
 
-  histories = history.histories(file.outcomes)
+  selection = select_locks(file, is_short)
   var lines: List<Text> = ["", printf.replace_control_chars(file.entry.name)]
-  lines.append(file_lines(file, histories).map(line => "  {line}"))
-  Section { lines, verdicts: histories.map(each => each.verdict) }
+  lines.append(file_lines(file, selection).map(line => "  {line}"))
+  Section { lines, verdicts: selection.shown.map(each => each.verdict) }
 }
 
-fn file_lines(file: FileSurvey, histories: [History]) -> List<Text> {
+// The locks of one file that get a row, and how many others the sweeps saw.
+data Selection { shown: List<History>, left_out: Size }
+
+fn select_locks(file: FileSurvey, is_short: Bool) -> Selection {
+  var shown = history.histories(file.outcomes)
+  seen = shown.size
+  if is_short { shown.retain(each => keeps_row(each, file.outcomes)) }
+  left_out = seen - shown.size
+  Selection { shown, left_out }
+}
+
+// A passing lock may have come back, and then it could be stalling someone now.
+fn keeps_row(seen: History, outcomes: [Outcome]) -> Bool {
+  seen.verdict is not :passing or (outcomes.last() is some(latest) and latest.saw(seen.target))
+}
+
+fn file_lines(file: FileSurvey, selection: Selection) -> List<Text> {
   // A skipped file is called so before anything else, and only an idle one gets the all-clear.
   claim if file.was_skipped() {
     result.first() is some(line) and line.starts_with("NOT SURVEYED")
@@ -91,21 +107,23 @@ fn file_lines(file: FileSurvey, histories: [History]) -> List<Text> {
     any line in result { line.starts_with("Replaced before") }
   }
 
-  claim if histories.is_empty() {
-    result.has("No locks seen.") == not (file.was_skipped() or was_flocked(file))
+  claim if selection.shown.is_empty() {
+    result.has("No locks seen.")
+      == not (file.was_skipped() or was_flocked(file) or selection.left_out > 0)
   }
 
-  claim if not histories.is_empty() {
-    result == warnings(file) + lock_table(file.entry.layout, histories) + steady_lines(file)
+  claim if not selection.shown.is_empty() {
+    result == warnings(file) + lock_table(file.entry.layout, selection.shown) + steady_lines(file)
   }
 
   var lines = warnings(file)
   locks = if flocked_sweeps(file).is_empty() { "locks" } else { "record locks" }
-  if not histories.is_empty() {
-    lines.append(lock_table(file.entry.layout, histories))
-  } else if file.is_complete() {
+  saw_none = selection.shown.is_empty() and selection.left_out == 0
+  if not selection.shown.is_empty() {
+    lines.append(lock_table(file.entry.layout, selection.shown))
+  } else if saw_none and file.is_complete() {
     lines.push("No {locks} seen.")
-  } else if file.outcomes.any(outcome => outcome is :swept(_)) {
+  } else if saw_none and file.outcomes.any(outcome => outcome is :swept(_)) {
     lines.push("The other sweeps saw no {locks}.")
   }
 

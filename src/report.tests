@@ -88,3 +88,43 @@ test "a file's name can't control the terminal" {
   whole = survey_of([survey.found([]), survey.found([])], name: "a\x1b[2J\nb")
   expect text(whole).lines()[3] == "a\u{fffd}[2J\u{fffd}b"
 }
+
+// The lines under the file's name, without their indent.
+fn short_section(outcomes: [Outcome]) -> List<Text> {
+  report = text(survey_of(outcomes), is_short: true)
+  (_, some(rest)) = report.cut_text("\n\na\n") else return []
+  rest.cut_text("\n\n").0.lines().map(line => copy line.trim())
+}
+
+test "a short report keeps a passing lock only if the last sweep saw it, and fits its columns" {
+  (back, gone) = (writer(120, 129, 41), reader(0, 109, 123_456_789))
+  outcomes = [
+    survey.found([back, gone]),
+    survey.found([]),
+    survey.found([back, gone]),
+    survey.found([back, writer(140, 149)]),
+  ]
+
+  expect short_section(outcomes) == [
+    "RECORDS  MODE     PROCESS  STATUS   SWEEPS  BYTES    NOTES",
+    "5        writing  7        new      4       140-149",
+    "3        writing  41       passing  1,3-4   120-129",
+  ]
+}
+
+test "a short report's key has only the statuses that still have a row" {
+  steady = writer(120, 129)
+  whole = survey_of([survey.found([steady, writer(140, 149)]), survey.found([steady])])
+  expect text(whole, is_short: true).ends_with("\n\npersistent: seen in every sweep\n")
+}
+
+test "the same range on a file's replacement doesn't bring a passing lock's row back" {
+  lock = writer(120, 129)
+  outcomes = [survey.found([lock]), survey.found([]), survey.found([lock], inode: 2)]
+  expect short_section(outcomes)[2..] == ["3        writing  7        unclear  3       120-129"]
+}
+
+test "a file whose rows were all left out isn't said to have had no locks" {
+  outcomes = [survey.found([writer(120, 129)]), survey.found([]), :skipped(:missing)]
+  expect short_section(outcomes) == ["NOT SURVEYED in sweep 3: there's no such file"]
+}
