@@ -105,6 +105,22 @@ test "--who adds its lines between the last file and the closing ones, and reads
   expect Disk.read_at_yielding.calls.size == 2 * reads
 }
 
+test "with --short, a skipped file keeps its section and its exit code, and isn't clear" {
+  Fs.files["layouts.csv"] = concat(["file,header,record\ngone,0,1\na,100,10\n"])
+  Fs.files["shop/b"] = []
+  Kernel.visits = [Visit { locks: [writer(120, 129)] }, Visit { locks: [] }]
+  expect run("--short --sweeps 2 shop layouts.csv") == 1
+  expect printed_lines()[2..] == [
+    "",
+    "gone",
+    "  NOT SURVEYED in sweeps 1-2: there's no such file",
+    "",
+    "Clear: 1 of 2 files. Passing locks not shown: 1.",
+    "",
+    "Not in the table of layouts, so not surveyed: b",
+  ]
+}
+
 test "without --who, no process is looked up" {
   expect run("shop layouts.csv") == 0
   expect Fs.read.calls.size == 1  // the table

@@ -14,10 +14,11 @@ const caution = "A lock that was seen again may have been released in between."
 const headings: List<Text> = ["RECORDS", "MODE", "PROCESS", "STATUS", "SWEEPS", "BYTES", "NOTES"]
 
 pub fn text(whole: Survey, is_short: Bool = false) -> Text {
-  // Each file has one section, in order, and only the opening, --who's and closing lines are added.
+  // The files' sections are in order, and the only other lines are those named here.
   claim any parts: List<Section> {
     lines = opening(whole)
       + parts.flat_map(part => part.lines)
+      + summary(parts, is_short)
       + who.lines(whole)
       + closing(whole.unlisted, parts)
     result == lines.join("\n") + "\n"
@@ -28,6 +29,7 @@ pub fn text(whole: Survey, is_short: Bool = false) -> Text {
   sections = whole.files.map(file => section(file, is_short))
   lines = opening(whole)
     + sections.flat_map(each => each.lines)
+    + summary(sections, is_short)
     + who.lines(whole)
     + closing(whole.unlisted, sections)
   lines.join("\n") + "\n"
@@ -50,6 +52,13 @@ fn opening(whole: Survey) -> List<Text> {
   lines + [caution]
 }
 
+fn summary(sections: [Section], is_short: Bool) -> List<Text> {
+  if not is_short { return [] }
+  clear = sections.count(each => each.lines.is_empty())
+  left_out = sections.sum(each => each.left_out)
+  ["", "Clear: {clear} of {sections.size} files. Passing locks not shown: {left_out}."]
+}
+
 fn closing(unlisted: [Text], sections: [Section]) -> List<Text> {
   var lines = List<Text>()
   if not unlisted.is_empty() {
@@ -63,18 +72,30 @@ fn closing(unlisted: [Text], sections: [Section]) -> List<Text> {
   lines
 }
 
-// One file's part of the report, and the verdicts in it, which the closing lines explain.
-data Section { lines: List<Text>, verdicts: List<Verdict> }
+// One file's part of the report, and the verdicts in it, which the closing lines explain. It has no
+// lines if the file is left out as clear.
+data Section { lines: List<Text>, verdicts: List<Verdict>, left_out: Size }
 
 fn section(file: FileSurvey, is_short: Bool) -> Section {
-  claim result.lines
-    == ["", printf.replace_control_chars(file.entry.name)]
-      + file_lines(file, select_locks(file, is_short)).map(line => "  " + line)
+  claim if not is_short { not result.lines.is_empty() }
+  claim if not result.lines.is_empty() {
+    result.lines
+      == ["", printf.replace_control_chars(file.entry.name)]
+        + file_lines(file, select_locks(file, is_short)).map(line => "  " + line)
+  }
 
   selection = select_locks(file, is_short)
+  left_out = selection.left_out
+  if is_short and is_clear(file, selection) { return Section { lines: [], verdicts: [], left_out } }
+
   var lines: List<Text> = ["", printf.replace_control_chars(file.entry.name)]
   lines.append(file_lines(file, selection).map(line => "  {line}"))
-  Section { lines, verdicts: selection.shown.map(each => each.verdict) }
+  Section { lines, verdicts: selection.shown.map(each => each.verdict), left_out }
+}
+
+// A sweep that skipped the file may have missed any lock, so such a file is never called clear.
+fn is_clear(file: FileSurvey, selection: Selection) -> Bool {
+  selection.shown.is_empty() and flocked_sweeps(file).is_empty() and file.is_complete()
 }
 
 // The locks of one file that get a row, and how many others the sweeps saw.

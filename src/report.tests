@@ -128,3 +128,30 @@ test "a file whose rows were all left out isn't said to have had no locks" {
   outcomes = [survey.found([writer(120, 129)]), survey.found([]), :skipped(:missing)]
   expect short_section(outcomes) == ["NOT SURVEYED in sweep 3: there's no such file"]
 }
+
+test "a clear file has no section, even if it was replaced, and its locks are counted" {
+  busy = survey.found([writer(120, 129), writer(140, 149)])
+  whole = survey_of([busy, survey.found([]), survey.found([], inode: each(1, 2))])
+  expect text(whole, is_short: true).lines()[2..]
+    == ["", "Clear: 1 of 1 files. Passing locks not shown: 2."]
+}
+
+test "a file that even one sweep skipped isn't clear" {
+  var outcomes = List.filled(3, survey.found([]))
+  skipped = each(0..3)
+  outcomes[skipped] = :skipped(:missing)
+  expect text(survey_of(outcomes), is_short: true).lines()[3..] == [
+    "a",
+    "  NOT SURVEYED in sweep {skipped + 1}: there's no such file",
+    "  The other sweeps saw no locks.",
+    "",
+    "Clear: 0 of 1 files. Passing locks not shown: 0.",
+  ]
+}
+
+test "a file that had only a whole-file lock keeps all of its section" {
+  var flocked = survey.found([])
+  if edit flocked is :swept(findings) { findings.is_flocked = true }
+  expect short_section([flocked, survey.found([])])
+    == ["Whole-file lock listed in sweep 1: it isn't mapped to records.", "No record locks seen."]
+}
