@@ -364,11 +364,7 @@ fn printed_under(name: Str) -> List<Text> {
   })
 }
 
-test "the printed report agrees with a plain model" (
-  a: ModelFile,
-  b: ModelFile,
-  listings: [Listing; 3],
-) {
+fn survey_models(a: ModelFile, b: ModelFile, listings: [Listing; 3], options: Str = "") {
   Fs.files["shop/b"] = []
   Fs.files["layouts.csv"] =
     concat(["file,header,record\nb,{b.header},{b.record}\na,{a.header},{a.record}\n"])
@@ -378,11 +374,63 @@ test "the printed report agrees with a plain model" (
   was_refused = a.is_refused.has(true) or b.is_refused.has(true)
   show_listing(listings[0])
   with Kernel = ListChanger { listings } {
-    expect run("--sweeps 3 shop layouts.csv") == if was_refused { 1 } else { 0 }
+    expect run("{options} --sweeps 3 shop layouts.csv") == if was_refused { 1 } else { 0 }
   }
+}
 
+test "the printed report agrees with a plain model" (
+  a: ModelFile,
+  b: ModelFile,
+  listings: [Listing; 3],
+) {
+  survey_models(a, b, listings)
   expect printed_under("a") == a.lines(listings)
   expect printed_under("b") == b.lines(listings)
+}
+
+// The row is of a passing lock, and its sweeps don't include the third.
+fn is_left_out(line: Str) -> Bool {
+  line.split('|').list() is [_, _, _, "passing", sweeps, _] and not sweeps.has('3')
+}
+
+// What --short leaves of the lines under a file's name.
+fn shortened(full: [Text]) -> List<Text> {
+  kept = full.filter(line => not is_left_out(line))
+  if kept.any(line => line.contains("|writing|")) { return kept }
+  if not kept.any(line => line.starts_with("Whole-file") or line.starts_with("NOT SURVEYED")) {
+    return []
+  }
+
+  kept.filter(line => not line.starts_with("RECORDS|"))
+}
+
+// Few generated files are clear. This one is never skipped, and its locks go before the last sweep.
+fn ModelFile.calmed(self) -> ModelFile {
+  var calm = ModelFile { ..self, is_refused: [false; 3] }
+  for edit slot in calm.slots { slot.is_held[2] = false }
+  calm
+}
+
+test "the short report agrees with a plain model" (
+  a: ModelFile,
+  busy: ModelFile,
+  listings: [Listing; 3],
+) {
+  b = each(busy, busy.calmed())
+  survey_models(a, b, listings, "--short")
+
+  full = [a.lines(listings), b.lines(listings)]
+  short = full.map(lines => shortened(lines))
+  expect printed_under("a") == short[0]
+  expect printed_under("b") == short[1]
+
+  clear = short.count(lines => lines.is_empty())
+  left_out = full.sum(lines => lines.count(line => is_left_out(line)))
+  expect printed_lines().has("Clear: {clear} of 2 files. Passing locks not shown: {left_out}.")
+  for status in ["persistent", "unclear", "new", "passing"] {
+    expect printed_lines().any(line => line.starts_with("{status}: "))
+      == short.any(lines => lines.any(line => line.contains("|{status}|")))
+  }
 }
 
 // For --who, a file has locks on its first two records, and then a whole-file lock. Each is listed
