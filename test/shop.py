@@ -49,8 +49,8 @@ def holder(name, locks, command=fcntl.F_SETLK):
         process.join()
 
 
-def run(sweeps=2, pause="0s", wrapper=(), stdin=None, folder="shop", who=False):
-    options = ["--sweeps", str(sweeps), "--pause", pause, *["--who"] * who]
+def run(sweeps=2, pause="0s", wrapper=(), stdin=None, folder="shop", who=False, short=False):
+    options = ["--sweeps", str(sweeps), "--pause", pause, *["--who"] * who, *["--short"] * short]
     command = [*wrapper, os.environ["PROGRAM"], *options, folder, "layouts.csv"]
     return subprocess.run(command, stdin=stdin, capture_output=True, text=True, timeout=240)
 

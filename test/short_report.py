@@ -1,0 +1,156 @@
+#!/usr/bin/env python3
+"""Checks the whole of what --short prints, as real locks come and go."""
+import os
+import signal
+import threading
+
+import screens
+import shop
+import watcher
+
+FILES = ORDERS, PARTS, STOCK = "orders.dat", "parts.dat", "stock.dat"
+CAUTION = "A lock that was seen again may have been released in between."
+HEADINGS = "RECORDS MODE PROCESS STATUS SWEEPS BYTES NOTES"
+STEADY = "Records that every sweep found locked:"
+PERSISTENT = "persistent: seen in every sweep"
+NEW = "new: appeared during the survey, and no later sweep found it gone"
+PASSING = "passing: seen, and then a later sweep found it gone"
+
+
+def survey(after, stop_after=None, sweeps=4, **options):
+    """`after` maps a sweep's number to the change that's made between it and the next."""
+    opens, changes = 0, {len(FILES) * sweep: change for sweep, change in after.items()}
+
+    def on_call(call):
+        nonlocal opens
+        opens += call.opens()
+        if call.starts_reading_list() and opens in changes:
+            changes.pop(opens)()
+        if stop_after and call.opens() and opens == len(FILES) * stop_after:
+            threading.Timer(0.1, os.kill, [os.getsid(call.thread), signal.SIGINT]).start()
+
+    report = watcher.survey(on_call, wrapper=["setsid"], sweeps=sweeps, short=True, **options)
+    assert not changes
+    return report
+
+
+def paragraphs(report):
+    """Returns the lines between each blank line and the next, with single spaces."""
+    return [[" ".join(line.split()) for line in part.splitlines()] for part in report.split("\n\n")]
+
+
+def check(report, *expected, opening=(CAUTION,)):
+    first, *rest = paragraphs(report)
+    assert first[1:] == list(opening) and rest == list(expected), report
+
+
+def row(record, screen, status, sweeps):
+    start = screens.offset(record)
+    return f"{record} writing {screen} {status} {sweeps} {start}-{start + 63}"
+
+
+def clear(files, locks):
+    return [f"Clear: {files} of 3 files. Passing locks not shown: {locks}."]
+
+
+def release(screen, name, record):
+    screen.hold(name, record, shop.UNLOCK)
+
+
+def check_forgotten_lock_among_passing_ones(a, b, _):
+    a.hold(ORDERS, 3)
+    b.hold(ORDERS, 12)
+    report = survey({1: lambda: b.hold(PARTS, 9), 2: b.end})
+    orders = [ORDERS, HEADINGS, row(3, a, "persistent", "1-4"), f"{STEADY} 3"]
+    check(report, orders, clear(2, 2), [PERSISTENT])
+
+
+def check_nothing_locked(*_):
+    open("shop/notes.txt", "w").close()
+    report = survey({})
+    os.remove("shop/notes.txt")
+    check(report, clear(3, 0), ["Not in the table of layouts, so not surveyed: notes.txt"])
+
+
+def check_passing_lock_that_is_back(a, b, c):
+    def hold_both():
+        a.hold(ORDERS, 3)
+        c.hold(ORDERS, 7)
+
+    hold_both()
+    report = survey({
+        1: lambda: (release(a, ORDERS, 3), release(c, ORDERS, 7)),
+        2: hold_both,
+        3: lambda: (c.end(), b.hold(ORDERS, 5)),
+    })
+    orders = [ORDERS, HEADINGS, row(5, b, "new", "4"), row(3, a, "passing", "1,3-4")]
+    check(report, orders, clear(2, 1), [NEW, PASSING])
+
+
+def check_record_that_changes_hands(a, b, _):
+    a.hold(ORDERS, 3)
+    report = survey({2: lambda: (a.end(), b.hold(ORDERS, 3))})
+    check(report, [ORDERS, HEADINGS, row(3, b, "new", "3-4"), f"{STEADY} 3"], clear(2, 1), [NEW])
+
+
+def check_whole_file_lock_and_replaced_file(a, b, _):
+    def replace():
+        with open("shop/new", "wb") as file:
+            file.truncate(1408)
+        os.rename("shop/new", f"shop/{STOCK}")
+
+    b.do(screens.lock_whole_file, PARTS)
+    a.hold(PARTS, 9)
+    report = survey({1: a.end, 2: replace})
+    check(report, [PARTS, "Whole-file lock listed in sweeps 1-4: it isn't mapped to records."], clear(2, 1))
+
+
+def check_wait_for_a_lock_with_no_row(a, b, _):
+    a.hold(ORDERS, 3)
+    b.wait(ORDERS, 3)
+    report = survey({2: lambda: (b.end(), a.end())}, who=True)
+    waiting = [
+        "Waiting",
+        "FILE RECORDS HOLDER WAITER SWEEPS",
+        f"orders.dat 3 {a} {b} 1-2",
+        "A program that keeps retrying isn't listed as waiting.",
+    ]
+    report, processes = report.split("\n\nProcesses\n")
+    check(report, clear(3, 1), waiting)
+    rows = [line.split() for line in processes.splitlines()[1:]]
+    assert [(cells[0], cells[-1]) for cells in rows] == [(str(a), "1-2"), (str(b), "1-2")], processes
+
+
+def check_stop_after_two_sweeps(a, b, _):
+    a.hold(ORDERS, 3)
+    b.hold(ORDERS, 12)
+    report = survey({1: lambda: b.hold(PARTS, 9)}, stop_after=2, sweeps=100, pause="2s", exit_code=1)
+    check(
+        report,
+        [ORDERS, HEADINGS, row(3, a, "persistent", "1-2"), row(12, b, "persistent", "1-2"), f"{STEADY} 3, 12"],
+        [PARTS, HEADINGS, row(9, b, "new", "2")],
+        clear(1, 0),
+        [PERSISTENT, NEW],
+        opening=["Stopped early, after 2 of 100 sweeps.", CAUTION],
+    )
+
+
+def check_missing_file(*_):
+    os.remove(f"shop/{STOCK}")
+    report = survey({}, exit_code=1)
+    check(report, [STOCK, "NOT SURVEYED in sweeps 1-4: there's no such file"], clear(2, 0))
+
+
+for case in (
+    check_forgotten_lock_among_passing_ones,
+    check_nothing_locked,
+    check_passing_lock_that_is_back,
+    check_record_that_changes_hands,
+    check_whole_file_lock_and_replaced_file,
+    check_wait_for_a_lock_with_no_row,
+    check_stop_after_two_sweeps,
+    check_missing_file,
+):
+    shop.create(*[(name, 128, 64, 20) for name in FILES])
+    with screens.started(3) as three:
+        case(*three)
