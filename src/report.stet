@@ -6,7 +6,7 @@ import ./numbering
 import ./records { Layout, Placement }
 import ./span_sets { SpanSet }
 import ./spans { Span }
-import ./survey { FileSurvey, Obstacle, Outcome, Survey }
+import ./survey { FileLock, FileSurvey, Obstacle, Outcome, Survey }
 import ./tables
 import ./who
 
@@ -53,6 +53,19 @@ fn opening(whole: Survey) -> List<Text> {
 }
 
 fn summary(sections: [Section], is_short: Bool) -> List<Text> {
+  claim result.size == if is_short { 2 } else { 0 }
+  claim if is_short {
+    result[0] == ""
+      and result[1]
+        == "Clear: ".bytes
+          + signed_decimal(sections.count(part => part.lines.is_empty()))
+          + " of "
+          + signed_decimal(sections.size)
+          + " files. Passing locks not shown: "
+          + signed_decimal(sections.sum(part => part.left_out))
+          + "."
+  }
+
   if not is_short { return [] }
   clear = sections.count(each => each.lines.is_empty())
   left_out = sections.sum(each => each.left_out)
@@ -77,11 +90,22 @@ fn closing(unlisted: [Text], sections: [Section]) -> List<Text> {
 data Section { lines: List<Text>, verdicts: List<Verdict>, left_out: Size }
 
 fn section(file: FileSurvey, is_short: Bool) -> Section {
-  claim if not is_short { not result.lines.is_empty() }
+  claim result.left_out == select_locks(file, is_short).left_out
+  claim result.lines.is_empty()
+    == (is_short
+      and select_locks(file, is_short).shown.is_empty()
+      and not (was_flocked(file) or file.was_skipped()))
+
   claim if not result.lines.is_empty() {
     result.lines
       == ["", printf.replace_control_chars(file.entry.name)]
         + file_lines(file, select_locks(file, is_short)).map(line => "  " + line)
+  }
+
+  // A file is never called clear if a sweep skipped it, or if the last one found it locked.
+  claim if result.lines.is_empty() {
+    (every outcome in file.outcomes { outcome is :swept(findings) and not findings.is_flocked })
+      and every target: FileLock { not was_seen_last(target, file) }
   }
 
   selection = select_locks(file, is_short)
@@ -101,7 +125,25 @@ fn is_clear(file: FileSurvey, selection: Selection) -> Bool {
 // The locks of one file that get a row, and how many others the sweeps saw.
 data Selection { shown: List<History>, left_out: Size }
 
+spec fn was_seen_last(target: FileLock, file: FileSurvey) -> Bool {
+  file.outcomes.size > 0 and file.outcomes[file.outcomes.size - 1].saw(target)
+}
+
 fn select_locks(file: FileSurvey, is_short: Bool) -> Selection {
+  claim if not is_short { result.shown == history.histories(file.outcomes) }
+  claim if is_short {
+    result.shown == history.histories(file.outcomes)
+      .filter(each => each.verdict is not :passing or was_seen_last(each.target, file))
+  }
+
+  // No lock goes uncounted, and none that the last sweep saw goes without a row.
+  claim result.shown.size + result.left_out == history.histories(file.outcomes).size
+  claim every target: FileLock {
+    if was_seen_last(target, file) {
+      any each in result.shown { each.target == target }
+    }
+  }
+
   var shown = history.histories(file.outcomes)
   seen = shown.size
   if is_short { shown.retain(each => keeps_row(each, file.outcomes)) }
@@ -131,6 +173,10 @@ fn file_lines(file: FileSurvey, selection: Selection) -> List<Text> {
   claim if selection.shown.is_empty() {
     result.has("No locks seen.")
       == not (file.was_skipped() or was_flocked(file) or selection.left_out > 0)
+  }
+
+  claim if selection.shown.is_empty() and selection.left_out > 0 {
+    result == warnings(file) + steady_lines(file)
   }
 
   claim if not selection.shown.is_empty() {
@@ -273,6 +319,9 @@ fn lock_table(layout: Layout, histories: [History]) -> List<Text> {
 // The locks that are likeliest to be stalling someone come first.
 fn lock_rows(layout: Layout, histories: [History]) -> List<List<Text>> {
   claim result.size == histories.size
+
+  // A lock's cells don't depend on which other locks have rows.
+  claim every seen in histories { result.has(lock_row(layout, seen)) }
   claim every seen in histories {
     any row in result { describes(row, layout, seen) }
   }
