@@ -67,6 +67,29 @@ them, it's the usual report.
 | 2 | There's no report: the options, the table, the folder or /proc/locks couldn't be used, or it was stopped before two sweeps had finished. |
 | 3 | The report couldn't be written. |
 
+## A short report
+
+`--short` surveys in the same way, with the same exit codes, and prints less.
+
+```text
+4 sweeps, with pauses of 1s, from 2027-01-08T09:30:00.125714Z.
+A lock that was seen again may have been released in between.
+
+orders.dat
+  RECORDS  MODE     PROCESS  STATUS      SWEEPS  BYTES    NOTES
+  3        writing  4117     persistent  1-4     256-319
+  Records that every sweep found locked: 3
+
+Clear: 51 of 60 files. Passing locks not shown: 352.
+
+persistent: seen in every sweep
+```
+
+A `passing` lock gets a row only if the last finished sweep saw it. A file is clear, and has no section,
+if it has no row left, no whole-file lock was listed for it, and no sweep skipped it. So `NOT SURVEYED`
+is never left out, though a clear file's "Replaced" line is. The key has only the statuses that still
+have a row. The sections of `--who` follow the "Clear" line unchanged, and may name a lock with no row.
+
 ## Who holds each lock, and who is held up
 
 `--who` adds two sections after the last file's. It changes no other line, and no exit code.
@@ -169,20 +192,25 @@ Proved, for any answers that the kernel gives, of a run that doesn't crash:
   it was found gone only before that. Sightings on different actual files are different locks. A sweep
   doesn't find a lock gone if it was skipped or surveyed a different file, or if all the lock's bytes
   were under locks that could have hidden it.
-- Each lock gets a row of cells. As text, they give exactly the records that it overlaps, counted
-  from 1, the header if it touches that, its mode, process, status and bytes, and the sweeps that saw
-  it. They say "onward" if and only if it reaches the largest offset, "straddles records" if and only
-  if it overlaps two, and "past the end" if and only if it was so in the last sweep that saw it.
-  Lining the cells up as a table is only tested.
+- Each lock gets a row of cells, unless `--short` leaves it out. As text, they give exactly the records
+  that it overlaps, counted from 1, the header if it touches that, its mode, process, status and bytes,
+  and the sweeps that saw it. They say "onward" if and only if it reaches the largest offset,
+  "straddles records" if and only if it overlaps two, and "past the end" if and only if it was so in the
+  last sweep that saw it. Lining the cells up as a table is only tested.
+- `--short` leaves out a lock if and only if it's passing and the last finished sweep didn't see it.
+  Every other lock has the same cells as in the full report. It leaves out a file if and only if that
+  has no row left, had no whole-file lock listed and was never skipped. The "Clear" line gives exactly
+  the numbers of files left out, of files in all, and of locks left out. Without `--short`, no lock or
+  file is left out, and there's no such line.
 - The line of records that every sweep found locked has exactly those records.
-- If any sweep skipped a file, its first line begins "NOT SURVEYED". Outside the table, a file gets
-  "No locks seen." if and only if no sweep skipped it, saw a lock or had a whole-file lock listed.
-- A file has a "Replaced" line if a sweep surveyed a different file from the last one surveyed, and a
-  "Whole-file lock" line if one was listed for a sweep that surveyed it.
-- A survey that exits with 0 or 1 has printed just the report, which has a section for each file, and
-  the caution that a lock may have been released between sweeps. The code is then 1 if and only if a
-  file was skipped or the survey was stopped early. A stopped survey's second line says so, with the
-  number of sweeps that it made.
+- If any sweep skipped a file, its first line begins "NOT SURVEYED". Outside the table, a section has
+  "No locks seen." if and only if no sweep skipped its file, saw a lock or had a whole-file lock listed.
+- A file's section has a "Replaced" line if a sweep surveyed a different file from the last one
+  surveyed, and a "Whole-file lock" line if one was listed for a sweep that surveyed it.
+- A survey that exits with 0 or 1 has printed just the report, which has a section for each file that
+  `--short` doesn't leave out, and the caution that a lock may have been released between sweeps. The
+  code is then 1 if and only if a file was skipped or the survey was stopped early. A stopped survey's
+  second line says so, with the number of sweeps that it made.
 - A data file is opened only after that name was found to be a regular file, whose inode isn't in the
   latest list of leases. Making that list, and keeping it fresh, are only tested.
 - With `--who`, a visit's waits are exactly the requests on its file in the latest list. A request
@@ -214,6 +242,8 @@ Only tested:
 - Reading a process's name, user, terminal and starting time, which tells it from a later one with the
   same number. That no command line is read is enforced by the limits in package.stet.
 - That `--who` changes no other line, and reads the kernel's list no more often.
+- That `--short` surveys in the same way, and keeps the order of the rows. Its sections and key are
+  compared with a plain model, and a script checks whole reports of real locks.
 - That a long survey is judged quickly.
 - The table's layout, the order of its rows, and "No record locks seen." Also which sweeps the "NOT
   SURVEYED", "Replaced" and "Whole-file lock" lines name, their order, and that the last two appear

@@ -13,12 +13,12 @@ import ./survey { Plan, SweepCount }
 
 // Shows which records of shared data files are locked, without taking any lock.
 data Options {
-  folder: cli.File,  // the folder that has the data files
-  layouts: cli.File,  // a CSV table with the columns file, header and record, sizes in bytes
+  folder: cli.File,        // the folder that has the data files
+  layouts: cli.File,       // a CSV table with the columns file, header and record, sizes in bytes
   sweeps: SweepCount = 5,  // how many times to look at each file
-  pause: Duration = 1s,  // how long to wait between sweeps
-  who: Bool,  // also show who is waiting for a lock, and who each process is
-  short: Bool,  // leave out clear files, and passing locks that the last sweep didn't see
+  pause: Duration = 1s,    // how long to wait between sweeps
+  who: Bool,               // also show who is waiting for a lock, and who each process is
+  short: Bool,             // leave out clear files, and the passing locks that have gone
 } where pause >= 0s, "--pause can't be negative"
 
 Options is cli.Cli { folder as "FOLDER", layouts as "LAYOUTS" }
