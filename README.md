@@ -114,8 +114,9 @@ holder's, and not those that the waiter wants. If that sweep's queries didn't fi
 whole-file lock, RECORDS is `not mapped` and HOLDER is `unknown`. Waiters that the kernel doesn't name,
 such as those for open file description locks, count as one, `unknown`.
 
-"Look first" goes by the last finished sweep. It names each process that was waited on and wasn't itself
-waiting, and counts those that waited on it, directly or through others. No chain goes through
+"Look first" goes by the last finished sweep. It names each process that's a holder in Waiting and isn't
+a waiter there, and counts those that waited on it, directly or through others. So the process that it
+names may itself be waiting, on a file that wasn't surveyed or as `unknown`. No chain goes through
 `unknown`, and processes that wait on each other in a circle get no line.
 
 Processes has each numbered holder and waiter, with its short name, real user and terminal, as found
@@ -175,59 +176,81 @@ details change, or its number passes to another process. Command lines are never
 
 ## What's proved, and what's tested
 
-Proved, for any answers that the kernel gives, of a run that doesn't crash:
+The proofs hold for any answers that the kernel gives, in a run that doesn't crash or run out of
+memory. Three gaps are shared by many of the rules below, and are only tested:
 
-- Each sweep visits each listed file once, by its own name, and the outcome is recorded for that
-  file and that sweep. It has the identity of the file that was opened and queried, and whether that
-  inode had a whole-file lock in the latest list.
-- A survey looks for a signal before each sweep, and is stopped early if and only if it finds one. No
-  sweep starts after that, and a report has the whole of every sweep that started.
-- A finished visit has exactly the locks that its own queries revealed. Each byte is in one of them,
-  or in a range that one of those queries found free. A record that none of them overlaps was found
-  wholly free by a single query.
-- A visit is recorded as skipped if and only if the file is missing, listed as leased or not a
-  regular file, a call on it failed, or an answer lay outside the range that was asked about.
-- Comparing the sweeps neither adds nor loses a lock. A lock is persistent if and only if every sweep
-  saw it. It's passing if and only if a sweep found it gone after one saw it, and new if and only if
-  it was found gone only before that. Sightings on different actual files are different locks. A sweep
-  doesn't find a lock gone if it was skipped or surveyed a different file, or if all the lock's bytes
-  were under locks that could have hidden it.
-- Each lock gets a row of cells, unless `--short` leaves it out. As text, they give exactly the records
-  that it overlaps, counted from 1, the header if it touches that, its mode, process, status and bytes,
-  and the sweeps that saw it. They say "onward" if and only if it reaches the largest offset,
-  "straddles records" if and only if it overlaps two, and "past the end" if and only if it was so in the
-  last sweep that saw it. Lining the cells up as a table is only tested.
-- `--short` leaves out a lock if and only if it's passing and the last finished sweep didn't see it.
-  Every other lock has the same cells as in the full report. It leaves out a file if and only if that
-  has no row left, had no whole-file lock listed and was never skipped. The "Clear" line gives exactly
-  the numbers of files left out, of files in all, and of locks left out. Without `--short`, no lock or
-  file is left out, and there's no such line.
+- **The kernel's list.** Rules about leases, whole-file locks and waits start from what the survey last
+  took from /proc/locks. That it takes everything that's there, reads it rightly and keeps it fresh
+  isn't proved.
+- **Printing the tables.** The text in each row is proved. Ordering the rows and lining them up isn't.
+  Nor is putting the rows of `--who` and its "Look first" lines into the report.
+- **Repeats.** No lock or wait is lost or made up, but it isn't proved that each has only one row, or
+  is counted only once in "Passing locks not shown".
+
+### Proved
+
+Sweeping:
+
+- The Stet code never asks for a lock. That the C code doesn't is only tested.
+- Each sweep tries each listed file once, by its own name. What it finds is recorded for that sweep,
+  and for the very file that it opened.
+- A sweep reports exactly the locks that its own queries revealed. Every other byte was found free. A
+  record counts as free only if a single query found all of it free.
+- A file is opened only after it was found to be a regular file that isn't listed as leased.
+- A sweep skips a file exactly when it's missing, listed as leased or not a regular file, when a call
+  on it failed, or when an answer lay outside the range that was asked about.
+- The survey looks for a signal before each sweep, and stops early exactly when it finds one. No sweep
+  starts after that, and a report has the whole of every sweep that started.
+
+Statuses:
+
+- A lock is `persistent` exactly when every sweep saw it. It's `passing` exactly when a sweep found it
+  gone after one saw it, and `new` exactly when it was found gone only before it was seen.
+- A sweep doesn't count a lock as gone if it skipped the file, surveyed another file under that name,
+  or found all the lock's bytes under locks that could have hidden it.
+- Locks on a file and on its replacement are different locks.
+
+The report:
+
+- Each lock that was seen gets a row, unless `--short` leaves it out. The row gives exactly the records
+  that it overlaps, the header if it touches that, its mode, process, status and bytes, and the sweeps
+  that saw it.
+- A row says "onward" exactly when the lock reaches the largest offset, "straddles records" exactly
+  when it overlaps two or more, and "past the end" exactly when it was so in the last sweep that saw it.
 - The line of records that every sweep found locked has exactly those records.
-- If any sweep skipped a file, its first line begins "NOT SURVEYED". Outside the table, a section has
-  "No locks seen." if and only if no sweep skipped its file, saw a lock or had a whole-file lock listed.
-- A file's section has a "Replaced" line if a sweep surveyed a different file from the last one
-  surveyed, and a "Whole-file lock" line if one was listed for a sweep that surveyed it.
-- A survey that exits with 0 or 1 has printed just the report, which has a section for each file that
-  `--short` doesn't leave out, and the caution that a lock may have been released between sweeps. The
-  code is then 1 if and only if a file was skipped or the survey was stopped early. A stopped survey's
-  second line says so, with the number of sweeps that it made.
-- A data file is opened only after that name was found to be a regular file, whose inode isn't in the
-  latest list of leases. Making that list, and keeping it fresh, are only tested.
-- With `--who`, a visit's waits are exactly the requests on its file in the latest list. A request
-  belongs to the nearest lock above it there. The wait has that lock if and only if one of the visit's
-  own queries gave the same range, mode and process, so no range comes from the list alone. Reading the
-  words of a line, and comparing devices, are only tested.
-- Each of a file's waits gets a row of cells, and there's no row without one. As text, they give the
-  file, the lock's records and holder, the waiter, and exactly the sweeps that saw that wait.
-- Of the last finished sweep's waits, a process is picked for "Look first" if and only if it's a holder
-  in one and a waiter in none. Its count is of exactly those that waited on it, directly or through
-  numbered processes.
-- Without `--who`, the survey looks up no process. With it, each sweep looks up exactly the numbered
-  processes that it saw holding or waiting, before the next starts. Each description gets a row of
-  cells, which names exactly the sweeps that found it so.
-- The Stet code never calls for a lock. That the C code doesn't is only tested.
+- If any sweep skipped a file, the first line under its name begins "NOT SURVEYED". A section says "No
+  locks seen." exactly when no sweep skipped the file, saw a lock or had a whole-file lock listed.
+- A section has a "Replaced" line if a sweep surveyed a different file from the last one surveyed, and
+  a "Whole-file lock" line if one was listed for a sweep that surveyed the file.
+- A survey that exits with 0 or 1 has printed just the report, with the caution that a lock may have
+  been released between sweeps. The code is 1 exactly when a file was skipped or the survey was stopped
+  early. A stopped survey's second line says so, and after how many sweeps.
 
-Only tested:
+`--short`:
+
+- It leaves out exactly the passing locks that the last finished sweep didn't see. The other rows say
+  the same as in the full report.
+- It leaves out exactly the files that have no row left, had no whole-file lock listed and were never
+  skipped. Such a file may have been replaced, and a lock on the old one can't be seen.
+- The "Clear" line gives the numbers of files left out, of files in all, and of rows left out.
+- Without it, no lock or file is left out, and there's no "Clear" line.
+
+`--who`:
+
+- A sweep sees exactly the waits that were taken from the kernel's list for the files that it surveyed.
+  Each belongs to the lock that it's listed under.
+- A wait gets its lock's records and holder exactly when that sweep's own queries found the same range,
+  mode and process. So no range comes from the list alone.
+- Each wait gets a row, and each row is of a wait. It gives the file, the records, the holder, the
+  waiter, and exactly the sweeps that saw that wait.
+- "Look first" picks exactly the processes that are a holder in one of the last finished sweep's waits,
+  and a waiter in none. It counts exactly those that waited on each, directly or through numbered
+  processes. All `unknown` waiters count as one.
+- Each sweep looks up exactly the numbered processes that it saw holding or waiting, before the next
+  sweep starts. A process's row names exactly the sweeps that found it with those details.
+- Without it, no process is looked up.
+
+### Only tested
 
 - src/kernel.c, which opens, identifies and queries the files, and that it's given the same folder that
   was checked. The scripts in test/ try it on real locks and leases, beside busy writers, and with
@@ -236,19 +259,18 @@ Only tested:
 - That a sweep ends, even beside a program that keeps locking new records, and the pause between sweeps.
 - That real signals are caught, end a pause at once and disturb no call. A script sends them at each
   of a survey's calls on a data file, and between them.
-- Finding whole-file locks in the kernel's list.
-- Putting the rows of `--who` into its two sections, their order, and the wording and order of the "Look
-  first" lines. The tables and that order are compared with plain models, and scripts try real queues.
+- Telling which disk a listed wait is on.
 - Reading a process's name, user, terminal and starting time, which tells it from a later one with the
   same number. That no command line is read is enforced by the limits in package.stet.
-- That `--who` changes no other line, and reads the kernel's list no more often.
-- That `--short` surveys in the same way, and keeps the order of the rows. Its sections and key are
-  compared with a plain model, and a script checks whole reports of real locks.
-- That a long survey is judged quickly.
-- The table's layout, the order of its rows, and "No record locks seen." Also which sweeps the "NOT
-  SURVEYED", "Replaced" and "Whole-file lock" lines name, their order, and that the last two appear
-  only when they should. Those are compared with a plain model, on generated locks, failures,
-  replacements and lists.
+- That `--who` changes no other line, and reads the kernel's list no more often. Its tables and the
+  order of its "Look first" lines are compared with plain models, and scripts try real queues.
+- That `--short` surveys in the same way. Its sections and key are compared with a plain model, and a
+  script checks whole reports of real locks.
+- That a long survey's statuses are worked out quickly. Its full report can still take gigabytes
+  (REVIEWS.md).
+- "No record locks seen." Also which sweeps the "NOT SURVEYED", "Replaced" and "Whole-file lock" lines
+  name, their order, and that the last two appear only when they should. Those and the table of locks
+  are compared with a plain model, on generated locks, failures, replacements and lists.
 - The mid-record notes, the reasons for a skip, the key to the statuses, and the list of files that
   aren't in the table.
 - Reading the options and the table of layouts, and that exit codes 2 and 3 are given only for
