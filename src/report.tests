@@ -45,6 +45,29 @@ fn lines_for(outcomes: [Outcome]) -> List<Text> {
   text(survey_of(outcomes)).lines()[4..].map(line => copy line.trim())
 }
 
+// One process holds record 3 throughout, and another holds the header in the odd sweeps.
+fn table_with_busy_header(sweeps: Size) -> List<Text> {
+  (steady, busy) = (writer(256, 319, 4117), writer(0, 127, 4230))
+  outcomes =
+    List.filled_by(sweeps, at => survey.found(if at % 2 == 0 { [steady, busy] } else { [steady] }))
+  report = text(survey_of(outcomes, Layout { header_size: 128, record_size: 64 }))
+  report.lines()[4..7].map(line => copy line.trim())
+}
+
+test "a list of sweeps with over 40 characters doesn't widen its column" {
+  expect table_with_busy_header(32) == [
+    "RECORDS  MODE     PROCESS  STATUS      SWEEPS  BYTES    NOTES",
+    "3        writing  4117     persistent  1-32    256-319",
+    "header   writing  4230     passing     1,3,5,7,9,11,13,15,17,19,21,23,25,27,29,31  0-127",
+  ]
+
+  expect table_with_busy_header(30) == [
+    "RECORDS  MODE     PROCESS  STATUS      SWEEPS                                   BYTES    NOTES",
+    "3        writing  4117     persistent  1-30                                     256-319",
+    "header   writing  4230     passing     1,3,5,7,9,11,13,15,17,19,21,23,25,27,29  0-127",
+  ]
+}
+
 test "only a file that every sweep reached is given the all-clear" {
   expect lines_for([survey.found([]), survey.found([])]) == ["No locks seen."]
   expect lines_for([:skipped(:missing), :skipped(:missing)])
