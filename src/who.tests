@@ -70,6 +70,22 @@ test "a file's name can't break the table" {
   ]
 }
 
+test "a long list of sweeps is printed whole in both tables, and pads no other row" {
+  (steady, busy) = (Wait { lock: none, waiter: 8 }, Wait { lock: none, waiter: 9 })
+  var whole =
+    survey_of(List.filled_by(32, at => saw(if at % 2 == 0 { [steady, busy] } else { [steady] })))
+  whole.described[Description { id: 8, details: none }] = List.filled_by(32, at => at)
+  whole.described[Description { id: 9, details: none }] = List.filled_by(16, at => 2 * at)
+
+  odd = "1,3,5,7,9,11,13,15,17,19,21,23,25,27,29,31"
+  expect lines(whole).filter(line => line.contains("  1")) == [
+    "  a     not mapped  unknown  8       1-32",
+    "  a     not mapped  unknown  9       {odd}",
+    "  8        ?        ?     ?         1-32",
+    "  9        ?        ?     ?         {odd}",
+  ]
+}
+
 test "only the last sweep says where to look first" {
   (old_wait, new_wait) =
     (Wait { lock: writer(0, 9, 5), waiter: 6 }, Wait { lock: writer(0, 9, 6), waiter: 7 })
