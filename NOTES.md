@@ -23,6 +23,7 @@
 12. Each lock in the full report either has the same cells with `--short`, or is counted as not shown.
 13. A lock that the last finished sweep saw always has its row.
 14. `--short` changes only what's printed, and nothing of it shows in a report that didn't ask for it.
+15. A long list of sweeps never makes another row longer, and no list is cut short.
 
 The owner accepts the exceptions to rule 1 that README.md gives, for leases and for the delay beside
 tens of thousands of locks. They mustn't be widened.
@@ -38,6 +39,7 @@ tens of thousands of locks. They mustn't be widened.
   sweep found locked end that way only if every sweep found such a lock.
 - Files are reported in the table's order. A file's locks are ordered by status (persistent,
   unclear, new, passing), then by offset, and then by which was seen first.
+- The other cells in a row with a long list of sweeps are padded, and widen their columns, as in any row.
 - A name in the table is of a file directly in the folder. It may be a link, but one that leads out
   of the folder, even by `..` and back in, is reported as not surveyed.
 - If the folder itself is replaced during a survey, the later sweeps skip its files.

@@ -40,6 +40,13 @@ if it appeared partway and wasn't then found gone, or `unclear`, if the only swe
 were skipped, surveyed a different file under that name, or found other locks that could have hidden
 it. `--sweeps N` and `--pause TIME` (such as `500ms` or `10s`) set how long to watch.
 
+A list of sweeps is never cut short. In any table, one of over 40 characters doesn't widen its column,
+and the rest of its row follows after two spaces.
+
+A survey keeps what every sweep found, so its memory grows by about 120 bytes for each file in each
+sweep, and 80 for each lock in each sweep. `--short` doesn't change that. A shift of 28,800 sweeps takes
+under 20 MB for one busy file, 70 MB for one with 25 standing locks, and 200 MB for 60 idle files.
+
 Each sweep opens a file afresh by its name. If it finds a different file from the last one surveyed,
 the report says so. Each file's locks then get their own rows, but the line of records goes by name.
 
@@ -266,8 +273,8 @@ The report:
   order of its "Look first" lines are compared with plain models, and scripts try real queues.
 - That `--short` surveys in the same way. Its sections and key are compared with a plain model, and a
   script checks whole reports of real locks.
-- That a long survey's statuses are worked out quickly. Its full report can still take gigabytes
-  (REVIEWS.md).
+- That a long survey's statuses are worked out quickly, and that a long list of sweeps pads no other
+  row. slow/long_survey.py checks the size and memory of a whole shift's survey. The gate doesn't run it.
 - "No record locks seen." Also which sweeps the "NOT SURVEYED", "Replaced" and "Whole-file lock" lines
   name, their order, and that the last two appear only when they should. Those and the table of locks
   are compared with a plain model, on generated locks, failures, replacements and lists.

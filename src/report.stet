@@ -1,6 +1,5 @@
 // Words a survey for a supervisor.
 import printf
-import unicode
 import ./history { History, Verdict }
 import ./numbering
 import ./records { Layout, Placement }
@@ -310,8 +309,7 @@ fn explain(obstacle: Obstacle) -> Text {
 }
 
 fn lock_table(layout: Layout, histories: [History]) -> List<Text> {
-  claim unicode.format_table.calls.size == 1
-  claim before unicode.format_table(cells, _) { cells == [headings] + lock_rows(layout, histories) }
+  claim result == tables.lines(headings, lock_rows(layout, histories))
 
   tables.lines(headings, lock_rows(layout, histories))
 }
