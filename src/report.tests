@@ -152,11 +152,22 @@ test "a file whose rows were all left out isn't said to have had no locks" {
   expect short_section(outcomes) == ["NOT SURVEYED in sweep 3: there's no such file"]
 }
 
-test "a clear file has no section, even if it was replaced, and its locks are counted" {
+test "a clear file has no section, and its locks are counted" {
   busy = survey.found([writer(120, 129), writer(140, 149)])
-  whole = survey_of([busy, survey.found([]), survey.found([], inode: each(1, 2))])
+  whole = survey_of([busy, survey.found([]), survey.found([])])
   expect text(whole, is_short: true).lines()[2..]
     == ["", "Clear: 1 of 1 files. Passing locks not shown: 2."]
+}
+
+test "a file that was replaced isn't clear, and its locks are still counted" {
+  busy = survey.found([writer(120, 129), writer(140, 149)])
+  whole = survey_of([busy, survey.found([]), survey.found([], inode: 2)])
+  expect text(whole, is_short: true).lines()[3..] == [
+    "a",
+    "  Replaced before sweep 3: locks on the file that it replaced can't be seen.",
+    "",
+    "Clear: 0 of 1 files. Passing locks not shown: 2.",
+  ]
 }
 
 test "a file that even one sweep skipped isn't clear" {

@@ -12,6 +12,7 @@ FILES = ORDERS, PARTS, STOCK = "orders.dat", "parts.dat", "stock.dat"
 CAUTION = "A lock that was seen again may have been released in between."
 HEADINGS = "RECORDS MODE PROCESS STATUS SWEEPS BYTES NOTES"
 STEADY = "Records that every sweep found locked:"
+REPLACED = "Replaced before sweep 3: locks on the file that it replaced can't be seen."
 PERSISTENT = "persistent: seen in every sweep"
 NEW = "new: appeared during the survey, and no later sweep found it gone"
 PASSING = "passing: seen, and then a later sweep found it gone"
@@ -57,6 +58,12 @@ def release(screen, name, record):
     screen.hold(name, record, shop.UNLOCK)
 
 
+def replace(name):
+    with open("shop/new", "wb") as file:
+        file.truncate(1408)
+    os.rename("shop/new", f"shop/{name}")
+
+
 def check_forgotten_lock_among_passing_ones(a, b, _):
     a.hold(ORDERS, 3)
     b.hold(ORDERS, 12)
@@ -94,15 +101,22 @@ def check_record_that_changes_hands(a, b, _):
 
 
 def check_whole_file_lock_and_replaced_file(a, b, _):
-    def replace():
-        with open("shop/new", "wb") as file:
-            file.truncate(1408)
-        os.rename("shop/new", f"shop/{STOCK}")
-
     b.do(screens.lock_whole_file, PARTS)
     a.hold(PARTS, 9)
-    report = survey({1: a.end, 2: replace})
-    check(report, [PARTS, "Whole-file lock listed in sweeps 1-4: it isn't mapped to records."], clear(2, 1))
+    report = survey({1: a.end, 2: lambda: replace(STOCK)})
+    parts = [PARTS, "Whole-file lock listed in sweeps 1-4: it isn't mapped to records."]
+    check(report, parts, [STOCK, REPLACED, "No locks seen."], clear(1, 1))
+
+
+def check_lock_left_on_a_replaced_file(a, *_):
+    report = survey({2: lambda: (a.hold(ORDERS, 3), replace(ORDERS))})
+    check(report, [ORDERS, REPLACED, "No locks seen."], clear(2, 0))
+
+
+def check_replaced_file_with_a_passing_lock(a, *_):
+    a.hold(ORDERS, 7)
+    report = survey({1: lambda: release(a, ORDERS, 7), 2: lambda: (a.hold(ORDERS, 3), replace(ORDERS))})
+    check(report, [ORDERS, REPLACED], clear(2, 1))
 
 
 def check_wait_for_a_lock_with_no_row(a, b, _):
@@ -147,6 +161,8 @@ for case in (
     check_passing_lock_that_is_back,
     check_record_that_changes_hands,
     check_whole_file_lock_and_replaced_file,
+    check_lock_left_on_a_replaced_file,
+    check_replaced_file_with_a_passing_lock,
     check_wait_for_a_lock_with_no_row,
     check_stop_after_two_sweeps,
     check_missing_file,
