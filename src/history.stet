@@ -263,6 +263,12 @@ spec fn is_replacement(outcomes: [Outcome], index: Size) -> Bool {
   }
 }
 
+pub spec fn are_of_one_file(outcomes: [Outcome]) -> Bool {
+  every outcome in outcomes {
+    outcomes[0] is :swept(first) and surveyed(outcome, first.file)
+  }
+}
+
 // The sweeps that surveyed a different file from the last one that was surveyed.
 pub fn replacements(outcomes: [Outcome]) -> List<Size> {
   claim every index: Size { result.has(index) == is_replacement(outcomes, index) }

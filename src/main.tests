@@ -397,9 +397,8 @@ fn is_left_out(line: Str) -> Bool {
 fn shortened(full: [Text]) -> List<Text> {
   kept = full.filter(line => not is_left_out(line))
   if kept.any(line => line.contains("|writing|")) { return kept }
-  if not kept.any(line => line.starts_with("Whole-file") or line.starts_with("NOT SURVEYED")) {
-    return []
-  }
+  warnings = ["Whole-file", "NOT SURVEYED", "Replaced"]
+  if not kept.any(line => warnings.any(warning => line.starts_with(warning))) { return [] }
 
   kept.filter(line => not line.starts_with("RECORDS|"))
 }
@@ -416,7 +415,7 @@ test "the short report agrees with a plain model" (
   busy: ModelFile,
   listings: [Listing; 3],
 ) {
-  b = each(busy, busy.calmed())
+  b = each(busy, busy.calmed(), ModelFile { ..busy.calmed(), inodes: [101; 3] })
   survey_models(a, b, listings, "--short")
 
   full = [a.lines(listings), b.lines(listings)]

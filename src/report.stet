@@ -93,6 +93,7 @@ fn section(file: FileSurvey, is_short: Bool) -> Section {
   claim result.lines.is_empty()
     == (is_short
       and select_locks(file, is_short).shown.is_empty()
+      and history.replacements(file.outcomes).is_empty()
       and not (was_flocked(file) or file.was_skipped()))
 
   claim if not result.lines.is_empty() {
@@ -106,6 +107,9 @@ fn section(file: FileSurvey, is_short: Bool) -> Section {
     (every outcome in file.outcomes { outcome is :swept(findings) and not findings.is_flocked })
       and every target: FileLock { not was_seen_last(target, file) }
   }
+
+  // Nor can a lock be out of sight on another file that had its name in some sweep.
+  claim if result.lines.is_empty() { history.are_of_one_file(file.outcomes) }
 
   selection = select_locks(file, is_short)
   left_out = selection.left_out
