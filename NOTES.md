@@ -1,9 +1,7 @@
 # Notes
 
 ## Open questions
-1. Is it right that `--short` never counts a skipped file as clear? By the ticket's words, one with no
-   row and no whole-file lock is clear. But it would then lose its "NOT SURVEYED" line and be shown as
-   free of locks, against rule 6. So a file that any sweep skipped keeps its section, and isn't counted.
+None.
 
 ## Rules that must always hold
 1. The survey never takes a lock, and never makes a writer wait.
@@ -24,6 +22,7 @@
 13. A lock that the last finished sweep saw always has its row.
 14. `--short` changes only what's printed, and nothing of it shows in a report that didn't ask for it.
 15. A long list of sweeps never makes another row longer, and no list is cut short.
+16. A file that was skipped or replaced is never called clear.
 
 The owner accepts the exceptions to rule 1 that README.md gives, for leases and for the delay beside
 tens of thousands of locks. They mustn't be widened.

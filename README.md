@@ -93,8 +93,8 @@ persistent: seen in every sweep
 ```
 
 A `passing` lock gets a row only if the last finished sweep saw it. A file is clear, and has no section,
-if it has no row left, no whole-file lock was listed for it, and no sweep skipped it. So `NOT SURVEYED`
-is never left out, though a clear file's "Replaced" line is. The key has only the statuses that still
+if it has no row left, no whole-file lock was listed for it, no sweep skipped it, and it wasn't replaced.
+So a `NOT SURVEYED` or "Replaced" line is never left out. The key has only the statuses that still
 have a row. The sections of `--who` follow the "Clear" line unchanged, and may name a lock with no row.
 
 ## Who holds each lock, and who is held up
@@ -238,7 +238,7 @@ The report:
 - It leaves out exactly the passing locks that the last finished sweep didn't see. The other rows say
   the same as in the full report.
 - It leaves out exactly the files that have no row left, had no whole-file lock listed and were never
-  skipped. Such a file may have been replaced, and a lock on the old one can't be seen.
+  skipped or replaced. So every sweep surveyed one and the same file under that name.
 - The "Clear" line gives the numbers of files left out, of files in all, and of rows left out.
 - Without it, no lock or file is left out, and there's no "Clear" line.
 

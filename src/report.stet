@@ -120,9 +120,9 @@ fn section(file: FileSurvey, is_short: Bool) -> Section {
   Section { lines, verdicts: selection.shown.map(each => each.verdict), left_out }
 }
 
-// A sweep that skipped the file may have missed any lock, so such a file is never called clear.
+// Each warning is of locks that the sweeps couldn't see, so a file that has one is never clear.
 fn is_clear(file: FileSurvey, selection: Selection) -> Bool {
-  selection.shown.is_empty() and flocked_sweeps(file).is_empty() and file.is_complete()
+  selection.shown.is_empty() and warnings(file).is_empty()
 }
 
 // The locks of one file that get a row, and how many others the sweeps saw.
