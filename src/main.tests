@@ -105,6 +105,19 @@ test "--who adds its lines between the last file and the closing ones, and reads
   expect Disk.read_at_yielding.calls.size == 2 * reads
 }
 
+test "a process to look at first is said to be waiting itself, on a file that isn't in the table" {
+  Fs.files["/proc/locks"] = concat([
+    "1: POSIX ADVISORY WRITE 7 fe:00:1 120 129\n1: -> POSIX ADVISORY WRITE 8 fe:00:1 120 129\n",
+    "2: POSIX ADVISORY WRITE 6 fe:00:2 0 9\n2: -> POSIX ADVISORY WRITE 7 fe:00:2 0 9\n",
+  ])
+
+  expect run("--who --sweeps 2 shop layouts.csv") == 0
+  expect printed_under("Waiting")[1..3] == [
+    "a|3|7|8|1-2",
+    "Look first at 7: 1 waited on it in sweep 2. It was itself waiting, on a file that wasn't surveyed.",
+  ]
+}
+
 test "with --short, a skipped file keeps its section and its exit code, and isn't clear" {
   Fs.files["layouts.csv"] = concat(["file,header,record\ngone,0,1\na,100,10\n"])
   Fs.files["shop/b"] = []

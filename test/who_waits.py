@@ -12,6 +12,7 @@ from screens import survey_after
 
 ORDERS, PARTS = "orders.dat", "parts.dat"
 RETRYING = "A program that keeps retrying isn't listed as waiting."
+ITSELF_WAITING = " It was itself waiting, on a file that wasn't surveyed."
 
 
 def check(report, waiting, processes):
@@ -124,6 +125,52 @@ def check_replaced_file(a, b, c, _):
     check(survey_after(2, replace), [f"orders.dat 3 {a} {b} 1-2"], [(a, "1-2"), (b, "1-2"), (c, "3-4")])
 
 
+def check_victim(report, b, c, rest=ITSELF_WAITING):
+    """C waits for B's record. Whoever B is waiting for is in neither table."""
+    waiting = [f"orders.dat 3 {b} {c} 1-4", f"Look first at {b}: 1 waited on it in sweep 4.{rest}"]
+    check(report, waiting, [(b, "1-4"), (c, "1-4")])
+
+
+def start_victim(a, b, c, name, is_whole_file=False):
+    open(f"shop/{name}", "w").close()
+    b.hold(ORDERS, 3)
+    c.wait(ORDERS, 3)
+    if is_whole_file:
+        a.do(screens.lock_whole_file, name)
+        b.wait_for_whole_file(name)
+    else:
+        a.hold(name, 1)
+        b.wait(name, 1)
+
+
+def check_victim_of_an_unlisted_file(a, b, c, _):
+    start_victim(a, b, c, "orders.idx")
+    check_victim(shop.survey(sweeps=4, who=True), b, c)
+
+
+def check_victim_of_a_whole_file_lock(a, b, c, _):
+    start_victim(a, b, c, "orders.idx", is_whole_file=True)
+    check_victim(shop.survey(sweeps=4, who=True), b, c)
+
+
+def check_victim_of_another_folder(a, b, c, _):
+    start_victim(a, b, c, "../orders.idx")
+    check_victim(shop.survey(sweeps=4, who=True), b, c)
+
+
+def check_victim_of_a_replaced_file(a, b, c, _):
+    start_victim(a, b, c, PARTS)
+    open("shop/new", "w").close()
+    os.rename("shop/new", f"shop/{PARTS}")
+    check_victim(shop.survey(sweeps=4, who=True), b, c)
+
+
+def check_victim_that_stops_waiting(a, b, c, _):
+    start_victim(a, b, c, "orders.idx")
+    report = survey_after(2, lambda: (a.hold("orders.idx", 1, shop.UNLOCK), b.until_granted()))
+    check_victim(report, b, c, rest="")
+
+
 def check_long_chain():
     """Each one holds a record, and waits for the next one's."""
     with screens.started(200) as chain:
@@ -146,6 +193,11 @@ for case in (
     check_whole_file_lock,
     check_wait_on_another_file,
     check_replaced_file,
+    check_victim_of_an_unlisted_file,
+    check_victim_of_a_whole_file_lock,
+    check_victim_of_another_folder,
+    check_victim_of_a_replaced_file,
+    check_victim_that_stops_waiting,
 ):
     shop.create((ORDERS, 128, 64, 20), (PARTS, 128, 64, 20))
     with screens.started(4) as four:
