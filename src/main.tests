@@ -1,3 +1,4 @@
+import clock { FakeClock }
 import glue
 import grants
 import sockets { FakeSignals, Signals }
@@ -595,4 +596,78 @@ test "the tables of --who agree with a plain model" (scenes: [Scene; 3]) {
   expect printed_under("Waiting")[1..].filter(line => line.has('|')) == model_wait_rows(scenes)
   expect printed_under("Processes").filter(line => not line.starts_with("PROCESS"))
     == model_process_rows(scenes)
+}
+
+// A queue is on one of the two listed files, on another inode, or on another disk.
+table Place  | id: Str {
+  first      | "fe:00:1"
+  second     | "fe:00:2"
+  unlisted   | "fe:00:3"
+  other_disk | "08:01:2"
+}
+
+// Processes 1 to 4 each hold up process 9, on the first file. They may also be in these queues.
+data Queued { waiter: Party, place: Place, is_whole_file: Bool }
+type Queues = List<Queued> where it.size <= 3
+
+fn show_victims(queues: Queues) {
+  var listing = ""
+  for id in 1..5 {
+    listing.add("{id}: POSIX ADVISORY WRITE {id} fe:00:1 {id} {id}\n")
+    listing.add("{id}: -> POSIX ADVISORY WRITE 9 fe:00:1 {id} {id}\n")
+  }
+
+  for at, queued in queues {
+    kind = if queued.is_whole_file { "FLOCK" } else { "POSIX" }
+    listing.add("{at + 5}: {kind} ADVISORY WRITE 8 {queued.place.id} 0 EOF\n")
+    listing.add("{at + 5}: -> {kind} ADVISORY WRITE {queued.waiter} {queued.place.id} 0 EOF\n")
+  }
+
+  Fs.files["/proc/locks"] = listing.into_bytes()
+}
+
+// Each visit takes so long that the next needs a new reading of the list, which this sets.
+type SlowVisits { readings: [Queues; 4] }
+
+SlowVisits is Kernel {
+  forward stat, find_lock
+
+  fn open(self, folder: grants.Readable, name: Str) -> DataFile fails glue.LibraryError {
+    if @readings.get(Kernel.opened.size + 1) is some(next) { show_victims(next) }
+    DataFile.open(folder, name)
+  }
+}
+
+test "a process is said to be waiting just if the last sweep listed it on a file it didn't survey" (
+  readings: [Queues; 4],
+  is_second_skipped: Bool,
+) with Clock = FakeClock { step: 200 } {
+  Fs.files["shop/b"] = []
+  Fs.files["layouts.csv"] = concat(["file,header,record\na,0,1\nb,0,1\n"])
+  first = Visit { locks: List.filled_by(4, at => writer(at + 1, at + 1, at + 1)) }
+  second = Visit { inode: 2, locks: [] }
+  Kernel.visits = [first, second, first, Visit { ..second, is_refused: is_second_skipped }]
+
+  show_victims(readings[0])
+  with Kernel = SlowVisits { readings } {
+    expect run("--who --sweeps 2 shop layouts.csv") == if is_second_skipped { 1 } else { 0 }
+  }
+
+  var expected = List<Text>()
+  for id in 1..5 {
+    early = readings[2].filter(each => each.waiter == id).map(each => each.place)
+    late = readings[3].filter(each => each.waiter == id).map(each => each.place)
+    if early.has(:first) or (late.has(:second) and not is_second_skipped) { continue }
+
+    var line = "Look first at {id}: 1 waited on it in sweep 2."
+    if (early + late).any(
+      place => place is not :first and (place is not :second or is_second_skipped)
+    ) {
+      line.add(" It was itself waiting, on a file that wasn't surveyed.")
+    }
+
+    expected.push(line)
+  }
+
+  expect printed_under("Waiting").filter(line => line.starts_with("Look first")) == expected
 }
