@@ -23,6 +23,8 @@ None.
 14. `--short` changes only what's printed, and nothing of it shows in a report that didn't ask for it.
 15. A long list of sweeps never makes another row longer, and no list is cut short.
 16. A file that was skipped or replaced is never called clear.
+17. If the last finished sweep's list showed a process waiting on a file that the sweep didn't survey,
+    I'm never told to look first at it without being told that too.
 
 The owner accepts the exceptions to rule 1 that README.md gives, for leases and for the delay beside
 tens of thousands of locks. They mustn't be widened.
@@ -57,6 +59,8 @@ tens of thousands of locks. They mustn't be widened.
   only Processes shows that.
 - A process that waits for a lock that's `not mapped` still counts as a waiter, so it gets no "Look
   first" line. The holder of such a lock is in Processes only if a query or a queue names it elsewhere.
+- For "It was itself waiting", a file that the last sweep skipped wasn't surveyed, and nor was one that
+  had been replaced. Any kind of wait counts, in any reading of the list that the sweep made.
 - Processes are looked up once in each sweep, after its last file. One that ends before that is `?` for
   that sweep. If a process goes back to its earlier details, it goes back to their row.
 - TERMINAL alone is `?` if the process has a terminal whose name can't be found.

@@ -122,9 +122,13 @@ whole-file lock, RECORDS is `not mapped` and HOLDER is `unknown`. Waiters that t
 such as those for open file description locks, count as one, `unknown`.
 
 "Look first" goes by the last finished sweep. It names each process that's a holder in Waiting and isn't
-a waiter there, and counts those that waited on it, directly or through others. So the process that it
-names may itself be waiting, on a file that wasn't surveyed or as `unknown`. No chain goes through
-`unknown`, and processes that wait on each other in a circle get no line.
+a waiter there, and counts those that waited on it, directly or through others. No chain goes through
+`unknown`, and processes that wait on each other in a circle get no line. If that sweep's list showed
+the process waiting on any file that the sweep didn't survey, it's probably a victim, and its line says so:
+
+```text
+  Look first at 4230: 1 waited on it in sweep 4. It was itself waiting, on a file that wasn't surveyed.
+```
 
 Processes has each numbered holder and waiter, with its short name, real user and terminal, as found
 at the end of each sweep that saw it. It has `?` if it couldn't be looked up. It gets another row if its
@@ -144,6 +148,8 @@ details change, or its number passes to another process. Command lines are never
   it out. One can be listed just after it ends, and is then `not mapped` if its lock has gone too. A
   wait on another disk can, rarely, be taken for this file's, if the inode numbers are the same and
   neither file system has a device of its own, as with btrfs, overlays, tmpfs and NFS.
+- A wait for which the kernel names no process can't be traced to one. So "Look first" may name a
+  process that's itself waiting, by an open file description request, without saying so.
 - A process number could pass to another process within one sweep, and the newcomer would then be
   described for that sweep. A process that ends before the sweep does is `?` for it. So is one that
   /proc hides from you, as `hidepid` does. /proc has to be that of the survey's own container.
@@ -253,6 +259,8 @@ The report:
 - "Look first" picks exactly the processes that are a holder in one of the last finished sweep's waits,
   and a waiter in none. It counts exactly those that waited on each, directly or through numbered
   processes. All `unknown` waiters count as one.
+- Its line ends "It was itself waiting, on a file that wasn't surveyed." exactly when a request of that
+  process's was taken from the list during that sweep, and was on no file that the sweep surveyed.
 - Each sweep looks up exactly the numbered processes that it saw holding or waiting, before the next
   sweep starts. A process's row names exactly the sweeps that found it with those details.
 - Without it, no process is looked up.

@@ -61,8 +61,13 @@ pub spec fn FileSurvey.was_skipped(self) -> Bool {
 
 pub fn FileSurvey.is_complete(self) -> Bool { @outcomes.all(outcome => outcome is :swept(_)) }
 
+// There's one outcome for each entry. `waiting_elsewhere` has the processes that were listed as
+// waiting on a file that this sweep didn't survey.
+data Sweep { outcomes: List<Outcome>, waiting_elsewhere: Set<ProcessId> }
+
 // `unlisted` names the folder's files that have no entry, and so weren't swept. `described` has the
-// indexes of the sweeps in which a process was found to be just so, in order.
+// indexes of the sweeps in which a process was found to be just so, in order. `waiting_elsewhere`
+// is from the last finished sweep.
 pub data Survey {
   plan: Plan,
   finished: SweepCount,
@@ -70,6 +75,7 @@ pub data Survey {
   files: List<FileSurvey>,
   unlisted: List<Text>,
   described: Map<Description, List<Size>> = Map(),
+  waiting_elsewhere: Set<ProcessId> = Set(),
 }
 
 pub fn Survey.was_stopped_early(self) -> Bool { @finished < @plan.sweeps }
@@ -81,7 +87,7 @@ pub data TooFewSweeps {}
 spec fn are_sweeps_of(outcomes: [Outcome], place: Int) -> Bool {
   outcomes.size == sweep_folder.calls.size and every index, call in sweep_folder.calls {
     call.result is some(found)
-      and found.get(place) is some(outcome)
+      and found.outcomes.get(place) is some(outcome)
       and identical(outcomes[index], outcome)
   }
 }
@@ -136,6 +142,10 @@ pub fn run(
     every place, file in result.files { are_sweeps_of(file.outcomes, place) }
   }
 
+  claim if succeeds {
+    last sweep_folder returned latest and result.waiting_elsewhere == latest.waiting_elsewhere
+  }
+
   // Only a signal ends the survey early, and no sweep starts after one. Two sweeps are never lost.
   claim if succeeds { result.plan == plan and result.finished <= plan.sweeps }
   claim if succeeds { (result.finished < plan.sweeps) == was_signaled() }
@@ -151,33 +161,34 @@ pub fn run(
   claim if succeeds { are_the_lookups(result.described) }
   claim before processes.look_up(ids) {
     processes.look_up.calls.size + 1 == sweep_folder.calls.size
-      and last sweep_folder returned outcomes
-      and are_involved(ids, outcomes)
+      and last sweep_folder returned latest
+      and are_involved(ids, latest.outcomes)
   }
 
   unlisted = unlisted_files(folder, entries)
   started = Clock.now()
   var files = entries.map(entry => FileSurvey { entry, outcomes: [] }), count = 0
-  var described = Map<Description, List<Size>>()
+  var described = Map<Description, List<Size>>(), waiting_elsewhere = Set<ProcessId>()
   while count < plan.sweeps {
     invariant are_the_lookups(described)
     invariant processes.look_up.calls.size == if plan.who { count } else { 0 }
 
     if stops.comes_within(if count == 0 { 0s } else { plan.pause }) { break }
 
-    outcomes = sweep_folder(folder, access, entries, plan.who)
+    swept = sweep_folder(folder, access, entries, plan.who)
 
     // This comes after the last file, lest the time that it takes make the list of locks stale.
     if plan.who {
-      record(edit described, processes.look_up(processes_in(outcomes)), count)
+      record(edit described, processes.look_up(processes_in(swept.outcomes)), count)
     }
 
-    for place, outcome in take outcomes { files[place].outcomes.push(outcome) }
+    for place, outcome in take swept.outcomes { files[place].outcomes.push(outcome) }
+    waiting_elsewhere = take swept.waiting_elsewhere
     count += 1
   }
 
   finished = SweepCount.of(count) else fail TooFewSweeps {}
-  Survey { plan, finished, started, files, unlisted, described }
+  Survey { plan, finished, started, files, unlisted, described, waiting_elsewhere }
 }
 
 fn record(edit described: Map<Description, List<Size>>, found: [Description], index: Size) {
@@ -223,30 +234,24 @@ fn unlisted_files(folder: Path, entries: [Entry]) -> List<Text> {
     .map(each => each.name)
 }
 
-// Returns one outcome for each entry.
-fn sweep_folder(
-  folder: Path,
-  access: grants.Readable,
-  entries: [Entry],
-  who: Bool,
-) -> List<Outcome> {
+fn sweep_folder(folder: Path, access: grants.Readable, entries: [Entry], who: Bool) -> Sweep {
   // Each file is visited once, in order, and gets the outcome of its own visit.
   claim before visit(path, _, visited, _) {
     path == folder and entries.get(visit.calls.size) == visited
   }
 
   claim if succeeds {
-    result.size == entries.size and visit.calls.size == entries.size
+    result.outcomes.size == entries.size and visit.calls.size == entries.size
   }
 
   claim if succeeds {
     every place, call in visit.calls {
-      call.result is some(outcome) and identical(result[place], outcome)
+      call.result is some(outcome) and identical(result.outcomes[place], outcome)
     }
   }
 
   claim if succeeds {
-    every outcome in result { outcome.came_from_queries() }
+    every outcome in result.outcomes { outcome.came_from_queries() }
   }
 
   claim before visit(_, _, _, inodes) {
@@ -255,13 +260,53 @@ fn sweep_folder(
 
   claim before LockList.read(with_queues) { with_queues == who }
 
-  var list = LockList.read(who), outcomes = List<Outcome>()
+  // Every reading that this sweep made counts, and not just its last.
+  claim if succeeds {
+    every id: ProcessId {
+      result.waiting_elsewhere.has(id)
+        == any LockList.read returned reading {
+          waits_elsewhere(id, reading.inodes.requests, result.outcomes)
+        }
+    }
+  }
+
+  var list = LockList.read(who), outcomes = List<Outcome>(), requests = copy list.inodes.requests
   for entry in entries {
-    if list.is_stale() { list = LockList.read(who) }
+    invariant every request: Request {
+      requests.has(request)
+        == any LockList.read returned reading { reading.inodes.requests.has(request) }
+    }
+
+    if list.is_stale() {
+      list = LockList.read(who)
+      requests.add_all(list.inodes.requests)
+    }
+
     outcomes.push(visit(folder, access, entry, list.inodes))
   }
 
-  outcomes
+  waiting_elsewhere = waiters_elsewhere(requests, outcomes)
+  Sweep { outcomes, waiting_elsewhere }
+}
+
+spec fn waits_elsewhere(id: ProcessId, requests: Set<Request>, outcomes: [Outcome]) -> Bool {
+  any request in requests {
+    request.waiter == id and every outcome in outcomes {
+      if outcome is :swept(findings) { not request.is_on(findings.file) }
+    }
+  }
+}
+
+fn waiters_elsewhere(requests: Set<Request>, outcomes: [Outcome]) -> Set<ProcessId> {
+  claim every id: ProcessId { result.has(id) == waits_elsewhere(id, requests, outcomes) }
+
+  var ids = Set<ProcessId>()
+  for request in requests {
+    was_surveyed = outcomes.any(each => each is :swept(findings) and request.is_on(findings.file))
+    if not was_surveyed and request.waiter is some(id) { ids.add(id) }
+  }
+
+  ids
 }
 
 // These claims see only this visit's queries, so an answer for another file or sweep won't do.

@@ -6,7 +6,7 @@ import ./records { Layout }
 import ./spans { Span }
 import ./survey { FileSurvey, Survey }
 import ./tables
-import ./waits { Stall }
+import ./waits { Blocker, Stall }
 
 const wait_headings: List<Text> = ["FILE", "RECORDS", "HOLDER", "WAITER", "SWEEPS"]
 const process_headings: List<Text> = ["PROCESS", "PROGRAM", "USER", "TERMINAL", "SWEEPS"]
@@ -39,9 +39,18 @@ fn waiting_lines(whole: Survey) -> List<Text> {
 }
 
 fn look_first_lines(whole: Survey) -> List<Text> {
-  waits.blockers(latest_stalls(whole)).map(
-    each => "Look first at {each.process}: {each.held_up} waited on it in sweep {whole.finished}."
-  )
+  waits.blockers(latest_stalls(whole)).map(each => look_first_line(each, whole))
+}
+
+fn look_first_line(blocker: Blocker, whole: Survey) -> Text {
+  // A process that's known to be held up itself is never named as if it were the cause.
+  claim result.ends_with(" It was itself waiting, on a file that wasn't surveyed.")
+    == whole.waiting_elsewhere.has(blocker.process)
+
+  line =
+    "Look first at {blocker.process}: {blocker.held_up} waited on it in sweep {whole.finished}."
+  if not whole.waiting_elsewhere.has(blocker.process) { return line }
+  "{line} It was itself waiting, on a file that wasn't surveyed."
 }
 
 fn latest_stalls(whole: Survey) -> List<Stall> {
