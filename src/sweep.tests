@@ -71,6 +71,24 @@ test "a sweep doesn't follow a program that keeps appending" {
   with Kernel = Appender {} { expect 1 <= find_locks(file, each_layout()).size <= 64 }
 }
 
+// A program that keeps what it has read, and has read one more record by the time of each query.
+type NewestFirst { record: Size = 100_000 }
+
+NewestFirst is Kernel {
+  forward open, stat
+
+  fn find_lock(edit self, _file: DataFile, bytes: Span) -> Lock? fails glue.LibraryError {
+    lock = reader(128 + 64 * (@record - 1), 128 + 64 * 100_000 - 1)
+    @record = max(@record - 1, 1)
+    if lock.bytes.overlaps(bytes) { lock } else { none }
+  }
+}
+
+test "a sweep doesn't follow a program that reads newest first" {
+  (file, layout) = (open_with([]), Layout { header_size: 128, record_size: 64 })
+  with Kernel = NewestFirst {} { expect 1 <= find_locks(file, layout).size <= 64 }
+}
+
 test "an answer outside the range that was asked about fails the sweep" {
   file = open_with([])
   for _ in 0..2 { Kernel.find_lock.answer_next(writer(0, 9)) }
