@@ -89,6 +89,47 @@ test "a sweep doesn't follow a program that reads newest first" {
   with Kernel = NewestFirst {} { expect 1 <= find_locks(file, layout).size <= 64 }
 }
 
+// A program that moves on by `stride` bytes at each query, for a thousand of them. It either keeps
+// all that it has passed, or lets it go.
+type Offset = Int where 1_000_000 <= it <= 2_000_000
+type Stride = Int where 1 <= it <= 1000
+data Scan { start: Offset, stride: Stride, is_backward: Bool, keeps_all: Bool }
+type Scans = List<Scan> where 1 <= it.size <= 3
+type Offsets = List<Offset> where it.size <= 5
+
+fn Scan.lock(self, queries: Size) -> Lock {
+  reached = @start + min(queries, 1000) * if @is_backward { -@stride } else { @stride }
+  held_from = if @keeps_all { @start } else { reached }
+  reader(min(held_from, reached), max(held_from, reached) + @stride - 1)
+}
+
+type Scanners { scans: Scans, queries: Size = 0 }
+
+Scanners is Kernel {
+  forward open, stat
+
+  fn find_lock(edit self, file: DataFile, bytes: Span) -> Lock? fails glue.LibraryError {
+    @queries += 1
+    moving = @scans.map(scan => scan.lock(@queries))
+    file.find_lock(bytes) else moving.first_where(lock => lock.bytes.overlaps(bytes))
+  }
+}
+
+test "programs that go through a file get few rows, whichever way and however fast they go" (
+  scans: Scans,
+  offsets: Offsets,
+  record_size: Offset,
+) {
+  standing = Set.of(offsets.map(offset => writer(offset, offset, 8)))
+  file = open_with(standing.keys())
+  layout = Layout { header_size: 128, record_size: each(1, 64, record_size, 1 << 50) }
+  with Kernel = Scanners { scans } {
+    locks = find_locks(file, layout)
+    expect locks.has_all(standing)
+    expect locks.size - standing.size <= 100 * scans.size
+  }
+}
+
 test "an answer outside the range that was asked about fails the sweep" {
   file = open_with([])
   for _ in 0..2 { Kernel.find_lock.answer_next(writer(0, 9)) }
