@@ -83,9 +83,9 @@ pub fn find_locks(file: DataFile, layout: Layout) -> Set<Lock> {
   locks
 }
 
-// Returns what's left of `gap`, lowest first, and cut near its middle. The sweep takes the highest
-// piece first, so that it gets ahead of a program that's locking one new record after another.
-// Without the cut, it could follow that program forever.
+// Returns what's left of `gap`, cut near its middle, with the half that's away from the lock last.
+// The sweep takes that first, so that it gets ahead of a program that's locking one record after
+// another, in either direction. Otherwise it could follow that program, and report its every step.
 fn gaps_around(locked: Span, gap: Span, layout: Layout) -> List<Span> {
   require locked.overlaps(gap)
   claim every byte: Int {
@@ -104,11 +104,14 @@ fn gaps_around(locked: Span, gap: Span, layout: Layout) -> List<Span> {
   if cut <= gap.first { return gap.without(locked) }
   lower = Span { first: gap.first, last: cut - 1 }
   upper = Span { first: cut, last: gap.last }
-  lower.without(locked) + upper.without(locked)
+  (near, far) = if locked.first < cut { (lower, upper) } else { (upper, lower) }
+  near.without(locked) + far.without(locked)
 }
 
-// Returns the first byte above the cut. Only a record that's known to be locked is cut in two.
+// Returns the first byte above the cut. Only a record that's known to be locked is cut in two. Any
+// other goes to the far half, so that the near one always shrinks.
 fn cut_near(middle: Position, locked: Span, layout: Layout) -> Position {
   start = layout.round_down(middle)
-  if locked.overlaps(Span { first: start, last: middle }) { middle } else { start }
+  if locked.last < start { return start }
+  if start < middle < layout.round_down(locked.first) { start + layout.record_size } else { middle }
 }
