@@ -1,8 +1,12 @@
 #!/usr/bin/env python3
 """Checks the reason that's given when another folder takes the place of the one being surveyed."""
 import contextlib
+import functools
+import itertools
 import os
+import shutil
 import tempfile
+import threading
 
 import shop
 import watcher
@@ -63,9 +67,61 @@ def check_link_pointed_elsewhere():
     check(survey({2: lambda: point("shop", "new")}), replaced("sweeps 3-4"), OTHERS)
 
 
+def check_folder_removed_and_made_again():
+    """The new folder mustn't pass for the old one by getting its inode number."""
+    check(survey({2: lambda: (shutil.rmtree("shop"), make_folder("shop"))}), replaced("sweeps 3-4"), OTHERS)
+
+
+def check_folder_replaced_before_the_table_comes():
+    def send_table():
+        with open("table") as table, open("layouts.csv", "w") as pipe:
+            replace()
+            pipe.write(table.read())
+
+    os.rename("layouts.csv", "table")
+    os.mkfifo("layouts.csv")
+    threading.Thread(target=send_table, daemon=True).start()
+    check(shop.survey(sweeps=4, exit_code=1), replaced("sweeps 1-4"))
+
+
+def check_timeline(swapped, timeline):
+    """In sweeps 2 and 3, the folder is the same (s), another (a), or the same but unreadable (u).
+
+    The folder is named through a link, and `swapped` is the name that changes places with a twin.
+    """
+    os.renames("shop", "site/data")
+    make_folder("site/data.twin")
+    make_folder("site.twin/data")
+    point("shop", "site/data")
+    point("shop.twin", "site/data.twin")
+
+    def change(before, after):
+        if (before == "a") != (after == "a"):
+            for old, new in ((swapped, "spare"), (f"{swapped}.twin", swapped), ("spare", f"{swapped}.twin")):
+                os.rename(old, new)
+        for name in FILES:
+            os.chmod(f"shop/{name}", 0 if after == "u" else 0o644)
+
+    steps = itertools.pairwise(["s", *timeline, "s"])
+    report = survey({sweep: functools.partial(change, *step) for sweep, step in enumerate(steps, 1)})
+
+    reasons = {"a": "the folder was replaced", "u": "Permission denied"}
+    sweeps = ["sweeps 2-3"] if timeline[0] == timeline[1] else ["sweep 2", "sweep 3"]
+    lines = [f"NOT SURVEYED in {when}: {reasons[mark]}" for when, mark in zip(sweeps, timeline) if mark != "s"]
+    check(report, *lines, OTHERS)
+
+
+shop.obey_permissions()
 for case in (
+    *[
+        functools.partial(check_timeline, swapped, timeline)
+        for timeline in ("us", "su", "uu", "as", "sa", "aa", "au", "ua")
+        for swapped in ("shop", "site/data", "site")
+    ],
     check_folder_renamed,
     check_link_pointed_elsewhere,
+    check_folder_removed_and_made_again,
+    check_folder_replaced_before_the_table_comes,
 ):
     with tempfile.TemporaryDirectory(dir=os.getcwd()) as folder, contextlib.chdir(folder):
         shop.create(*[(name, 128, 64, 20) for name in FILES])

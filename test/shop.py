@@ -1,5 +1,6 @@
 """Helpers for the scripts: a folder of data files, and processes that hold real locks on them."""
 import contextlib
+import ctypes
 import fcntl
 import multiprocessing
 import os
@@ -8,6 +9,7 @@ import struct
 import subprocess
 
 READ, WRITE, UNLOCK = fcntl.F_RDLCK, fcntl.F_WRLCK, fcntl.F_UNLCK
+PR_CAPBSET_DROP, CAP_DAC_OVERRIDE, CAP_DAC_READ_SEARCH = 24, 1, 2
 processes = multiprocessing.get_context("fork")
 
 
@@ -20,6 +22,13 @@ def create(*files):
             table.write(f"{name},{header},{record}\n")
             with open(f"shop/{name}", "wb") as data:
                 data.truncate(header + record * count)
+
+
+def obey_permissions():
+    """Makes files' modes apply to the surveys that this script starts, even if it's run by root."""
+    if os.geteuid() == 0:
+        for capability in (CAP_DAC_OVERRIDE, CAP_DAC_READ_SEARCH):
+            assert ctypes.CDLL(None).prctl(PR_CAPBSET_DROP, capability, 0, 0, 0) == 0
 
 
 def lock(descriptor, mode, start, length, command=fcntl.F_SETLK):
