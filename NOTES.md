@@ -43,7 +43,8 @@ tens of thousands of locks. They mustn't be widened.
 - The other cells in a row with a long list of sweeps are padded, and widen their columns, as in any row.
 - A name in the table is of a file directly in the folder. It may be a link, but one that leads out
   of the folder, even by `..` and back in, is reported as not surveyed.
-- If the folder itself is replaced during a survey, the later sweeps skip its files.
+- While another folder has the surveyed one's path, a file that can't be opened is put down to that,
+  whatever its permissions. One that's missing, leased or not a regular file there keeps that reason.
 - A table that lists no file, or a file twice, is refused. Extra columns are ignored.
 - Files that are in the folder but not in the table are named, and don't affect the exit code.
 - If a query fails, all that its sweep found in that file is dropped, and the next sweep tries again.

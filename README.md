@@ -54,6 +54,13 @@ the report says so. Each file's locks then get their own rows, but the line of r
   Replaced before sweep 3: locks on the file that it replaced can't be seen.
 ```
 
+The survey may only open files in the folder that it began with. If that's replaced, or a link that
+names it is pointed elsewhere, the later sweeps skip its files. Start a new survey to see them.
+
+```text
+  NOT SURVEYED in sweeps 3-4: the folder was replaced
+```
+
 A whole-file `flock` lock, shared or exclusive, is taken from the kernel's list in /proc/locks. It gets
 no row. Neither this line nor the one above changes the exit code.
 
@@ -165,6 +172,8 @@ details change, or its number passes to another process. Command lines are never
     has the old file open, so its locks are really gone. A server may not wait for that.
   - A file can be called replaced if its file system changes one of the three, as an overlay may when
     the file is first opened for writing.
+- If the folder changes in the very instant of a sweep, or as the program starts, the reason for a skip
+  can be wrong. The file is still reported as not surveyed.
 - A stop loses the report if Ctrl-C also ends the program that it's piped to, so use `> FILE` or
   `tee -i`. Other signals, such as SIGHUP from a closed terminal, end a survey with no report. If a
   sweep hangs, as on a dead server, or nobody reads the report, it takes SIGKILL.

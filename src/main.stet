@@ -6,6 +6,7 @@ import system
 import tasks
 import unix { FileControl }
 import ./catalog
+import ./folders { Folder }
 import ./lock_list
 import ./report
 import ./stops { Stops }
@@ -62,6 +63,7 @@ fn main() -> u8 {
 
   options = cli.read<Options>("lockmap") catch e { return cli.report(e) }
   stops = Stops.listen()
+  folder = Folder(options.folder.path())
   entries = catalog.parse(read_table(options.layouts.path(), stops)) catch e {
     return match e {
       io.Error(error) => stop(:no_survey, error.unquoted())
@@ -70,9 +72,9 @@ fn main() -> u8 {
     }
   }
 
-  folder = options.folder.path()
+  access = grants.readable(options.folder.path())
   plan = Plan { sweeps: options.sweeps, pause: options.pause, who: options.who }
-  whole = survey.run(folder, grants.readable(folder), entries, plan, stops) catch e {
+  whole = survey.run(folder, access, entries, plan, stops) catch e {
     return match e {
       io.Error(error) => stop(:no_survey, error.unquoted())
       lock_list.UnknownFormat(_) => stop(:no_survey, "can't understand a lease in /proc/locks")

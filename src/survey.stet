@@ -4,6 +4,7 @@ import grants
 import io
 import sockets { Signals }
 import ./catalog { Entry }
+import ./folders { Folder }
 import ./kernel { DataFile, FileId, Kernel, Lock, ProcessId }
 import ./lock_list { Listed, LockList }
 import ./processes { Description }
@@ -18,7 +19,13 @@ pub type SweepCount = Int where it >= 2
 // `who` asks for the waits and the processes too.
 pub data Plan { sweeps: SweepCount, pause: Duration, who: Bool = false }
 
-pub type Obstacle = missing | not_a_file | leased | stray_answer | system_error(Text)
+pub type Obstacle =
+  | missing
+  | not_a_file
+  | leased
+  | folder_replaced
+  | stray_answer
+  | system_error(Text)
 
 // `lock` is none if the sweep's queries didn't find the lock that was waited for. `waiter` is none
 // if the kernel doesn't name it.
@@ -115,7 +122,7 @@ spec fn was_signaled() -> Bool { Signals.received returned :ok(_) }
 // `access` is the grant of `folder` to the C code. A request to stop is only looked for between
 // sweeps, so that it can't make a file look skipped or a lock look gone.
 pub fn run(
-  folder: Path,
+  folder: Folder,
   access: grants.Readable,
   entries: [Entry],
   plan: Plan,
@@ -133,8 +140,8 @@ pub fn run(
   }
 
   // Each sweep is made afresh, and is recorded in its own place.
-  claim before sweep_folder(path, _, listed, who) {
-    path == folder and listed == entries and who == plan.who
+  claim before sweep_folder(swept, _, listed, who) {
+    identical(swept, folder) and listed == entries and who == plan.who
   }
 
   claim if succeeds { sweep_folder.calls.size == result.finished }
@@ -165,7 +172,7 @@ pub fn run(
       and are_involved(ids, latest.outcomes)
   }
 
-  unlisted = unlisted_files(folder, entries)
+  unlisted = unlisted_files(folder.path, entries)
   started = Clock.now()
   var files = entries.map(entry => FileSurvey { entry, outcomes: [] }), count = 0
   var described = Map<Description, List<Size>>(), waiting_elsewhere = Set<ProcessId>()
@@ -234,10 +241,10 @@ fn unlisted_files(folder: Path, entries: [Entry]) -> List<Text> {
     .map(each => each.name)
 }
 
-fn sweep_folder(folder: Path, access: grants.Readable, entries: [Entry], who: Bool) -> Sweep {
+fn sweep_folder(folder: Folder, access: grants.Readable, entries: [Entry], who: Bool) -> Sweep {
   // Each file is visited once, in order, and gets the outcome of its own visit.
-  claim before visit(path, _, visited, _) {
-    path == folder and entries.get(visit.calls.size) == visited
+  claim before visit(swept, _, visited, _) {
+    identical(swept, folder) and entries.get(visit.calls.size) == visited
   }
 
   claim if succeeds {
@@ -310,7 +317,7 @@ fn waiters_elsewhere(requests: Set<Request>, outcomes: [Outcome]) -> Set<Process
 }
 
 // These claims see only this visit's queries, so an answer for another file or sweep won't do.
-fn visit(folder: Path, access: grants.Readable, entry: Entry, listed: Listed) -> Outcome {
+fn visit(folder: Folder, access: grants.Readable, entry: Entry, listed: Listed) -> Outcome {
   claim before Kernel.open(_, opened) { opened == entry.name }
   claim before Kernel.find_lock(file, _) {
     any Kernel.open returned opened { identical(file, opened) }
@@ -337,7 +344,7 @@ fn visit(folder: Path, access: grants.Readable, entry: Entry, listed: Listed) ->
   }
 
   // No file is skipped without being looked for.
-  claim io.stat.calls.size == 1
+  claim Folder.look_up.calls.size == 1
   claim (result is :skipped(_)) == met_obstacle(listed.leased)
 
   Outcome.swept(sweep_file(folder, access, entry, listed)) catch e {
@@ -351,7 +358,7 @@ fn visit(folder: Path, access: grants.Readable, entry: Entry, listed: Listed) ->
 }
 
 spec fn was_found_safe_to_open(leased: Set<u64>) -> Bool {
-  last io.stat returned some(found)
+  last Folder.look_up returned some(found)
     and found.kind is :file
     and not leased.has(u64.wrap(found.inode))
 }
@@ -364,23 +371,27 @@ spec fn met_obstacle(leased: Set<u64>) -> Bool {
 }
 
 // The file is open only for this one sweep, since nobody can get a write lease on it meanwhile.
-fn sweep_file(folder: Path, access: grants.Readable, entry: Entry, listed: Listed) -> Findings {
+fn sweep_file(folder: Folder, access: grants.Readable, entry: Entry, listed: Listed) -> Findings {
   claim if succeeds {
     sweep.are_the_answers(result.locks) and sweep.account_for_every_byte(result.locks)
   }
 
   claim if succeeds { sweep.account_for_every_record(result.locks, entry.layout) }
   claim if succeeds { Kernel.find_lock never failed }
-  claim before io.stat(path) { path == path_of(folder, entry.name) }
+  claim before Folder.look_up(searched, name) { identical(searched, folder) and name == entry.name }
   claim before Kernel.open(_, _) { was_found_safe_to_open(listed.leased) }
 
-  stat = io.stat(path_of(folder, entry.name)) else fail Obstacle.missing
+  stat = folder.look_up(entry.name) else fail Obstacle.missing
 
   // Merely opening a pipe or a device can affect whoever is using it.
   if stat.kind is not :file { fail Obstacle.not_a_file }
   if listed.leased.has(u64.wrap(stat.inode)) { fail Obstacle.leased }
 
-  file = DataFile.open(access, entry.name)
+  file = DataFile.open(access, entry.name) catch e {
+    if folder.was_replaced() { fail Obstacle.folder_replaced }
+    fail e
+  }
+
   locks = sweep.find_locks(file, entry.layout)
   opened = file.stat()
   Findings {
@@ -435,5 +446,3 @@ fn waits_on(file: FileId, locks: Set<Lock>, requests: Set<Request>) -> List<Wait
 
   waits
 }
-
-fn path_of(folder: Path, name: Str) -> Path { "{folder}/{name}" }
