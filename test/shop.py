@@ -64,10 +64,10 @@ def run(sweeps=2, pause="0s", wrapper=(), stdin=None, folder="shop", who=False, 
     return subprocess.run(command, stdin=stdin, capture_output=True, text=True, timeout=240)
 
 
-def survey(exit_code=0, stderr="", **options):
-    """Returns the report. `stderr` is a pattern for all of standard error."""
+def survey(exit_code=0, **options):
+    """Returns the report."""
     result = run(**options)
-    assert result.returncode == exit_code and re.fullmatch(stderr, result.stderr), result
+    assert result.returncode == exit_code and not result.stderr, result
     return result.stdout
 
 

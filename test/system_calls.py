@@ -78,7 +78,7 @@ def check_unsafe_files_are_never_opened():
     signal.signal(signal.SIGIO, signal.SIG_IGN)
     with open("shop/leased", "rb") as file:
         fcntl.fcntl(file, fcntl.F_SETLEASE, WRITE)
-        report, calls = harmless_survey(exit_code=1, stderr="A link that points outside .*\n")
+        report, calls = harmless_survey(exit_code=1)
         assert fcntl.fcntl(file, fcntl.F_GETLEASE) == WRITE
 
     assert calls == [] and "No locks seen" not in report, (calls, report)
