@@ -25,6 +25,7 @@ None.
 16. A file that was skipped or replaced is never called clear.
 17. If the last finished sweep's list showed a process waiting on a file that the sweep didn't survey,
     I'm never told to look first at it without being told that too.
+18. A replaced folder, or a link that leads out of the folder, is never blamed on permissions.
 
 The owner accepts the exceptions to rule 1 that README.md gives, for leases and for the delay beside
 tens of thousands of locks. They mustn't be widened.
@@ -42,7 +43,8 @@ tens of thousands of locks. They mustn't be widened.
   unclear, new, passing), then by offset, and then by which was seen first.
 - The other cells in a row with a long list of sweeps are padded, and widen their columns, as in any row.
 - A name in the table is of a file directly in the folder. It may be a link, but one that leads out
-  of the folder, even by `..` and back in, is reported as not surveyed.
+  of the folder, even by `..` and back in, is skipped for that reason, whether or not its target exists.
+  A link to a full path stays inside if that begins with the folder's path, as given or as it really is.
 - While another folder has the surveyed one's path, a file that can't be opened is put down to that,
   whatever its permissions. One that's missing, leased or not a regular file there keeps that reason.
 - A table that lists no file, or a file twice, is refused. Extra columns are ignored.

@@ -55,10 +55,12 @@ the report says so. Each file's locks then get their own rows, but the line of r
 ```
 
 The survey may only open files in the folder that it began with. If that's replaced, or a link that
-names it is pointed elsewhere, the later sweeps skip its files. Start a new survey to see them.
+names it is pointed elsewhere, the later sweeps skip its files. Start a new survey to see them. A data
+file may be a link, but only to a file in that folder or below it.
 
 ```text
   NOT SURVEYED in sweeps 3-4: the folder was replaced
+  NOT SURVEYED in sweeps 1-4: it's a link that leads out of the folder
 ```
 
 A whole-file `flock` lock, shared or exclusive, is taken from the kernel's list in /proc/locks. It gets
@@ -172,8 +174,10 @@ details change, or its number passes to another process. Command lines are never
     has the old file open, so its locks are really gone. A server may not wait for that.
   - A file can be called replaced if its file system changes one of the three, as an overlay may when
     the file is first opened for writing.
-- If the folder changes in the very instant of a sweep, or as the program starts, the reason for a skip
-  can be wrong. The file is still reported as not surveyed.
+- If the folder or a link changes in the very instant of a sweep, or the folder does as the program
+  starts, the reason for a skip can be wrong, and standard error may get advice about links. The file is
+  still reported as not surveyed.
+- Files under /dev/shm are skipped with "Permission denied", whatever their permissions (REVIEWS.md).
 - A stop loses the report if Ctrl-C also ends the program that it's piped to, so use `> FILE` or
   `tee -i`. Other signals, such as SIGHUP from a closed terminal, end a survey with no report. If a
   sweep hangs, as on a dead server, or nobody reads the report, it takes SIGKILL.
@@ -219,8 +223,9 @@ Sweeping:
 - A sweep reports exactly the locks that its own queries revealed. Every other byte was found free. A
   record counts as free only if a single query found all of it free.
 - A file is opened only after it was found to be a regular file that isn't listed as leased.
-- A sweep skips a file exactly when it's missing, listed as leased or not a regular file, when a call
-  on it failed, or when an answer lay outside the range that was asked about.
+- A sweep skips a file exactly when it's missing, listed as leased, not a regular file or taken for a
+  link that leads out, when a call on it failed, or when an answer lay outside the range that was asked
+  about. Telling which links lead out is only tested.
 - The survey looks for a signal before each sweep, and stops early exactly when it finds one. No sweep
   starts after that, and a report has the whole of every sweep that started.
 
@@ -296,7 +301,8 @@ The report:
 - "No record locks seen." Also which sweeps the "NOT SURVEYED", "Replaced" and "Whole-file lock" lines
   name, their order, and that the last two appear only when they should. Those and the table of locks
   are compared with a plain model, on generated locks, failures, replacements and lists.
-- The mid-record notes, the reasons for a skip, the key to the statuses, and the list of files that
+- The reasons for a skip. Scripts try real folders that are replaced, thousands of links, and real denials.
+- The mid-record notes, the key to the statuses, and the list of files that
   aren't in the table.
 - Reading the options and the table of layouts, and that exit codes 2 and 3 are given only for
   the reasons above.

@@ -1,5 +1,10 @@
 // The folder of data files, which each sweep finds afresh by its path.
+import file_details
 import io
+import unix { Metadata }
+import ./links
+
+pub data LinkLeadsOut {}
 
 // `original` is what the path led to at the start.
 pub type Folder { pub readonly path: Path, original: io.Stat? }
@@ -17,12 +22,24 @@ pub fn Folder.was_replaced(self) -> Bool {
 }
 
 // Describes the file that has this name, or the one that it's a link to.
-pub fn Folder.look_up(self, name: Str) -> io.Stat? {
-  claim before io.stat(path) { path == @path_of(name) }
-  claim if succeeds { last io.stat returned found and identical(result, found) }
-  claim fails == io.stat failed _
+pub fn Folder.look_up(self, name: Str) -> Metadata? {
+  claim if succeeds {
+    last file_details.metadata(path, follow) returned found
+      and path == @path_of(name)
+      and identical(result, found)
+      and (follow or found?.kind != :link)
+  }
 
-  io.stat(@path_of(name))
+  claim (fails LinkLeadsOut(_)) == links.leads_out returned true
+  claim if fails io.Error(_) { file_details.metadata failed _ }
+
+  path = @path_of(name)
+  found = try file_details.metadata(path, follow: false)
+  if found.kind is not :link { return found }
+
+  // If the link can't be traced, following it gives the reason.
+  if (links.leads_out(@path, name) catch _ { false }) { fail LinkLeadsOut {} }
+  file_details.metadata(path, follow: true)
 }
 
 fn Folder.path_of(self, name: Str) -> Path { "{@path}/{name}" }

@@ -1,5 +1,5 @@
 // The system calls that std lacks: its `is_locked` gives no range, mode or holder. kernel.c answers
-// the port, which has no operation that could take a lock or change a file.
+// the ports, which have no operation that could take a lock or change a file.
 import glue
 import grants
 import ./spans { Position, Span }
@@ -26,4 +26,9 @@ pub port Kernel {
 
   // Returns the whole of one lock that overlaps `bytes`, if any does. It needn't be the lowest.
   DataFile.find_lock(self, bytes: Span) readonly -> Lock? fails glue.LibraryError
+}
+
+pub port Process {
+  // Only the name. std gives that just to a program that may read all that's in the folder.
+  working_folder() readonly -> List<u8> fails glue.LibraryError
 }

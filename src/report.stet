@@ -308,6 +308,7 @@ fn explain(obstacle: Obstacle) -> Text {
     :not_a_file => "it isn't a regular file"
     :leased => "opening it would break another program's lease"
     :folder_replaced => "the folder was replaced"
+    :link_leads_out => "it's a link that leads out of the folder"
     :stray_answer => "the file system reported a lock outside the range that was asked about"
     :system_error(message) => printf.replace_control_chars(message)
   }

@@ -24,6 +24,7 @@ pub type Obstacle =
   | not_a_file
   | leased
   | folder_replaced
+  | link_leads_out
   | stray_answer
   | system_error(Text)
 
@@ -350,6 +351,7 @@ fn visit(folder: Folder, access: grants.Readable, entry: Entry, listed: Listed) 
   Outcome.swept(sweep_file(folder, access, entry, listed)) catch e {
     :skipped(match e {
       Obstacle(obstacle) => obstacle
+      folders.LinkLeadsOut(_) => :link_leads_out
       sweep.StrayAnswer(_) => :stray_answer
       io.Error(error) => :system_error(error.unquoted())
       glue.LibraryError(error) => :system_error(error.message)

@@ -86,10 +86,11 @@ def check_full_paths():
     """One stays inside if it begins with the folder's real path, or the one that the survey was given."""
     here = os.getcwd()
     os.symlink(f"{here}/shop/file", "shop/sub/full")
-    for folder in ("shop", "./shop/", f"{here}/shop", "alias", "./alias/", f"{here}/alias"):
+    for folder in ("shop", "./shop/", f"{here}/shop", "alias", "./alias/", f"{here}/alias", "shop/up/shop"):
         expected = {
             f"{here}/shop/file": SURVEYED,
             f"/{here}/./shop//file": SURVEYED,
+            f"{os.path.join(here, folder)}/file": SURVEYED,
             "sub/full": SURVEYED,
             f"{here}/alias/file": SURVEYED if "alias" in folder else LEADS_OUT,
             f"{here}/alias/out": LEADS_OUT,
