@@ -25,7 +25,8 @@ None.
 16. A file that was skipped or replaced is never called clear.
 17. If the last finished sweep's list showed a process waiting on a file that the sweep didn't survey,
     I'm never told to look first at it without being told that too.
-18. A replaced folder, or a link that leads out of the folder, is never blamed on permissions.
+18. A replaced folder, or a link that leads out of the folder, is never blamed on permissions, unless it
+    changed in the very instant of a sweep.
 
 The owner accepts the exceptions to rule 1 that README.md gives, for leases and for the delay beside
 tens of thousands of locks. They mustn't be widened.

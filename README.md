@@ -285,8 +285,8 @@ The report:
   was checked. The scripts in test/ try it on real locks and leases, beside busy writers, and with
   locks that change between two sweeps or two queries. They check its system calls, while each open,
   query and stat call fails in turn. That uses seccomp notifications, and is never skipped.
-- That a sweep ends, and the pause between sweeps. A program that locks one record after another, in
-  either direction, gets at most some dozens of rows from each sweep of an otherwise quiet file.
+- That a sweep ends, and the pause between sweeps. Also that a program that locks one record after
+  another, in either direction, gets no more than 100 rows from a sweep of an otherwise quiet file.
 - That real signals are caught, end a pause at once and disturb no call. A script sends them at each
   of a survey's calls on a data file, and between them.
 - Telling which disk a listed wait is on.
