@@ -31,7 +31,7 @@ def keep_locking(choose_bytes):
 
 def check_shift():
     shop.create(("orders.dat", 128, 64, RECORDS))
-    for choose_bytes in (lambda: (0, 128), lambda: (128 + 64 * random.randrange(RECORDS), 64)):
+    for choose_bytes in (lambda: (0, 128), lambda: shop.record_bytes(random.randint(1, RECORDS))):
         shop.processes.Process(target=keep_locking, args=[choose_bytes], daemon=True).start()
 
     report = shop.survey(sweeps=28_800, pause="1ms")

@@ -16,7 +16,7 @@ SURVEYED = "No locks seen."
 
 
 def check_link_out_and_link_in():
-    shop.create(*[(name, 128, 64, 20) for name in ("orders.dat", "parts.dat", "stock.dat")])
+    shop.create_usual("orders.dat", "parts.dat", "stock.dat")
     os.rename("shop/parts.dat", "parts.dat")
     os.symlink("../parts.dat", "shop/parts.dat")
     os.rename("shop/stock.dat", "shop/stock-2027.dat")

@@ -12,7 +12,7 @@ from shop import UNLOCK, WRITE
 from watcher import survey_with
 
 ORDERS = "shop/orders.dat"
-RECORD_3, RECORD_5 = (256, 64), (384, 64)
+RECORD_3, RECORD_5 = shop.record_bytes(3), shop.record_bytes(5)
 STEADY = "Records that every sweep found locked: 3"
 A = os.getpid()
 
@@ -25,16 +25,6 @@ def nothing():
     pass
 
 
-def new_file(path):
-    with open(path, "wb") as file:
-        file.truncate(1408)
-
-
-def replace():
-    new_file("shop/new")
-    os.rename("shop/new", ORDERS)
-
-
 @contextlib.contextmanager
 def holding_record_3():
     with open(ORDERS, "r+b") as file:
@@ -43,7 +33,7 @@ def holding_record_3():
 
 
 def check_lock_left_on_the_old_file():
-    new_file("shop/new")
+    shop.new_file("shop/new")
     with holding_record_3(), shop.holder("new", [(WRITE, *RECORD_5)]) as b:
         report = survey_with(nothing, nothing, lambda: os.rename("shop/new", ORDERS), nothing)
     assert shop.section(report, "orders.dat") == [
@@ -56,7 +46,9 @@ def check_lock_left_on_the_old_file():
 
 def check_lock_released_before_the_replacement():
     with holding_record_3() as file:
-        report = survey_with(nothing, lambda: shop.lock(file, UNLOCK, *RECORD_3), replace, nothing)
+        report = survey_with(
+            nothing, lambda: shop.lock(file, UNLOCK, *RECORD_3), lambda: shop.replace("orders.dat"), nothing
+        )
     assert shop.section(report, "orders.dat") == [
         replaced("sweep 3"),
         f"3 writing {A} passing 1 256-319",
@@ -66,7 +58,7 @@ def check_lock_released_before_the_replacement():
 def check_file_moved_aside_and_back():
     def move_aside():
         os.rename(ORDERS, "aside")
-        new_file(ORDERS)
+        shop.new_file(ORDERS)
 
     with holding_record_3():
         report = survey_with(nothing, move_aside, lambda: os.rename("aside", ORDERS), nothing)
@@ -78,7 +70,7 @@ def check_file_moved_aside_and_back():
 
 def check_same_record_locked_in_both_files():
     def replace_and_lock():
-        replace()
+        shop.replace("orders.dat")
         files.enter_context(holding_record_3())
 
     with holding_record_3(), contextlib.ExitStack() as files:
@@ -110,7 +102,7 @@ def check_new_file_with_the_same_inode_number():
         file.close()
         os.remove(ORDERS)
         time.sleep(0.02)
-        new_file(ORDERS)
+        shop.new_file(ORDERS)
 
     with holding_record_3() as file:
         report = survey_with(nothing, remove_and_create)
@@ -120,7 +112,7 @@ def check_new_file_with_the_same_inode_number():
     ], report
 
 
-shop.create(("orders.dat", 128, 64, 20))
+shop.create_usual("orders.dat")
 check_lock_left_on_the_old_file()
 check_lock_released_before_the_replacement()
 check_file_moved_aside_and_back()

@@ -18,8 +18,7 @@ OTHERS = "The other sweeps saw no locks."
 def make_folder(path):
     os.makedirs(path)
     for name in FILES:
-        with open(f"{path}/{name}", "wb") as file:
-            file.truncate(1408)
+        shop.new_file(f"{path}/{name}")
 
 
 def point(link, target):
@@ -51,13 +50,13 @@ def replaced(sweeps):
     return f"NOT SURVEYED in {sweeps}: the folder was replaced"
 
 
-def replace():
+def replace_folder():
     os.rename("shop", "old")
     make_folder("shop")
 
 
 def check_folder_renamed():
-    check(survey({2: replace}), replaced("sweeps 3-4"), OTHERS)
+    check(survey({2: replace_folder}), replaced("sweeps 3-4"), OTHERS)
 
 
 def check_link_pointed_elsewhere():
@@ -75,7 +74,7 @@ def check_folder_removed_and_made_again():
 def check_folder_replaced_before_the_table_comes():
     def send_table():
         with open("table") as table, open("layouts.csv", "w") as pipe:
-            replace()
+            replace_folder()
             pipe.write(table.read())
 
     os.rename("layouts.csv", "table")
@@ -124,5 +123,5 @@ for case in (
     check_folder_replaced_before_the_table_comes,
 ):
     with tempfile.TemporaryDirectory(dir=os.getcwd()) as folder, contextlib.chdir(folder):
-        shop.create(*[(name, 128, 64, 20) for name in FILES])
+        shop.create_usual(*FILES)
         case()

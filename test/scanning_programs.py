@@ -9,17 +9,13 @@ from shop import READ, UNLOCK, WRITE
 RECORDS = range(1, 100_001)
 
 
-def bytes_of(record):
-    return 128 + 64 * (record - 1), 64
-
-
 def keep_reading(records, started):
     descriptor = os.open("shop/orders.dat", os.O_RDWR)
     deadline = time.monotonic() + 300
     started.set()
     while time.monotonic() < deadline:
         for record in records:
-            shop.lock(descriptor, READ, *bytes_of(record))
+            shop.lock(descriptor, READ, *shop.record_bytes(record))
         shop.lock(descriptor, UNLOCK, 0, 0)
 
 
@@ -27,7 +23,7 @@ def check_scan(records):
     shop.create(("orders.dat", 128, 64, 100_010))
     started = shop.processes.Event()
     reader = shop.processes.Process(target=keep_reading, args=[records, started])
-    with shop.holder("orders.dat", [(WRITE, *bytes_of(100_005))]) as forgotten:
+    with shop.holder("orders.dat", [(WRITE, *shop.record_bytes(100_005))]) as forgotten:
         reader.start()
         try:
             assert started.wait(60)

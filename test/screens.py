@@ -31,12 +31,13 @@ class Screen:
         self.orders.recv()
 
     def hold(self, name, record, mode=shop.WRITE):
-        self.do(lock, name, mode, offset(record), 64, fcntl.F_SETLK)
+        self.do(lock, name, mode, *shop.record_bytes(record), fcntl.F_SETLK)
 
-    def wait(self, name, record, length=64, command=fcntl.F_SETLKW):
-        self.orders.send((lock, name, shop.WRITE, offset(record), length, command))
+    def wait(self, name, record, length=shop.RECORD_SIZE, command=fcntl.F_SETLKW):
+        start, _ = shop.record_bytes(record)
+        self.orders.send((lock, name, shop.WRITE, start, length, command))
         listed_as = self.pid if command == fcntl.F_SETLKW else -1
-        until_queued(listed_as, name, f"{offset(record)} {offset(record) + length - 1}")
+        until_queued(listed_as, name, f"{start} {start + length - 1}")
 
     def wait_for_whole_file(self, name):
         self.orders.send((lock_whole_file, name))
@@ -56,10 +57,6 @@ def serve(orders):
         function, *arguments = orders.recv()
         function(*arguments)
         orders.send("done")
-
-
-def offset(record):
-    return 128 + 64 * (record - 1)
 
 
 def lock(name, *request):

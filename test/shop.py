@@ -10,6 +10,7 @@ import subprocess
 
 READ, WRITE, UNLOCK = fcntl.F_RDLCK, fcntl.F_WRLCK, fcntl.F_UNLCK
 PR_CAPBSET_DROP, CAP_DAC_OVERRIDE, CAP_DAC_READ_SEARCH = 24, 1, 2
+HEADER_SIZE, RECORD_SIZE, RECORD_COUNT = 128, 64, 20
 processes = multiprocessing.get_context("fork")
 
 
@@ -22,6 +23,28 @@ def create(*files):
             table.write(f"{name},{header},{record}\n")
             with open(f"shop/{name}", "wb") as data:
                 data.truncate(header + record * count)
+
+
+def create_usual(*names):
+    """Each file has a header of 128 bytes and 20 records of 64, which makes 1,408 bytes."""
+    create(*[(name, HEADER_SIZE, RECORD_SIZE, RECORD_COUNT) for name in names])
+
+
+def record_bytes(record, count=1):
+    """Returns the start and the length of these records in a usual file. They count from 1."""
+    return HEADER_SIZE + RECORD_SIZE * (record - 1), RECORD_SIZE * count
+
+
+def new_file(path):
+    """Makes a file of the usual size, without listing it in the table."""
+    with open(path, "wb") as file:
+        file.truncate(HEADER_SIZE + RECORD_SIZE * RECORD_COUNT)
+
+
+def replace(name):
+    """Renames a new file over this data file. Any locks stay on the old one."""
+    new_file("shop/new")
+    os.rename("shop/new", f"shop/{name}")
 
 
 def obey_permissions():

@@ -46,8 +46,8 @@ def check(report, *expected, opening=(CAUTION,)):
 
 
 def row(record, screen, status, sweeps):
-    start = screens.offset(record)
-    return f"{record} writing {screen} {status} {sweeps} {start}-{start + 63}"
+    start, length = shop.record_bytes(record)
+    return f"{record} writing {screen} {status} {sweeps} {start}-{start + length - 1}"
 
 
 def clear(files, locks):
@@ -56,12 +56,6 @@ def clear(files, locks):
 
 def release(screen, name, record):
     screen.hold(name, record, shop.UNLOCK)
-
-
-def replace(name):
-    with open("shop/new", "wb") as file:
-        file.truncate(1408)
-    os.rename("shop/new", f"shop/{name}")
 
 
 def check_forgotten_lock_among_passing_ones(a, b, _):
@@ -103,19 +97,19 @@ def check_record_that_changes_hands(a, b, _):
 def check_whole_file_lock_and_replaced_file(a, b, _):
     b.do(screens.lock_whole_file, PARTS)
     a.hold(PARTS, 9)
-    report = survey({1: a.end, 2: lambda: replace(STOCK)})
+    report = survey({1: a.end, 2: lambda: shop.replace(STOCK)})
     parts = [PARTS, "Whole-file lock listed in sweeps 1-4: it isn't mapped to records."]
     check(report, parts, [STOCK, REPLACED, "No locks seen."], clear(1, 1))
 
 
 def check_lock_left_on_a_replaced_file(a, *_):
-    report = survey({2: lambda: (a.hold(ORDERS, 3), replace(ORDERS))})
+    report = survey({2: lambda: (a.hold(ORDERS, 3), shop.replace(ORDERS))})
     check(report, [ORDERS, REPLACED, "No locks seen."], clear(2, 0))
 
 
 def check_replaced_file_with_a_passing_lock(a, *_):
     a.hold(ORDERS, 7)
-    report = survey({1: lambda: release(a, ORDERS, 7), 2: lambda: (a.hold(ORDERS, 3), replace(ORDERS))})
+    report = survey({1: lambda: release(a, ORDERS, 7), 2: lambda: (a.hold(ORDERS, 3), shop.replace(ORDERS))})
     check(report, [ORDERS, REPLACED], clear(2, 1))
 
 
@@ -167,6 +161,6 @@ for case in (
     check_stop_after_two_sweeps,
     check_missing_file,
 ):
-    shop.create(*[(name, 128, 64, 20) for name in FILES])
+    shop.create_usual(*FILES)
     with screens.started(3) as three:
         case(*three)

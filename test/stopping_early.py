@@ -136,7 +136,7 @@ def check_stop_at_any_moment(visit):
 
 
 shop.create(("idle.dat", 0, 1, 0), ("orders.dat", 128, 64, 20))
-with shop.holder("orders.dat", [(shop.WRITE, 256, 64)]) as holder:
+with shop.holder("orders.dat", [(shop.WRITE, *shop.record_bytes(3))]) as holder:
     for visit in range(1, 7):
         check_stop_at_any_moment(visit)
     check_stop_after_three_sweeps()

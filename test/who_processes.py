@@ -71,7 +71,7 @@ def check_processes_that_end(a, b):
     ], report
 
 
-shop.create((ORDERS, 128, 64, 20), ("parts.dat", 128, 64, 20))
+shop.create_usual(ORDERS, "parts.dat")
 for case in (check_names_and_terminals, check_processes_that_end):
     with screens.started(2) as two:
         case(*two)

@@ -115,14 +115,8 @@ def check_wait_on_another_file(a, b, *_):
 def check_replaced_file(a, b, c, _):
     a.hold(ORDERS, 3)
     b.wait(ORDERS, 3)
-
-    def replace():
-        with open("shop/new", "wb") as file:
-            file.truncate(1408)
-        os.rename("shop/new", f"shop/{ORDERS}")
-        c.hold(ORDERS, 3)
-
-    check(survey_after(2, replace), [f"orders.dat 3 {a} {b} 1-2"], [(a, "1-2"), (b, "1-2"), (c, "3-4")])
+    report = survey_after(2, lambda: (shop.replace(ORDERS), c.hold(ORDERS, 3)))
+    check(report, [f"orders.dat 3 {a} {b} 1-2"], [(a, "1-2"), (b, "1-2"), (c, "3-4")])
 
 
 def check_victim(report, b, c, rest=ITSELF_WAITING):
@@ -160,8 +154,7 @@ def check_victim_of_another_folder(a, b, c, _):
 
 def check_victim_of_a_replaced_file(a, b, c, _):
     start_victim(a, b, c, PARTS)
-    open("shop/new", "w").close()
-    os.rename("shop/new", f"shop/{PARTS}")
+    shop.replace(PARTS)
     check_victim(shop.survey(sweeps=4, who=True), b, c)
 
 
@@ -199,7 +192,7 @@ for case in (
     check_victim_of_a_replaced_file,
     check_victim_that_stops_waiting,
 ):
-    shop.create((ORDERS, 128, 64, 20), (PARTS, 128, 64, 20))
+    shop.create_usual(ORDERS, PARTS)
     with screens.started(4) as four:
         case(*four)
 check_long_chain()

@@ -25,7 +25,7 @@ def check_exclusive_lock_throughout():
 
 def check_shared_lock_in_one_sweep():
     """A sweep reads the kernel's list before it opens the file, so a change shows in the next one."""
-    with shop.holder("orders.dat", [(shop.WRITE, 256, 64)]) as a, open(ORDERS) as file:
+    with shop.holder("orders.dat", [(shop.WRITE, *shop.record_bytes(3))]) as a, open(ORDERS) as file:
         changes = [fcntl.LOCK_SH, fcntl.LOCK_UN, fcntl.LOCK_UN, fcntl.LOCK_UN]
         report = survey_with(*[lambda mode=mode: fcntl.flock(file, mode) for mode in changes])
     assert shop.section(report, "orders.dat") == [
@@ -60,6 +60,6 @@ def check_only_the_surveyed_file_counts():
 
 shop.create(("orders.dat", 128, 64, 20), ("idle.dat", 0, 1, 0))
 check_exclusive_lock_throughout()
-shop.create(("orders.dat", 128, 64, 20))
+shop.create_usual("orders.dat")
 check_shared_lock_in_one_sweep()
 check_only_the_surveyed_file_counts()
