@@ -8,7 +8,7 @@ import signal
 import shop
 import watcher
 from shop import READ, UNLOCK, WRITE
-from watcher import survey_with
+from timeline import play_each_open
 
 CAUTION = "A lock that was seen again may have been released in between.\n"
 STEADY = "Records that every sweep found locked: "
@@ -40,28 +40,28 @@ def check_every_timeline():
     for timeline, status in timelines.items():
         with orders() as lock:
             change = {"#": lambda: lock(WRITE, 3), ".": lambda: lock(UNLOCK, 3)}
-            report = survey_with(*[change[mark] for mark in timeline])
+            report = play_each_open(*[change[mark] for mark in timeline])
         assert statuses(report) == [f"3 writing {status}"], report
         assert (STEADY in report) == (timeline == "###"), report
 
 
 def check_retaken_lock_is_not_called_continuous():
     with orders() as lock:
-        report = survey_with(lambda: lock(WRITE, 3), lambda: (lock(UNLOCK, 3), lock(WRITE, 3)))
+        report = play_each_open(lambda: lock(WRITE, 3), lambda: (lock(UNLOCK, 3), lock(WRITE, 3)))
     assert statuses(report) == ["3 writing persistent 1-2"], report
     assert CAUTION in report and report.endswith("\npersistent: seen in every sweep\n"), report
 
 
 def check_lock_that_changes_mode():
     with orders() as lock:
-        report = survey_with(lambda: lock(READ, 3), lambda: lock(WRITE, 3))
+        report = play_each_open(lambda: lock(READ, 3), lambda: lock(WRITE, 3))
     assert statuses(report) == ["3 writing new 2", "3 reading passing 1"], report
     assert f"{STEADY}3\n" in report, report
 
 
 def check_lock_that_merges_with_its_neighbor():
     with orders() as lock:
-        report = survey_with(lambda: lock(WRITE, 3), lambda: lock(WRITE, 4))
+        report = play_each_open(lambda: lock(WRITE, 3), lambda: lock(WRITE, 4))
     assert statuses(report) == ["3 writing unclear 1", "3-4 writing new 2"], report
     assert f"{STEADY}3\n" in report, report
 
@@ -81,7 +81,7 @@ def check_steady_record_while_its_lock_shrinks():
         with orders() as lock:
             lock(READ, 2)
             lock(WRITE, 7, 5)
-            report = watcher.survey(on_call)
+            report = watcher.watch(on_call)
         assert len(queries) > moment and f"{STEADY}9\n" in report, report
 
 
@@ -104,7 +104,7 @@ def check_steady_record_while_its_lock_moves():
             open("shop/orders.dat", "r+b") as file,
         ):
             shop.lock(file, WRITE, 10, 1)
-            report = watcher.survey(on_call)
+            report = watcher.watch(on_call)
         assert len(queries) > moment and f"{STEADY}1-2, 4\n" in report, report
 
 
@@ -113,7 +113,7 @@ def check_lease_granted_at_the_last_moment():
     shop.create(("orders.dat", 100, 10, 20))
     signal.signal(signal.SIGIO, signal.SIG_IGN)
     with open("shop/orders.dat", "rb") as file:
-        report = survey_with(lambda: None, lambda: fcntl.fcntl(file, fcntl.F_SETLEASE, WRITE), exit_code=1)
+        report = play_each_open(lambda: None, lambda: fcntl.fcntl(file, fcntl.F_SETLEASE, WRITE), exit_code=1)
     assert report.endswith(
         "  NOT SURVEYED in sweep 2: Resource temporarily unavailable\n  The other sweeps saw no locks.\n"
     ), report

@@ -9,7 +9,7 @@ import time
 
 import shop
 from shop import UNLOCK, WRITE
-from watcher import survey_with
+from timeline import play_each_open
 
 ORDERS = "shop/orders.dat"
 RECORD_3, RECORD_5 = shop.record_bytes(3), shop.record_bytes(5)
@@ -35,7 +35,7 @@ def holding_record_3():
 def check_lock_left_on_the_old_file():
     shop.new_file("shop/new")
     with holding_record_3(), shop.holder("new", [(WRITE, *RECORD_5)]) as b:
-        report = survey_with(nothing, nothing, lambda: os.rename("shop/new", ORDERS), nothing)
+        report = play_each_open(nothing, nothing, lambda: os.rename("shop/new", ORDERS), nothing)
     assert shop.section(report, "orders.dat") == [
         replaced("sweep 3"),
         f"3 writing {A} unclear 1-2 256-319",
@@ -46,7 +46,7 @@ def check_lock_left_on_the_old_file():
 
 def check_lock_released_before_the_replacement():
     with holding_record_3() as file:
-        report = survey_with(
+        report = play_each_open(
             nothing, lambda: shop.lock(file, UNLOCK, *RECORD_3), lambda: shop.replace("orders.dat"), nothing
         )
     assert shop.section(report, "orders.dat") == [
@@ -61,7 +61,7 @@ def check_file_moved_aside_and_back():
         shop.new_file(ORDERS)
 
     with holding_record_3():
-        report = survey_with(nothing, move_aside, lambda: os.rename("aside", ORDERS), nothing)
+        report = play_each_open(nothing, move_aside, lambda: os.rename("aside", ORDERS), nothing)
     assert shop.section(report, "orders.dat") == [
         replaced("sweeps 2-3"),
         f"3 writing {A} unclear 1,3-4 256-319",
@@ -74,7 +74,7 @@ def check_same_record_locked_in_both_files():
         files.enter_context(holding_record_3())
 
     with holding_record_3(), contextlib.ExitStack() as files:
-        report = survey_with(nothing, nothing, replace_and_lock, nothing)
+        report = play_each_open(nothing, nothing, replace_and_lock, nothing)
     assert shop.section(report, "orders.dat") == [
         replaced("sweep 3"),
         f"3 writing {A} unclear 1-2 256-319",
@@ -91,7 +91,7 @@ def check_file_rewritten_in_place():
         os.chmod(ORDERS, 0o664)
 
     with holding_record_3() as file:
-        report = survey_with(nothing, nothing, rewrite, nothing)
+        report = play_each_open(nothing, nothing, rewrite, nothing)
     assert shop.section(report, "orders.dat") == [f"3 writing {A} persistent 1-4 256-319", STEADY], report
 
 
@@ -105,7 +105,7 @@ def check_new_file_with_the_same_inode_number():
         shop.new_file(ORDERS)
 
     with holding_record_3() as file:
-        report = survey_with(nothing, remove_and_create)
+        report = play_each_open(nothing, remove_and_create)
     assert shop.section(report, "orders.dat") == [
         replaced("sweep 2"),
         f"3 writing {A} unclear 1 256-319",

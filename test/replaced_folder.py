@@ -9,7 +9,7 @@ import tempfile
 import threading
 
 import shop
-import watcher
+import timeline
 
 FILES = "orders.dat", "parts.dat", "stock.dat"
 OTHERS = "The other sweeps saw no locks."
@@ -24,21 +24,6 @@ def make_folder(path):
 def point(link, target):
     os.symlink(target, "new_link")
     os.rename("new_link", link)
-
-
-def survey(after, **options):
-    """`after` maps a sweep's number to the change that's made between it and the next."""
-    opens, changes = 0, {len(FILES) * sweep: change for sweep, change in after.items()}
-
-    def on_call(call):
-        nonlocal opens
-        opens += call.opens()
-        if call.starts_reading_list() and opens in changes:
-            changes.pop(opens)()
-
-    report = watcher.survey(on_call, sweeps=4, exit_code=1, **options)
-    assert not changes
-    return report
 
 
 def check(report, *lines):
@@ -56,19 +41,20 @@ def replace_folder():
 
 
 def check_folder_renamed():
-    check(survey({2: replace_folder}), replaced("sweeps 3-4"), OTHERS)
+    check(timeline.play({2: replace_folder}, exit_code=1), replaced("sweeps 3-4"), OTHERS)
 
 
 def check_link_pointed_elsewhere():
     os.rename("shop", "old")
     make_folder("new")
     point("shop", "old")
-    check(survey({2: lambda: point("shop", "new")}), replaced("sweeps 3-4"), OTHERS)
+    check(timeline.play({2: lambda: point("shop", "new")}, exit_code=1), replaced("sweeps 3-4"), OTHERS)
 
 
 def check_folder_removed_and_made_again():
     """The new folder mustn't pass for the old one by getting its inode number."""
-    check(survey({2: lambda: (shutil.rmtree("shop"), make_folder("shop"))}), replaced("sweeps 3-4"), OTHERS)
+    report = timeline.play({2: lambda: (shutil.rmtree("shop"), make_folder("shop"))}, exit_code=1)
+    check(report, replaced("sweeps 3-4"), OTHERS)
 
 
 def check_folder_replaced_before_the_table_comes():
@@ -83,7 +69,7 @@ def check_folder_replaced_before_the_table_comes():
     check(shop.survey(sweeps=4, exit_code=1), replaced("sweeps 1-4"))
 
 
-def check_timeline(swapped, timeline):
+def check_timeline(swapped, marks):
     """In sweeps 2 and 3, the folder is the same (s), another (a), or the same but unreadable (u).
 
     The folder is named through a link, and `swapped` is the name that changes places with a twin.
@@ -101,20 +87,21 @@ def check_timeline(swapped, timeline):
         for name in FILES:
             os.chmod(f"shop/{name}", 0 if after == "u" else 0o644)
 
-    steps = itertools.pairwise(["s", *timeline, "s"])
-    report = survey({sweep: functools.partial(change, *step) for sweep, step in enumerate(steps, 1)})
+    steps = itertools.pairwise(["s", *marks, "s"])
+    changes = {sweep: functools.partial(change, *step) for sweep, step in enumerate(steps, 1)}
+    report = timeline.play(changes, exit_code=1)
 
     reasons = {"a": "the folder was replaced", "u": "Permission denied"}
-    sweeps = ["sweeps 2-3"] if timeline[0] == timeline[1] else ["sweep 2", "sweep 3"]
-    lines = [f"NOT SURVEYED in {when}: {reasons[mark]}" for when, mark in zip(sweeps, timeline) if mark != "s"]
+    sweeps = ["sweeps 2-3"] if marks[0] == marks[1] else ["sweep 2", "sweep 3"]
+    lines = [f"NOT SURVEYED in {when}: {reasons[mark]}" for when, mark in zip(sweeps, marks) if mark != "s"]
     check(report, *lines, OTHERS)
 
 
 shop.obey_permissions()
 for case in (
     *[
-        functools.partial(check_timeline, swapped, timeline)
-        for timeline in ("us", "su", "uu", "as", "sa", "aa", "au", "ua")
+        functools.partial(check_timeline, swapped, marks)
+        for marks in ("us", "su", "uu", "as", "sa", "aa", "au", "ua")
         for swapped in ("shop", "site/data", "site")
     ],
     check_folder_renamed,

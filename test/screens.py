@@ -1,4 +1,4 @@
-"""Processes that hold and wait for real locks when they're told to, and a survey that tells them."""
+"""Processes that hold and wait for real locks when they're told to."""
 import contextlib
 import ctypes
 import fcntl
@@ -7,7 +7,6 @@ import re
 import time
 
 import shop
-import watcher
 
 PR_SET_NAME = 15
 
@@ -91,18 +90,3 @@ def started(count):
             screens.append(Screen())
             stack.callback(screens[-1].end)
         yield sorted(screens, key=lambda screen: screen.pid)
-
-
-def survey_after(sweep, change, **options):
-    """Makes four sweeps of two files with --who, and the change between that sweep and the next."""
-    opens, changes = 0, [change]
-
-    def on_call(call):
-        nonlocal opens
-        opens += call.opens()
-        if opens == 2 * sweep and call.starts_reading_list() and changes:
-            changes.pop()()
-
-    report = watcher.survey(on_call, sweeps=4, who=True, **options)
-    assert not changes
-    return report

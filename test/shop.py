@@ -30,6 +30,11 @@ def create_usual(*names):
     create(*[(name, HEADER_SIZE, RECORD_SIZE, RECORD_COUNT) for name in names])
 
 
+def count_files():
+    with open("layouts.csv") as table:
+        return len(table.readlines()) - 1
+
+
 def record_bytes(record, count=1):
     """Returns the start and the length of these records in a usual file. They count from 1."""
     return HEADER_SIZE + RECORD_SIZE * (record - 1), RECORD_SIZE * count

@@ -1,12 +1,10 @@
 #!/usr/bin/env python3
 """Checks the whole of what --short prints, as real locks come and go."""
 import os
-import signal
-import threading
 
 import screens
 import shop
-import watcher
+import timeline
 
 FILES = ORDERS, PARTS, STOCK = "orders.dat", "parts.dat", "stock.dat"
 CAUTION = "A lock that was seen again may have been released in between."
@@ -18,21 +16,8 @@ NEW = "new: appeared during the survey, and no later sweep found it gone"
 PASSING = "passing: seen, and then a later sweep found it gone"
 
 
-def survey(after, stop_after=None, sweeps=4, **options):
-    """`after` maps a sweep's number to the change that's made between it and the next."""
-    opens, changes = 0, {len(FILES) * sweep: change for sweep, change in after.items()}
-
-    def on_call(call):
-        nonlocal opens
-        opens += call.opens()
-        if call.starts_reading_list() and opens in changes:
-            changes.pop(opens)()
-        if stop_after and call.opens() and opens == len(FILES) * stop_after:
-            threading.Timer(0.1, os.kill, [os.getsid(call.thread), signal.SIGINT]).start()
-
-    report = watcher.survey(on_call, wrapper=["setsid"], sweeps=sweeps, short=True, **options)
-    assert not changes
-    return report
+def short_report(after_sweep, **options):
+    return timeline.play(after_sweep, short=True, **options)
 
 
 def paragraphs(report):
@@ -61,14 +46,14 @@ def release(screen, name, record):
 def check_forgotten_lock_among_passing_ones(a, b, _):
     a.hold(ORDERS, 3)
     b.hold(ORDERS, 12)
-    report = survey({1: lambda: b.hold(PARTS, 9), 2: b.end})
+    report = short_report({1: lambda: b.hold(PARTS, 9), 2: b.end})
     orders = [ORDERS, HEADINGS, row(3, a, "persistent", "1-4"), f"{STEADY} 3"]
     check(report, orders, clear(2, 2), [PERSISTENT])
 
 
 def check_nothing_locked(*_):
     open("shop/notes.txt", "w").close()
-    report = survey({})
+    report = short_report({})
     os.remove("shop/notes.txt")
     check(report, clear(3, 0), ["Not in the table of layouts, so not surveyed: notes.txt"])
 
@@ -79,7 +64,7 @@ def check_passing_lock_that_is_back(a, b, c):
         c.hold(ORDERS, 7)
 
     hold_both()
-    report = survey({
+    report = short_report({
         1: lambda: (release(a, ORDERS, 3), release(c, ORDERS, 7)),
         2: hold_both,
         3: lambda: (c.end(), b.hold(ORDERS, 5)),
@@ -90,33 +75,33 @@ def check_passing_lock_that_is_back(a, b, c):
 
 def check_record_that_changes_hands(a, b, _):
     a.hold(ORDERS, 3)
-    report = survey({2: lambda: (a.end(), b.hold(ORDERS, 3))})
+    report = short_report({2: lambda: (a.end(), b.hold(ORDERS, 3))})
     check(report, [ORDERS, HEADINGS, row(3, b, "new", "3-4"), f"{STEADY} 3"], clear(2, 1), [NEW])
 
 
 def check_whole_file_lock_and_replaced_file(a, b, _):
     b.do(screens.lock_whole_file, PARTS)
     a.hold(PARTS, 9)
-    report = survey({1: a.end, 2: lambda: shop.replace(STOCK)})
+    report = short_report({1: a.end, 2: lambda: shop.replace(STOCK)})
     parts = [PARTS, "Whole-file lock listed in sweeps 1-4: it isn't mapped to records."]
     check(report, parts, [STOCK, REPLACED, "No locks seen."], clear(1, 1))
 
 
 def check_lock_left_on_a_replaced_file(a, *_):
-    report = survey({2: lambda: (a.hold(ORDERS, 3), shop.replace(ORDERS))})
+    report = short_report({2: lambda: (a.hold(ORDERS, 3), shop.replace(ORDERS))})
     check(report, [ORDERS, REPLACED, "No locks seen."], clear(2, 0))
 
 
 def check_replaced_file_with_a_passing_lock(a, *_):
     a.hold(ORDERS, 7)
-    report = survey({1: lambda: release(a, ORDERS, 7), 2: lambda: (a.hold(ORDERS, 3), shop.replace(ORDERS))})
+    report = short_report({1: lambda: release(a, ORDERS, 7), 2: lambda: (a.hold(ORDERS, 3), shop.replace(ORDERS))})
     check(report, [ORDERS, REPLACED], clear(2, 1))
 
 
 def check_wait_for_a_lock_with_no_row(a, b, _):
     a.hold(ORDERS, 3)
     b.wait(ORDERS, 3)
-    report = survey({2: lambda: (b.end(), a.end())}, who=True)
+    report = short_report({2: lambda: (b.end(), a.end())}, who=True)
     waiting = [
         "Waiting",
         "FILE RECORDS HOLDER WAITER SWEEPS",
@@ -132,7 +117,7 @@ def check_wait_for_a_lock_with_no_row(a, b, _):
 def check_stop_after_two_sweeps(a, b, _):
     a.hold(ORDERS, 3)
     b.hold(ORDERS, 12)
-    report = survey({1: lambda: b.hold(PARTS, 9)}, stop_after=2, sweeps=100, pause="2s", exit_code=1)
+    report = short_report({1: lambda: b.hold(PARTS, 9)}, signal_after=2, sweeps=100, pause="2s", exit_code=1)
     check(
         report,
         [ORDERS, HEADINGS, row(3, a, "persistent", "1-2"), row(12, b, "persistent", "1-2"), f"{STEADY} 3, 12"],
@@ -145,7 +130,7 @@ def check_stop_after_two_sweeps(a, b, _):
 
 def check_missing_file(*_):
     os.remove(f"shop/{STOCK}")
-    report = survey({}, exit_code=1)
+    report = short_report({}, exit_code=1)
     check(report, [STOCK, "NOT SURVEYED in sweeps 1-4: there's no such file"], clear(2, 0))
 
 

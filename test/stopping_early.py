@@ -5,26 +5,23 @@ import itertools
 import os
 import signal
 import subprocess
-import threading
 import time
 
 import shop
+import timeline
 import watcher
+from timeline import interrupt
 
 STEADY = "Records that every sweep found locked: 3"
 TOO_FEW = "lockmap: stopped when fewer than two sweeps had finished, so there's no report\n"
 
 # Each survey has this terminal to itself, and leads the session and its foreground group.
 keyboard, terminal = os.openpty()
-AT_TERMINAL = ["setsid", "sh", "-c", 'exec 3<"$0" && exec "$@"', os.ttyname(terminal)]
+AT_TERMINAL = ["sh", "-c", 'exec 3<"$0" && exec "$@"', os.ttyname(terminal)]
 
 
 def type_ctrl_c(_):
     os.write(keyboard, b"\x03")
-
-
-def interrupt(survey):
-    os.kill(survey, signal.SIGINT)
 
 
 def terminate(survey):
@@ -38,16 +35,12 @@ def terminate_group(survey):
 
 def stop_in_pause(stop, after, pause):
     """Returns the result, and how many seconds it took from the last open of sweep `after`."""
-    opens = []
-
-    def on_call(call):
-        if call.file == "orders.dat" and call.opens():
-            opens.append(time.monotonic())
-            if len(opens) == after:
-                threading.Timer(0.1, stop, [os.getsid(call.thread)]).start()
-
-    result = watcher.survey(on_call, run=shop.run, wrapper=AT_TERMINAL, sweeps=100, pause=pause)
-    return result, time.monotonic() - opens[after - 1]
+    opened = []
+    result = timeline.play(
+        before_open={shop.count_files() * after: lambda: opened.append(time.monotonic())},
+        signal_after=after, send=stop, run=shop.run, wrapper=AT_TERMINAL, sweeps=100, pause=pause,
+    )
+    return result, time.monotonic() - opened[0]
 
 
 def check_report(result, finished, asked, pause):
@@ -112,7 +105,7 @@ def stop_at_call(visit, moment, number):
             is_in_visit = call.opens() or call.is_query()
             allowed = {opens + opens % 2} if is_in_visit or opens % 2 else {opens, opens + 2}
 
-    result = watcher.survey(on_call, run=shop.run, wrapper=["setsid"], sweeps=3)
+    result = watcher.watch(on_call, run=shop.run, wrapper=["setsid"], sweeps=3)
     return result, opens, allowed
 
 

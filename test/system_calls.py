@@ -40,7 +40,7 @@ def harmless_survey(interfere=lambda number, call: None, **options):
             is_open = is_open or not error
             return error
 
-    return watcher.survey(on_call, **options), calls
+    return watcher.watch(on_call, **options), calls
 
 
 def check_each_call_failing():

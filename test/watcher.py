@@ -1,6 +1,7 @@
 """Stops a survey at each system call, so that a script can check it, act first or make it fail.
 
 It uses the kernel's seccomp notifications, so it needs no tracer. See seccomp_unotify(2).
+Most scripts only need timeline.py, which says when to use this instead.
 """
 import concurrent.futures
 import contextlib
@@ -89,7 +90,7 @@ def describe(thread, name, arguments):
     return call
 
 
-def survey(on_call, run=shop.survey, wrapper=(), **options):
+def watch(on_call, run=shop.survey, wrapper=(), **options):
     """Returns what `run` does. If `on_call` returns an error number, that call fails with it."""
     numbers = call_numbers()
     names = {number: name for name, number in numbers.items()}
@@ -113,19 +114,6 @@ def survey(on_call, run=shop.survey, wrapper=(), **options):
         if failures:
             raise failures[0]
         return report.result()
-
-
-def survey_with(*changes, exit_code=0):
-    """Makes a sweep for each change, which happens just before that sweep opens the file."""
-    waiting = list(changes)
-
-    def on_call(call):
-        if call.opens():
-            waiting.pop(0)()
-
-    report = survey(on_call, sweeps=len(changes), exit_code=exit_code)
-    assert not waiting
-    return report
 
 
 def notifications(listener, is_done):

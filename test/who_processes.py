@@ -9,7 +9,7 @@ import termios
 
 import screens
 import shop
-import watcher
+import timeline
 
 ORDERS, PASSWORD = "orders.dat", "--password=swordfish"
 USER = pwd.getpwuid(os.getuid()).pw_name
@@ -38,7 +38,7 @@ def check_names_and_terminals(a, b):
     with open(f"/proc/{a}/cmdline") as arguments:
         assert PASSWORD in arguments.read()
 
-    report = screens.survey_after(2, lambda: a.do(screens.rename, b"a) b (c"))
+    report = timeline.play({2: lambda: a.do(screens.rename, b"a) b (c")}, who=True)
     name = os.ttyname(terminal).removeprefix("/dev/")
     assert name.startswith("pts/") and "swordfish" not in report, report
     assert described(report) == [
@@ -53,17 +53,8 @@ def check_processes_that_end(a, b):
     for record, screen in enumerate((a, b), 1):
         screen.do(screens.rename, b"picking")
         screen.hold(ORDERS, record)
-    opens = 0
 
-    def on_call(call):
-        nonlocal opens
-        opens += call.opens()
-        if opens == 4 and call.opens():
-            a.end()
-        if opens == 6 and call.starts_reading_list():
-            b.end()
-
-    report = watcher.survey(on_call, sweeps=4, who=True)
+    report = timeline.play(before_open={4: a.end}, after_sweep={3: b.end}, who=True)
     assert described(report) == [
         [str(a), "picking", USER, "none", "1"],
         [str(a), "?", "?", "?", "2"],

@@ -2,13 +2,10 @@
 """Checks what --who says of real processes that wait for real locks."""
 import fcntl
 import os
-import signal
-import threading
 
 import screens
 import shop
-import watcher
-from screens import survey_after
+import timeline
 
 ORDERS, PARTS = "orders.dat", "parts.dat"
 RETRYING = "A program that keeps retrying isn't listed as waiting."
@@ -41,7 +38,7 @@ def check_chain(report, last, a, b, c, d):
 
 def check_chain_across_files(a, b, c, d):
     start_chain(a, b, d)
-    report = survey_after(1, lambda: c.wait(PARTS, 9))
+    report = timeline.play({1: lambda: c.wait(PARTS, 9)}, who=True)
     check_chain(report, 4, a, b, c, d)
 
     _, orders, parts, _, _, key = report.split("\n\n")
@@ -50,17 +47,8 @@ def check_chain_across_files(a, b, c, d):
 
 def check_stop_after_three_sweeps(a, b, c, d):
     start_chain(a, b, d)
-    opens, late = 0, [c]
-
-    def on_call(call):
-        nonlocal opens
-        opens += call.opens()
-        if opens == 2 and call.starts_reading_list() and late:
-            late.pop().wait(PARTS, 9)
-        if opens == 6 and call.opens():
-            threading.Timer(0.1, os.kill, [os.getsid(call.thread), signal.SIGINT]).start()
-
-    report = watcher.survey(on_call, wrapper=["setsid"], sweeps=100, pause="2s", who=True, exit_code=1)
+    changes = {1: lambda: c.wait(PARTS, 9)}
+    report = timeline.play(changes, signal_after=3, sweeps=100, pause="2s", who=True, exit_code=1)
     check_chain(report, 3, a, b, c, d)
 
 
@@ -87,7 +75,7 @@ def check_deep_queue_and_unnamed_waiters(a, b, c, d):
 def check_holder_that_ends(a, b, *_):
     a.hold(ORDERS, 3)
     b.wait(ORDERS, 3)
-    report = survey_after(2, lambda: (a.end(), b.until_granted()))
+    report = timeline.play({2: lambda: (a.end(), b.until_granted())}, who=True)
     check(report, [f"orders.dat 3 {a} {b} 1-2"], [(a, "1-2"), (b, "1-4")])
 
 
@@ -115,7 +103,7 @@ def check_wait_on_another_file(a, b, *_):
 def check_replaced_file(a, b, c, _):
     a.hold(ORDERS, 3)
     b.wait(ORDERS, 3)
-    report = survey_after(2, lambda: (shop.replace(ORDERS), c.hold(ORDERS, 3)))
+    report = timeline.play({2: lambda: (shop.replace(ORDERS), c.hold(ORDERS, 3))}, who=True)
     check(report, [f"orders.dat 3 {a} {b} 1-2"], [(a, "1-2"), (b, "1-2"), (c, "3-4")])
 
 
@@ -160,7 +148,7 @@ def check_victim_of_a_replaced_file(a, b, c, _):
 
 def check_victim_that_stops_waiting(a, b, c, _):
     start_victim(a, b, c, "orders.idx")
-    report = survey_after(2, lambda: (a.hold("orders.idx", 1, shop.UNLOCK), b.until_granted()))
+    report = timeline.play({2: lambda: (a.hold("orders.idx", 1, shop.UNLOCK), b.until_granted())}, who=True)
     check_victim(report, b, c, rest="")
 
 

@@ -6,7 +6,7 @@ import os
 
 import shop
 import watcher
-from watcher import survey_with
+from timeline import play_each_open
 
 ORDERS = "shop/orders.dat"
 
@@ -27,7 +27,7 @@ def check_shared_lock_in_one_sweep():
     """A sweep reads the kernel's list before it opens the file, so a change shows in the next one."""
     with shop.holder("orders.dat", [(shop.WRITE, *shop.record_bytes(3))]) as a, open(ORDERS) as file:
         changes = [fcntl.LOCK_SH, fcntl.LOCK_UN, fcntl.LOCK_UN, fcntl.LOCK_UN]
-        report = survey_with(*[lambda mode=mode: fcntl.flock(file, mode) for mode in changes])
+        report = play_each_open(*[lambda mode=mode: fcntl.flock(file, mode) for mode in changes])
     assert shop.section(report, "orders.dat") == [
         listed("sweep 2"),
         f"3 writing {a} persistent 1-4 256-319",
@@ -49,7 +49,7 @@ def check_only_the_surveyed_file_counts():
 
     with open(ORDERS) as file:
         fcntl.flock(file, fcntl.LOCK_EX)
-        report = watcher.survey(on_call, sweeps=4, exit_code=1)
+        report = watcher.watch(on_call, sweeps=4, exit_code=1)
     assert shop.section(report, "orders.dat") == [
         "NOT SURVEYED in sweep 2: Permission denied",
         "Replaced before sweep 3: locks on the file that it replaced can't be seen.",
