@@ -5,7 +5,9 @@ import fcntl
 import os
 import signal
 
+import screens
 import shop
+import timeline
 import watcher
 from shop import READ, UNLOCK, WRITE
 from timeline import play_each_open
@@ -28,7 +30,7 @@ def statuses(report):
 
 def check_every_timeline():
     """# is a sweep during which the lock is held."""
-    timelines = {
+    expected = {
         "###": "persistent 1-3",
         "##.": "passing 1-2",
         "#.#": "passing 1,3",
@@ -37,12 +39,12 @@ def check_every_timeline():
         ".##": "new 2-3",
         "..#": "new 3",
     }
-    for timeline, status in timelines.items():
+    for marks, status in expected.items():
         with orders() as lock:
             change = {"#": lambda: lock(WRITE, 3), ".": lambda: lock(UNLOCK, 3)}
-            report = play_each_open(*[change[mark] for mark in timeline])
+            report = play_each_open(*[change[mark] for mark in marks])
         assert statuses(report) == [f"3 writing {status}"], report
-        assert (STEADY in report) == (timeline == "###"), report
+        assert (STEADY in report) == (marks == "###"), report
 
 
 def check_retaken_lock_is_not_called_continuous():
@@ -64,6 +66,17 @@ def check_lock_that_merges_with_its_neighbor():
         report = play_each_open(lambda: lock(WRITE, 3), lambda: lock(WRITE, 4))
     assert statuses(report) == ["3 writing unclear 1", "3-4 writing new 2"], report
     assert f"{STEADY}3\n" in report, report
+
+
+def check_shorter_lock_comes_first_though_seen_later():
+    shop.create_usual("orders.dat")
+    with screens.started(2) as (a, b):
+        a.do(screens.lock, "orders.dat", WRITE, *shop.record_bytes(3, count=2))
+        report = timeline.play({1: lambda: (a.end(), b.hold("orders.dat", 3)), 2: b.end}, sweeps=3)
+    assert shop.section(report, "orders.dat") == [
+        f"3 writing {b} passing 2 256-319",
+        f"3-4 writing {a} passing 1 256-383 straddles records",
+    ], report
 
 
 def check_steady_record_while_its_lock_shrinks():
@@ -123,6 +136,7 @@ check_every_timeline()
 check_retaken_lock_is_not_called_continuous()
 check_lock_that_changes_mode()
 check_lock_that_merges_with_its_neighbor()
+check_shorter_lock_comes_first_though_seen_later()
 check_steady_record_while_its_lock_shrinks()
 check_steady_record_while_its_lock_moves()
 check_lease_granted_at_the_last_moment()

@@ -1,14 +1,15 @@
 #!/usr/bin/env python3
 """Checks the report when another file takes a data file's name.
 
-Each change comes at the last moment, after the sweep has checked the name and before it opens it.
+Each replacement comes at the last moment, after the sweep has checked the name and before it opens it.
 """
 import contextlib
 import os
 import time
 
 import shop
-from shop import UNLOCK, WRITE
+import timeline
+from shop import READ, UNLOCK, WRITE
 from timeline import play_each_open
 
 ORDERS = "shop/orders.dat"
@@ -95,6 +96,15 @@ def check_file_rewritten_in_place():
     assert shop.section(report, "orders.dat") == [f"3 writing {A} persistent 1-4 256-319", STEADY], report
 
 
+def check_file_cut_short_in_place():
+    with shop.holder("orders.dat", [(READ, 0, 160)]) as a:
+        report = timeline.play({2: lambda: os.truncate(ORDERS, 0)})
+    assert shop.section(report, "orders.dat") == [
+        f"header, 1 reading {a} persistent 1-4 0-159 ends mid-record, past the end",
+        "Records that every sweep found locked: 1",
+    ], report
+
+
 def check_new_file_with_the_same_inode_number():
     """ext4 gives a removed file's number to the next one. Only its time of birth differs."""
 
@@ -119,3 +129,4 @@ check_file_moved_aside_and_back()
 check_same_record_locked_in_both_files()
 check_file_rewritten_in_place()
 check_new_file_with_the_same_inode_number()
+check_file_cut_short_in_place()

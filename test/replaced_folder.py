@@ -44,6 +44,12 @@ def check_folder_renamed():
     check(timeline.play({2: replace_folder}, exit_code=1), replaced("sweeps 3-4"), OTHERS)
 
 
+def check_folder_renamed_with_nothing_in_its_place():
+    shop.create_usual("orders.dat")
+    report = timeline.play({2: lambda: os.rename("shop", "old")}, sweeps=3, exit_code=1)
+    assert shop.section(report, "orders.dat") == ["NOT SURVEYED in sweep 3: there's no such file", OTHERS], report
+
+
 def check_link_pointed_elsewhere():
     os.rename("shop", "old")
     make_folder("new")
@@ -105,6 +111,7 @@ for case in (
         for swapped in ("shop", "site/data", "site")
     ],
     check_folder_renamed,
+    check_folder_renamed_with_nothing_in_its_place,
     check_link_pointed_elsewhere,
     check_folder_removed_and_made_again,
     check_folder_replaced_before_the_table_comes,

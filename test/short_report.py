@@ -134,6 +134,16 @@ def check_missing_file(*_):
     check(report, [STOCK, "NOT SURVEYED in sweeps 1-4: there's no such file"], clear(2, 0))
 
 
+def check_subfolder_and_late_file_are_not_named():
+    shop.create_usual(ORDERS)
+    os.mkdir("shop/line2")
+    shop.new_file(f"shop/line2/{ORDERS}")
+    report = short_report({1: lambda: shop.new_file("shop/late.dat")})
+    os.remove("shop/late.dat")
+    check(report, ["Clear: 1 of 1 files. Passing locks not shown: 0."])
+
+
+check_subfolder_and_late_file_are_not_named()
 for case in (
     check_forgotten_lock_among_passing_ones,
     check_nothing_locked,

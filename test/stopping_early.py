@@ -86,6 +86,25 @@ def check_stop_while_waiting_for_the_table():
     check_no_report(subprocess.CompletedProcess(command, survey.returncode, stdout, stderr))
 
 
+def check_hangup_under_nohup():
+    report = timeline.play(
+        signal_after=2, send=lambda survey: os.killpg(survey, signal.SIGHUP), wrapper=["nohup"], pause="500ms"
+    )
+    assert report.startswith("4 sweeps, ") and "Stopped early" not in report, report
+    assert shop.section(report, "orders.dat") == ["No locks seen."], report
+
+
+def check_helper_killed():
+    """The helper is the process that opens the data files, and that makes the queries."""
+
+    def on_call(call):
+        if call.is_query():
+            os.kill(call.thread, signal.SIGKILL)
+
+    result = watcher.watch(on_call, run=shop.run)
+    assert (result.returncode, result.stdout) == (101, ""), result
+
+
 def stop_at_call(visit, moment, number):
     """Signals the whole group at one of the calls that a survey of three sweeps makes.
 
@@ -127,6 +146,10 @@ def check_stop_at_any_moment(visit):
             assert "Stopped" not in result.stdout, result
             check_section(result, 3)
 
+
+shop.create_usual("orders.dat")
+check_hangup_under_nohup()
+check_helper_killed()
 
 shop.create(("idle.dat", 0, 1, 0), ("orders.dat", 128, 64, 20))
 with shop.holder("orders.dat", [(shop.WRITE, *shop.record_bytes(3))]) as holder:

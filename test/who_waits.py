@@ -90,6 +90,44 @@ def check_whole_file_lock(a, b, *_):
     check(shop.survey(sweeps=4, who=True), waiting, [(a, "1-4"), (b, "1-4")])
 
 
+def check_chain_that_ends_at_a_whole_file_lock(a, b, c, _):
+    start_victim(a, b, c, PARTS, is_whole_file=True)
+    waiting = [f"orders.dat 3 {b} {c} 1-4", f"parts.dat not mapped unknown {b} 1-4"]
+    check(shop.survey(sweeps=4, who=True), waiting, [(b, "1-4"), (c, "1-4")])
+
+
+def check_writer_behind_a_hidden_reader(a, b, c, _):
+    """The kernel keeps C's locks together, ahead of A's. So no query reveals A's."""
+    shop.create_usual(ORDERS)
+    c.hold(ORDERS, 20, shop.READ)
+    a.hold(ORDERS, 3, shop.READ)
+    b.wait(ORDERS, 3)
+    c.hold(ORDERS, 3, shop.READ)
+    report = shop.survey(sweeps=4, who=True)
+    assert shop.rows(report) == [
+        ["3", "reading", str(c), "persistent", "1-4", "256-319"],
+        ["20", "reading", str(c), "persistent", "1-4", "1344-1407"],
+    ], report
+    check(report, [f"orders.dat not mapped unknown {b} 1-4"], [(b, "1-4"), (c, "1-4")])
+
+
+def check_file_with_two_names(a, b, *_):
+    shop.create_usual(ORDERS, "today.dat")
+    os.remove("shop/today.dat")
+    os.symlink(ORDERS, "shop/today.dat")
+    a.hold(ORDERS, 3)
+    b.wait(ORDERS, 3)
+    report = shop.survey(sweeps=4, who=True)
+    for name in (ORDERS, "today.dat"):
+        assert shop.section(report, name)[0] == f"3 writing {a} persistent 1-4 256-319", report
+    waiting = [
+        f"orders.dat 3 {a} {b} 1-4",
+        f"today.dat 3 {a} {b} 1-4",
+        f"Look first at {a}: 1 waited on it in sweep 4.",
+    ]
+    check(report, waiting, [(a, "1-4"), (b, "1-4")])
+
+
 def check_wait_on_another_file(a, b, *_):
     os.rename(f"shop/{PARTS}", "shop/other.dat")
     a.hold("other.dat", 3)
@@ -114,7 +152,7 @@ def check_victim(report, b, c, rest=ITSELF_WAITING):
 
 
 def start_victim(a, b, c, name, is_whole_file=False):
-    open(f"shop/{name}", "w").close()
+    shop.new_file(f"shop/{name}")
     b.hold(ORDERS, 3)
     c.wait(ORDERS, 3)
     if is_whole_file:
@@ -172,6 +210,9 @@ for case in (
     check_deep_queue_and_unnamed_waiters,
     check_holder_that_ends,
     check_whole_file_lock,
+    check_chain_that_ends_at_a_whole_file_lock,
+    check_writer_behind_a_hidden_reader,
+    check_file_with_two_names,
     check_wait_on_another_file,
     check_replaced_file,
     check_victim_of_an_unlisted_file,
