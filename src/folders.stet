@@ -1,7 +1,9 @@
 // The folder of data files, which each sweep finds afresh by its path.
 import file_details
+import grants
 import io
 import unix { Metadata }
+import ./kernel { DataFile }
 import ./links
 
 pub data LinkLeadsOut {}
@@ -41,5 +43,8 @@ pub fn Folder.look_up(self, name: Str) -> Metadata? {
   if (links.leads_out(@path, name) catch _ { false }) { fail LinkLeadsOut {} }
   file_details.metadata(path, follow: true)
 }
+
+// The grant is made here because stet can't trace one that's kept in a record.
+pub fn Folder.open(self, name: Str) -> DataFile { DataFile.open(grants.readable(@path), name) }
 
 fn Folder.path_of(self, name: Str) -> Path { "{@path}/{name}" }

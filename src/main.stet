@@ -1,6 +1,5 @@
 // lockmap [--sweeps N] [--pause TIME] [--who] [--short] FOLDER LAYOUTS
 import cli
-import grants
 import io
 import system
 import tasks
@@ -44,11 +43,11 @@ fn main() -> u8 {
 
   // The survey is of the table's files, and its report is all that's printed.
   claim survey.run.calls.size <= 1
-  claim before survey.run(_, _, listed, _, _) {
+  claim before survey.run(_, listed, _, _) {
     last catalog.parse returned parsed and listed == parsed
   }
 
-  claim before survey.run(_, _, _, planned, _) {
+  claim before survey.run(_, _, planned, _) {
     last cli.read<Options> returned asked and planned.who == asked.who
   }
 
@@ -72,9 +71,8 @@ fn main() -> u8 {
     }
   }
 
-  access = grants.readable(options.folder.path())
   plan = Plan { sweeps: options.sweeps, pause: options.pause, who: options.who }
-  whole = survey.run(folder, access, entries, plan, stops) catch e {
+  whole = survey.run(folder, entries, plan, stops) catch e {
     return match e {
       io.Error(error) => stop(:no_survey, error.unquoted())
       lock_list.UnknownFormat(_) => stop(:no_survey, "can't understand a lease in /proc/locks")

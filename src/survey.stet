@@ -1,11 +1,10 @@
 // Sweeps each of a folder's files several times, and keeps what every sweep found.
 import glue
-import grants
 import io
 import sockets { Signals }
 import ./catalog { Entry }
 import ./folders { Folder }
-import ./kernel { DataFile, FileId, Kernel, Lock, ProcessId }
+import ./kernel { FileId, Kernel, Lock, ProcessId }
 import ./lock_list { Listed, LockList }
 import ./processes { Description }
 import ./queues { Request }
@@ -120,15 +119,9 @@ spec fn are_the_lookups(described: Map<Description, List<Size>>) -> Bool {
 
 spec fn was_signaled() -> Bool { Signals.received returned :ok(_) }
 
-// `access` is the grant of `folder` to the C code. A request to stop is only looked for between
-// sweeps, so that it can't make a file look skipped or a lock look gone.
-pub fn run(
-  folder: Folder,
-  access: grants.Readable,
-  entries: [Entry],
-  plan: Plan,
-  stops: Stops,
-) -> Survey {
+// A request to stop is only looked for between sweeps, so that it can't make a file look skipped or
+// a lock look gone.
+pub fn run(folder: Folder, entries: [Entry], plan: Plan, stops: Stops) -> Survey {
   claim if succeeds { result.files.map(file => file.entry) == entries }
   claim if succeeds {
     every file in result.files { file.outcomes.size == result.finished }
@@ -141,7 +134,7 @@ pub fn run(
   }
 
   // Each sweep is made afresh, and is recorded in its own place.
-  claim before sweep_folder(swept, _, listed, who) {
+  claim before sweep_folder(swept, listed, who) {
     identical(swept, folder) and listed == entries and who == plan.who
   }
 
@@ -157,7 +150,7 @@ pub fn run(
   // Only a signal ends the survey early, and no sweep starts after one. Two sweeps are never lost.
   claim if succeeds { result.plan == plan and result.finished <= plan.sweeps }
   claim if succeeds { (result.finished < plan.sweeps) == was_signaled() }
-  claim before sweep_folder(_, _, _, _) {
+  claim before sweep_folder(_, _, _) {
     Signals.received.calls.size == sweep_folder.calls.size + 1 and not was_signaled()
   }
 
@@ -183,7 +176,7 @@ pub fn run(
 
     if stops.comes_within(if count == 0 { 0s } else { plan.pause }) { break }
 
-    swept = sweep_folder(folder, access, entries, plan.who)
+    swept = sweep_folder(folder, entries, plan.who)
 
     // This comes after the last file, lest the time that it takes make the list of locks stale.
     if plan.who {
@@ -242,9 +235,9 @@ fn unlisted_files(folder: Path, entries: [Entry]) -> List<Text> {
     .map(each => each.name)
 }
 
-fn sweep_folder(folder: Folder, access: grants.Readable, entries: [Entry], who: Bool) -> Sweep {
+fn sweep_folder(folder: Folder, entries: [Entry], who: Bool) -> Sweep {
   // Each file is visited once, in order, and gets the outcome of its own visit.
-  claim before visit(swept, _, visited, _) {
+  claim before visit(swept, visited, _) {
     identical(swept, folder) and entries.get(visit.calls.size) == visited
   }
 
@@ -262,7 +255,7 @@ fn sweep_folder(folder: Folder, access: grants.Readable, entries: [Entry], who: 
     every outcome in result.outcomes { outcome.came_from_queries() }
   }
 
-  claim before visit(_, _, _, inodes) {
+  claim before visit(_, _, inodes) {
     last LockList.read returned latest and identical(inodes, latest.inodes)
   }
 
@@ -290,7 +283,7 @@ fn sweep_folder(folder: Folder, access: grants.Readable, entries: [Entry], who: 
       requests.add_all(list.inodes.requests)
     }
 
-    outcomes.push(visit(folder, access, entry, list.inodes))
+    outcomes.push(visit(folder, entry, list.inodes))
   }
 
   waiting_elsewhere = waiters_elsewhere(requests, outcomes)
@@ -318,7 +311,7 @@ fn waiters_elsewhere(requests: Set<Request>, outcomes: [Outcome]) -> Set<Process
 }
 
 // These claims see only this visit's queries, so an answer for another file or sweep won't do.
-fn visit(folder: Folder, access: grants.Readable, entry: Entry, listed: Listed) -> Outcome {
+fn visit(folder: Folder, entry: Entry, listed: Listed) -> Outcome {
   claim before Kernel.open(_, opened) { opened == entry.name }
   claim before Kernel.find_lock(file, _) {
     any Kernel.open returned opened { identical(file, opened) }
@@ -348,7 +341,7 @@ fn visit(folder: Folder, access: grants.Readable, entry: Entry, listed: Listed) 
   claim Folder.look_up.calls.size == 1
   claim (result is :skipped(_)) == met_obstacle(listed.leased)
 
-  Outcome.swept(sweep_file(folder, access, entry, listed)) catch e {
+  Outcome.swept(sweep_file(folder, entry, listed)) catch e {
     :skipped(match e {
       Obstacle(obstacle) => obstacle
       folders.LinkLeadsOut(_) => :link_leads_out
@@ -373,7 +366,7 @@ spec fn met_obstacle(leased: Set<u64>) -> Bool {
 }
 
 // The file is open only for this one sweep, since nobody can get a write lease on it meanwhile.
-fn sweep_file(folder: Folder, access: grants.Readable, entry: Entry, listed: Listed) -> Findings {
+fn sweep_file(folder: Folder, entry: Entry, listed: Listed) -> Findings {
   claim if succeeds {
     sweep.are_the_answers(result.locks) and sweep.account_for_every_byte(result.locks)
   }
@@ -389,7 +382,7 @@ fn sweep_file(folder: Folder, access: grants.Readable, entry: Entry, listed: Lis
   if stat.kind is not :file { fail Obstacle.not_a_file }
   if listed.leased.has(u64.wrap(stat.inode)) { fail Obstacle.leased }
 
-  file = DataFile.open(access, entry.name) catch e {
+  file = folder.open(entry.name) catch e {
     if folder.was_replaced() { fail Obstacle.folder_replaced }
     fail e
   }

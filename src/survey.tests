@@ -19,7 +19,7 @@ with Kernel = FakeKernel { visits: [] },
 fn outcomes_of(names: [Str], who: Bool = false) -> List<List<Outcome>> {
   entries = names.map(name => Entry { name, layout: Layout { header_size: 0, record_size: 10 } })
   plan = Plan { sweeps: 2, pause: 1m, who }
-  survey = run(Folder("shop"), grants.readable("shop"), entries, plan, Stops.listen())
+  survey = run(Folder("shop"), entries, plan, Stops.listen())
   survey.files.map(file => file.outcomes)
 }
 
@@ -172,7 +172,7 @@ fn sweep_idle_files(count: Size, clock: WorkClock) {
   Kernel.visits = List.filled(count, Visit { locks: [] })
   entry = Entry { name: "a", layout: Layout { header_size: 0, record_size: 10 } }
   with Clock = clock {
-    _ = sweep_folder(Folder("shop"), grants.readable("shop"), List.filled(count, entry), false)
+    _ = sweep_folder(Folder("shop"), List.filled(count, entry), false)
   }
 }
 
