@@ -1,4 +1,5 @@
 import ./fake_kernel { file_id, reader, writer }
+import ./samples { found }
 
 fn verdict_on(lock: Lock, outcomes: [Outcome]) -> Verdict? {
   histories(outcomes)
@@ -9,10 +10,10 @@ fn verdict_on(lock: Lock, outcomes: [Outcome]) -> Verdict? {
 // A sweep of another file is an o if it found nothing, and an x if it found the same range locked.
 fn verdict_after(timeline: Str) -> Verdict? {
   outcomes = timeline.bytes.map(mark => match mark {
-    '#' => survey.found([writer(0, 9)])
-    '.' => survey.found([])
-    'o' => survey.found([], inode: 2)
-    'x' => survey.found([writer(0, 9)], inode: 2)
+    '#' => found([writer(0, 9)])
+    '.' => found([])
+    'o' => found([], inode: 2)
+    'x' => found([writer(0, 9)], inode: 2)
     else => Outcome.skipped(:missing)
   })
 
@@ -42,7 +43,7 @@ test "a sweep of another file counts as skipped" {
 
 // The verdict on a lock if the middle sweep of three saw other locks in its place.
 fn verdict_around(lock: Lock, others: [Lock]) -> Verdict? {
-  verdict_on(lock, [survey.found([lock]), survey.found(others), survey.found([lock])])
+  verdict_on(lock, [found([lock]), found(others), found([lock])])
 }
 
 test "a read lock isn't passing if other readers covered all of it" {
@@ -58,12 +59,7 @@ test "a write lock isn't passing if its holder's wider lock took it in" {
 
 test "a history has the lock's sweeps, and the file's size in the last of them" {
   lock = writer(10, 19)
-  outcomes = [
-    survey.found([lock], 10),
-    survey.found([], 15),
-    survey.found([lock], 20),
-    survey.found([], 0),
-  ]
+  outcomes = [found([lock], 10), found([], 15), found([lock], 20), found([], 0)]
   expect histories(outcomes) == [
     History {
       target: FileLock { file: file_id(1), lock },
@@ -77,9 +73,9 @@ test "a history has the lock's sweeps, and the file's size in the last of them" 
 test "a record is locked in every sweep even if no one lock is" {
   layout = Layout { header_size: 0, record_size: 10 }
   var outcomes: List<Outcome> = [
-    survey.found([writer(30, 49), writer(70, 79)]),
-    survey.found([writer(40, 59), writer(70, 79)]),
-    survey.found([reader(45, 45)]),
+    found([writer(30, 49), writer(70, 79)]),
+    found([writer(40, 59), writer(70, 79)]),
+    found([reader(45, 45)]),
   ]
 
   expect locked_in_every_sweep(layout, outcomes).runs == [Span { first: 4, last: 4 }]
@@ -95,13 +91,13 @@ type Shift = passing | hidden | growing | half_skipped | many_holders | many_fil
 
 fn Shift.outcome(self, sweep: Size) -> Outcome {
   match self {
-    :passing => survey.found([writer(sweep, sweep)])
-    :hidden => survey.found([reader(sweep, sweep, 1), reader(0, long_survey, 2)])
-    :growing => survey.found([writer(0, sweep)])
+    :passing => found([writer(sweep, sweep)])
+    :hidden => found([reader(sweep, sweep, 1), reader(0, long_survey, 2)])
+    :growing => found([writer(0, sweep)])
     :half_skipped if sweep < long_survey / 2 => :skipped(:leased)
-    :half_skipped => survey.found([writer(sweep, sweep)])
-    :many_holders => survey.found([writer(0, 9, sweep + 1)])
-    :many_files => survey.found([writer(0, 9)], inode: u64(sweep))
+    :half_skipped => found([writer(sweep, sweep)])
+    :many_holders => found([writer(0, 9, sweep + 1)])
+    :many_files => found([writer(0, 9)], inode: u64(sweep))
   }
 }
 

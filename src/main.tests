@@ -2,20 +2,14 @@ import clock { FakeClock }
 import glue
 import grants
 import sockets { FakeSignals, Signals }
-import system { FakeDisk, FakeEnv, FakeLog, FakeStdout }
+import system { FakeEnv, FakeLog, FakeStdout }
 import ./fake_kernel { FakeKernel, Visit, writer }
 import ./fake_processes { stat_file, status_file }
+import ./fake_shop { shop_disk }
 import ./kernel { DataFile, Kernel, Lock, ProcessId }
 
-fn shop_disk() -> FakeDisk {
-  var disk = FakeDisk.new()
-  for path in ["/proc/locks", "shop/a"] { disk.files[path] = [] }
-  disk.files["layouts.csv"] = concat(["file,header,record\na,100,10\n"])
-  disk
-}
-
 with Env = FakeEnv.new(),
-  Fs, Disk, FileInfo, FileControl = shop_disk(),
+  Fs, Disk, FileInfo, FileControl = shop_disk(["a"]),
   Signals = FakeSignals.new(),
   Log = FakeLog.new(),
   Stdout, Console = FakeStdout.new(),

@@ -1,25 +1,12 @@
-import ./catalog { Entry }
 import ./fake_kernel { reader, writer }
-import ./survey { Outcome, Plan }
-
-const tens = Layout { header_size: 100, record_size: 10 }
-
-fn survey_of(outcomes: [Outcome], layout: Layout = tens, name: Str = "a") -> Survey {
-  Survey {
-    plan: Plan { sweeps: outcomes.size, pause: 1s },
-    finished: outcomes.size,
-    started: Moment.epoch(),
-    files: [FileSurvey { entry: Entry { name, layout }, outcomes }],
-    unlisted: [],
-  }
-}
+import ./samples { found, survey_of }
 
 test "a report lists persistent locks first, and explains the words that it uses" {
   steady = [writer(120, 129, 41), reader(135, 144, none)]
   outcomes = [
-    survey.found(steady + [reader(0, 109)]),
-    survey.found(steady),
-    survey.found(steady + [reader(0, 109), writer(990, Int.max_value())]),
+    found(steady + [reader(0, 109)]),
+    found(steady),
+    found(steady + [reader(0, 109), writer(990, Int.max_value())]),
   ]
 
   expect text(survey_of(outcomes)) == """
@@ -49,7 +36,7 @@ fn lines_for(outcomes: [Outcome]) -> List<Text> {
 fn table_with_busy_header(sweeps: Size) -> List<Text> {
   (steady, busy) = (writer(256, 319, 4117), writer(0, 127, 4230))
   outcomes =
-    List.filled_by(sweeps, at => survey.found(if at % 2 == 0 { [steady, busy] } else { [steady] }))
+    List.filled_by(sweeps, at => found(if at % 2 == 0 { [steady, busy] } else { [steady] }))
   report = text(survey_of(outcomes, Layout { header_size: 128, record_size: 64 }))
   report.lines()[4..7].map(line => copy line.trim())
 }
@@ -69,10 +56,10 @@ test "a list of sweeps with over 40 characters doesn't widen its column" {
 }
 
 test "only a file that every sweep reached is given the all-clear" {
-  expect lines_for([survey.found([]), survey.found([])]) == ["No locks seen."]
+  expect lines_for([found([]), found([])]) == ["No locks seen."]
   expect lines_for([:skipped(:missing), :skipped(:missing)])
     == ["NOT SURVEYED in sweeps 1-2: there's no such file"]
-  expect lines_for([:skipped(:missing), survey.found([]), :skipped(:leased)]) == [
+  expect lines_for([:skipped(:missing), found([]), :skipped(:leased)]) == [
     "NOT SURVEYED in sweep 1: there's no such file",
     "NOT SURVEYED in sweep 3: opening it would break another program's lease",
     "The other sweeps saw no locks.",
@@ -80,35 +67,35 @@ test "only a file that every sweep reached is given the all-clear" {
 }
 
 test "the record at the largest offset has a number" {
-  outcome = survey.found([writer(Int.max_value(), Int.max_value())])
+  outcome = found([writer(Int.max_value(), Int.max_value())])
   whole = survey_of([outcome, outcome], Layout { header_size: 0, record_size: 1 })
   expect text(whole).contains("  9223372036854775808 onward  writing")
 }
 
 test "a lock inside the last possible record isn't shown as going onward" {
-  outcome = survey.found([writer(Int.max_value() - 3, Int.max_value() - 1)])
+  outcome = found([writer(Int.max_value() - 3, Int.max_value() - 1)])
   report = text(survey_of([outcome, outcome], Layout { header_size: 128, record_size: 64 }))
   expect report.contains("  144115188075855870  writing")
   expect report.contains("Records that every sweep found locked: 144115188075855870\n")
 }
 
 test "a lock that stops one byte short of the largest offset has a last record" {
-  outcome = survey.found([writer(128, Int.max_value() - 1)])
+  outcome = found([writer(128, Int.max_value() - 1)])
   report = text(survey_of([outcome, outcome], Layout { header_size: 128, record_size: 64 }))
   expect report.contains("  1-144115188075855870  writing")
   expect report.contains("Records that every sweep found locked: 1-144115188075855870\n")
 }
 
 test "the steady records go onward only if every sweep found a lock with no end" {
-  endless = survey.found([writer(100, 109), writer(120, Int.max_value())])
-  bounded = survey.found([writer(100, 109), writer(120, Int.max_value() - 1)])
+  endless = found([writer(100, 109), writer(120, Int.max_value())])
+  bounded = found([writer(100, 109), writer(120, Int.max_value() - 1)])
   expect lines_for([endless, endless]).has("Records that every sweep found locked: 1, 3 onward")
   expect lines_for([endless, bounded])
     .has("Records that every sweep found locked: 1, 3-922337203685477571")
 }
 
 test "a file's name can't control the terminal" {
-  whole = survey_of([survey.found([]), survey.found([])], name: "a\x1b[2J\nb")
+  whole = survey_of([found([]), found([])], name: "a\x1b[2J\nb")
   expect text(whole).lines()[3] == "a\u{fffd}[2J\u{fffd}b"
 }
 
@@ -121,12 +108,7 @@ fn short_section(outcomes: [Outcome]) -> List<Text> {
 
 test "a short report keeps a passing lock only if the last sweep saw it, and fits its columns" {
   (back, gone) = (writer(120, 129, 41), reader(0, 109, 123_456_789))
-  outcomes = [
-    survey.found([back, gone]),
-    survey.found([]),
-    survey.found([back, gone]),
-    survey.found([back, writer(140, 149)]),
-  ]
+  outcomes = [found([back, gone]), found([]), found([back, gone]), found([back, writer(140, 149)])]
 
   expect short_section(outcomes) == [
     "RECORDS  MODE     PROCESS  STATUS   SWEEPS  BYTES    NOTES",
@@ -137,31 +119,31 @@ test "a short report keeps a passing lock only if the last sweep saw it, and fit
 
 test "a short report's key has only the statuses that still have a row" {
   steady = writer(120, 129)
-  whole = survey_of([survey.found([steady, writer(140, 149)]), survey.found([steady])])
+  whole = survey_of([found([steady, writer(140, 149)]), found([steady])])
   expect text(whole, is_short: true).ends_with("\n\npersistent: seen in every sweep\n")
 }
 
 test "the same range on a file's replacement doesn't bring a passing lock's row back" {
   lock = writer(120, 129)
-  outcomes = [survey.found([lock]), survey.found([]), survey.found([lock], inode: 2)]
+  outcomes = [found([lock]), found([]), found([lock], inode: 2)]
   expect short_section(outcomes)[2..] == ["3        writing  7        unclear  3       120-129"]
 }
 
 test "a file whose rows were all left out isn't said to have had no locks" {
-  outcomes = [survey.found([writer(120, 129)]), survey.found([]), :skipped(:missing)]
+  outcomes = [found([writer(120, 129)]), found([]), :skipped(:missing)]
   expect short_section(outcomes) == ["NOT SURVEYED in sweep 3: there's no such file"]
 }
 
 test "a clear file has no section, and its locks are counted" {
-  busy = survey.found([writer(120, 129), writer(140, 149)])
-  whole = survey_of([busy, survey.found([]), survey.found([])])
+  busy = found([writer(120, 129), writer(140, 149)])
+  whole = survey_of([busy, found([]), found([])])
   expect text(whole, is_short: true).lines()[2..]
     == ["", "Clear: 1 of 1 files. Passing locks not shown: 2."]
 }
 
 test "a file that was replaced isn't clear, and its locks are still counted" {
-  busy = survey.found([writer(120, 129), writer(140, 149)])
-  whole = survey_of([busy, survey.found([]), survey.found([], inode: 2)])
+  busy = found([writer(120, 129), writer(140, 149)])
+  whole = survey_of([busy, found([]), found([], inode: 2)])
   expect text(whole, is_short: true).lines()[3..] == [
     "a",
     "  Replaced before sweep 3: locks on the file that it replaced can't be seen.",
@@ -171,7 +153,7 @@ test "a file that was replaced isn't clear, and its locks are still counted" {
 }
 
 test "a file that even one sweep skipped isn't clear" {
-  var outcomes = List.filled(3, survey.found([]))
+  var outcomes = List.filled(3, found([]))
   skipped = each(0..3)
   outcomes[skipped] = :skipped(:missing)
   expect text(survey_of(outcomes), is_short: true).lines()[3..] == [
@@ -184,8 +166,8 @@ test "a file that even one sweep skipped isn't clear" {
 }
 
 test "a file that had only a whole-file lock keeps all of its section" {
-  var flocked = survey.found([])
+  var flocked = found([])
   if edit flocked is :swept(findings) { findings.is_flocked = true }
-  expect short_section([flocked, survey.found([])])
+  expect short_section([flocked, found([])])
     == ["Whole-file lock listed in sweep 1: it isn't mapped to records.", "No record locks seen."]
 }

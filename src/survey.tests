@@ -1,19 +1,14 @@
 import clock { FakeClock }
 import sockets { FakeSignals, Signals }
-import system { FakeDisk }
-import ./fake_kernel { FakeKernel, Visit, file_id, reader, writer }
+import ./fake_kernel { FakeKernel, Visit, reader, writer }
+import ./fake_shop { shop_disk }
 import ./kernel { Kernel }
 import ./records { Layout }
-
-fn shop_disk() -> FakeDisk {
-  var disk = FakeDisk.new()
-  for path in ["/proc/locks", "shop/a", "shop/b", "shop/old/a"] { disk.files[path] = [] }
-  disk
-}
+import ./samples { found }
 
 with Kernel = FakeKernel { visits: [] },
   Signals = FakeSignals.new(),
-  Fs, Disk, FileInfo, FileControl = shop_disk()
+  Fs, Disk, FileInfo, FileControl = shop_disk(["a", "b", "old/a"])
 
 // Returns each file's outcomes from two sweeps.
 fn outcomes_of(names: [Str], who: Bool = false) -> List<List<Outcome>> {
@@ -21,10 +16,6 @@ fn outcomes_of(names: [Str], who: Bool = false) -> List<List<Outcome>> {
   plan = Plan { sweeps: 2, pause: 1m, who }
   survey = run(Folder("shop"), entries, plan, Stops.listen())
   survey.files.map(file => file.outcomes)
-}
-
-pub fn found(locks: [Lock], file_size: Position = 1000, inode: u64 = 1) -> Outcome {
-  :swept(Findings { file: file_id(inode), file_size, locks: Set.of(locks), is_flocked: false })
 }
 
 test "each sweep visits every file afresh, with one pause between sweeps" {

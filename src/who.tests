@@ -1,29 +1,8 @@
-import ./catalog { Entry }
-import ./fake_kernel { file_id, reader, writer }
-import ./survey { Findings, Outcome, Plan, Wait }
+import ./fake_kernel { reader, writer }
+import ./samples { found, survey_of }
+import ./survey { Outcome, Wait }
 
 const retrying = "A program that keeps retrying isn't listed as waiting."
-
-fn saw(found: [Wait], inode: u64 = 1) -> Outcome {
-  :swept(Findings {
-    file: file_id(inode),
-    file_size: 1000,
-    locks: Set.of(found.filter_map(wait => wait.lock)),
-    is_flocked: false,
-    waits: found,
-  })
-}
-
-fn survey_of(outcomes: [Outcome], name: Str = "a") -> Survey {
-  entry = Entry { name, layout: Layout { header_size: 100, record_size: 10 } }
-  Survey {
-    plan: Plan { sweeps: outcomes.size, pause: 1s, who: true },
-    finished: outcomes.size,
-    started: Moment.epoch(),
-    files: [FileSurvey { entry, outcomes }],
-    unlisted: [],
-  }
-}
 
 fn rows_for(outcomes: [Outcome]) -> List<Text> {
   wait_rows(survey_of(outcomes).files[0]).map(row => row.join("|"))
@@ -31,7 +10,7 @@ fn rows_for(outcomes: [Outcome]) -> List<Text> {
 
 test "rows are ordered by offset and then by waiter, with what isn't known last" {
   (low, high) = (writer(90, 119, 50), reader(190, Int.max_value(), none))
-  outcome = saw([
+  outcome = found(waits: [
     Wait { lock: none, waiter: none },
     Wait { lock: none, waiter: 3 },
     Wait { lock: high, waiter: 4 },
@@ -51,19 +30,19 @@ test "rows are ordered by offset and then by waiter, with what isn't known last"
 }
 
 test "a lock on another actual file gets its own row, but waits that aren't mapped share one" {
-  found = [Wait { lock: writer(100, 109, 7), waiter: 8 }, Wait { lock: none, waiter: 9 }]
-  expect rows_for([saw(found, inode: 2), saw(found), saw(found, inode: 2)])
+  both = [Wait { lock: writer(100, 109, 7), waiter: 8 }, Wait { lock: none, waiter: 9 }]
+  expect rows_for([found(inode: 2, waits: both), found(waits: both), found(inode: 2, waits: both)])
     == ["a|1|7|8|1,3", "a|1|7|8|2", "a|not mapped|unknown|9|1-3"]
 }
 
 test "with no waits, a sentence replaces the table" {
-  expect waiting_lines(survey_of([saw([]), :skipped(:missing)]))
+  expect waiting_lines(survey_of([found([]), :skipped(:missing)]))
     == ["Nobody was listed as waiting on a file that was surveyed.", retrying]
 }
 
 test "a file's name can't break the table" {
-  outcome = saw([Wait { lock: none, waiter: 9 }])
-  expect waiting_lines(survey_of([outcome, outcome], "a\nb")) == [
+  outcome = found(waits: [Wait { lock: none, waiter: 9 }])
+  expect waiting_lines(survey_of([outcome, outcome], name: "a\nb")) == [
     "FILE  RECORDS     HOLDER   WAITER  SWEEPS",
     "a\u{fffd}b   not mapped  unknown  9       1-2",
     retrying,
@@ -72,8 +51,9 @@ test "a file's name can't break the table" {
 
 test "a long list of sweeps is printed whole in both tables, and pads no other row" {
   (steady, busy) = (Wait { lock: none, waiter: 8 }, Wait { lock: none, waiter: 9 })
-  var whole =
-    survey_of(List.filled_by(32, at => saw(if at % 2 == 0 { [steady, busy] } else { [steady] })))
+  outcomes =
+    List.filled_by(32, at => found(waits: if at % 2 == 0 { [steady, busy] } else { [steady] }))
+  var whole = survey_of(outcomes, who: true)
   whole.described[Description { id: 8, details: none }] = List.filled_by(32, at => at)
   whole.described[Description { id: 9, details: none }] = List.filled_by(16, at => 2 * at)
 
@@ -89,13 +69,18 @@ test "a long list of sweeps is printed whole in both tables, and pads no other r
 test "only the last sweep says where to look first" {
   (old_wait, new_wait) =
     (Wait { lock: writer(0, 9, 5), waiter: 6 }, Wait { lock: writer(0, 9, 6), waiter: 7 })
-  expect look_first_lines(survey_of([saw([old_wait]), saw([old_wait]), saw([new_wait])]))
-    == ["Look first at 6: 1 waited on it in sweep 3."]
-  expect look_first_lines(survey_of([saw([old_wait]), each(saw([]), :skipped(:missing))]))
-    .is_empty()
+  expect look_first_lines(survey_of([
+    found(waits: [old_wait]),
+    found(waits: [old_wait]),
+    found(waits: [new_wait]),
+  ])) == ["Look first at 6: 1 waited on it in sweep 3."]
+  expect look_first_lines(survey_of([
+    found(waits: [old_wait]),
+    each(found([]), :skipped(:missing)),
+  ])).is_empty()
 }
 
 test "two threads that wait for locks that aren't mapped count as one waiter" {
-  outcome = saw(List.filled(2, Wait { lock: none, waiter: 9 }))
+  outcome = found(waits: List.filled(2, Wait { lock: none, waiter: 9 }))
   expect rows_for([outcome, outcome]) == ["a|not mapped|unknown|9|1-2"]
 }
