@@ -10,7 +10,7 @@ import ./processes { Description }
 import ./queues { Request }
 import ./spans { Position }
 import ./stops { Stops }
-import ./sweep
+import ./queries
 
 // One sweep couldn't tell a passing lock from a persistent one.
 pub type SweepCount = Int where it >= 2
@@ -51,7 +51,7 @@ pub fn Outcome.saw(self, target: FileLock) -> Bool {
 
 spec fn Outcome.came_from_queries(self) -> Bool {
   if self is :swept(findings) {
-    (every lock in findings.locks { sweep.was_revealed(lock) }) and every wait in findings.waits {
+    (every lock in findings.locks { queries.was_revealed(lock) }) and every wait in findings.waits {
       if wait.lock is some(lock) { findings.locks.has(lock) }
     }
   } else {
@@ -324,9 +324,9 @@ fn visit(folder: Folder, entry: Entry, listed: Listed) -> Outcome {
   }
 
   claim if result is :swept(findings) {
-    sweep.are_the_answers(findings.locks)
-      and sweep.account_for_every_byte(findings.locks)
-      and sweep.account_for_every_record(findings.locks, entry.layout)
+    queries.are_the_answers(findings.locks)
+      and queries.account_for_every_byte(findings.locks)
+      and queries.account_for_every_record(findings.locks, entry.layout)
       and last Kernel.stat returned stat
       and stat.id == findings.file
       and stat.size == findings.file_size
@@ -345,7 +345,7 @@ fn visit(folder: Folder, entry: Entry, listed: Listed) -> Outcome {
     :skipped(match e {
       Obstacle(obstacle) => obstacle
       folders.LinkLeadsOut(_) => :link_leads_out
-      sweep.StrayAnswer(_) => :stray_answer
+      queries.StrayAnswer(_) => :stray_answer
       io.Error(error) => :system_error(error.unquoted())
       glue.LibraryError(error) => :system_error(error.message)
     })
@@ -361,17 +361,17 @@ spec fn was_found_safe_to_open(leased: Set<u64>) -> Bool {
 spec fn met_obstacle(leased: Set<u64>) -> Bool {
   not was_found_safe_to_open(leased)
     or Kernel.open failed _
-    or sweep.has_query_failed()
+    or queries.has_query_failed()
     or Kernel.stat failed _
 }
 
 // The file is open only for this one sweep, since nobody can get a write lease on it meanwhile.
 fn sweep_file(folder: Folder, entry: Entry, listed: Listed) -> Findings {
   claim if succeeds {
-    sweep.are_the_answers(result.locks) and sweep.account_for_every_byte(result.locks)
+    queries.are_the_answers(result.locks) and queries.account_for_every_byte(result.locks)
   }
 
-  claim if succeeds { sweep.account_for_every_record(result.locks, entry.layout) }
+  claim if succeeds { queries.account_for_every_record(result.locks, entry.layout) }
   claim if succeeds { Kernel.find_lock never failed }
   claim before Folder.look_up(searched, name) { identical(searched, folder) and name == entry.name }
   claim before Kernel.open(_, _) { was_found_safe_to_open(listed.leased) }
@@ -387,7 +387,7 @@ fn sweep_file(folder: Folder, entry: Entry, listed: Listed) -> Findings {
     fail e
   }
 
-  locks = sweep.find_locks(file, entry.layout)
+  locks = queries.find_locks(file, entry.layout)
   opened = file.stat()
   Findings {
     file: opened.id,
