@@ -10,6 +10,7 @@ import ./processes { Description }
 import ./queues { Request }
 import ./spans { Position }
 import ./stops { Stops }
+import ./waits
 import ./queries
 
 // One sweep couldn't tell a passing lock from a persistent one.
@@ -266,7 +267,7 @@ fn sweep_folder(folder: Folder, entries: [Entry], who: Bool) -> Sweep {
     every id: ProcessId {
       result.waiting_elsewhere.has(id)
         == any LockList.read returned reading {
-          waits_elsewhere(id, reading.inodes.requests, result.outcomes)
+          waits.waits_elsewhere(id, reading.inodes.requests, result.outcomes)
         }
     }
   }
@@ -286,28 +287,8 @@ fn sweep_folder(folder: Folder, entries: [Entry], who: Bool) -> Sweep {
     outcomes.push(visit(folder, entry, list.inodes))
   }
 
-  waiting_elsewhere = waiters_elsewhere(requests, outcomes)
+  waiting_elsewhere = waits.waiters_elsewhere(requests, outcomes)
   Sweep { outcomes, waiting_elsewhere }
-}
-
-spec fn waits_elsewhere(id: ProcessId, requests: Set<Request>, outcomes: [Outcome]) -> Bool {
-  any request in requests {
-    request.waiter == id and every outcome in outcomes {
-      if outcome is :swept(findings) { not request.is_on(findings.file) }
-    }
-  }
-}
-
-fn waiters_elsewhere(requests: Set<Request>, outcomes: [Outcome]) -> Set<ProcessId> {
-  claim every id: ProcessId { result.has(id) == waits_elsewhere(id, requests, outcomes) }
-
-  var ids = Set<ProcessId>()
-  for request in requests {
-    was_surveyed = outcomes.any(each => each is :swept(findings) and request.is_on(findings.file))
-    if not was_surveyed and request.waiter is some(id) { ids.add(id) }
-  }
-
-  ids
 }
 
 // These claims see only this visit's queries, so an answer for another file or sweep won't do.
@@ -334,7 +315,7 @@ fn visit(folder: Folder, entry: Entry, listed: Listed) -> Outcome {
   }
 
   claim if result is :swept(findings) {
-    are_the_waits(findings.waits, findings.file, findings.locks, listed.requests)
+    waits.are_the_waits(findings.waits, findings.file, findings.locks, listed.requests)
   }
 
   // No file is skipped without being looked for.
@@ -394,50 +375,6 @@ fn sweep_file(folder: Folder, entry: Entry, listed: Listed) -> Findings {
     file_size: opened.size,
     locks,
     is_flocked: listed.flocked.has(opened.id.inode),
-    waits: waits_on(opened.id, locks, listed.requests),
+    waits: waits.waits_on(opened.id, locks, listed.requests),
   }
-}
-
-// The request is in this file's list, and the wait has its lock if and only if that's among
-// `locks`.
-spec fn stands_for(wait: Wait, request: Request, file: FileId, locks: Set<Lock>) -> Bool {
-  request.inode == file.inode
-    and request.is_on(file)
-    and wait.waiter == request.waiter
-    and if wait.lock is some(lock) {
-      request.lock == lock and locks.has(lock)
-    } else {
-      not (request.lock is some(listed) and locks.has(listed))
-    }
-}
-
-spec fn are_the_waits(
-  waits: [Wait],
-  file: FileId,
-  locks: Set<Lock>,
-  requests: Set<Request>,
-) -> Bool {
-  (every wait in waits {
-    any request in requests { stands_for(wait, request, file, locks) }
-  })
-    and every request in requests {
-      if request.is_on(file) {
-        any wait in waits { stands_for(wait, request, file, locks) }
-      }
-    }
-}
-
-// A lock in the kernel's list is only kept if a query gave it too, so that no range comes from
-// there.
-fn waits_on(file: FileId, locks: Set<Lock>, requests: Set<Request>) -> List<Wait> {
-  claim are_the_waits(result, file, locks, requests)
-
-  var waits = List<Wait>()
-  for request in requests {
-    if not request.is_on(file) { continue }
-    was_found = request.lock is some(lock) and locks.has(lock)
-    waits.push(Wait { lock: if was_found { request.lock } else { none }, waiter: request.waiter })
-  }
-
-  waits
 }

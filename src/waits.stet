@@ -1,6 +1,71 @@
-// Compares the waits that the sweeps saw, and follows them to whoever is holding the others up.
-import ./kernel { ProcessId }
-import ./survey { FileLock, Outcome }
+// Matches the kernel's queues to the files that were surveyed, and compares the sweeps' waits.
+import ./kernel { FileId, Lock, ProcessId }
+import ./queues { Request }
+import ./survey { FileLock, Outcome, Wait }
+
+// The request is in this file's list, and the wait has its lock if and only if that's among
+// `locks`.
+spec fn stands_for(wait: Wait, request: Request, file: FileId, locks: Set<Lock>) -> Bool {
+  request.inode == file.inode
+    and request.is_on(file)
+    and wait.waiter == request.waiter
+    and if wait.lock is some(lock) {
+      request.lock == lock and locks.has(lock)
+    } else {
+      not (request.lock is some(listed) and locks.has(listed))
+    }
+}
+
+pub spec fn are_the_waits(
+  waits: [Wait],
+  file: FileId,
+  locks: Set<Lock>,
+  requests: Set<Request>,
+) -> Bool {
+  (every wait in waits {
+    any request in requests { stands_for(wait, request, file, locks) }
+  })
+    and every request in requests {
+      if request.is_on(file) {
+        any wait in waits { stands_for(wait, request, file, locks) }
+      }
+    }
+}
+
+// A lock in the kernel's list is only kept if a query gave it too, so that no range comes from
+// there.
+pub fn waits_on(file: FileId, locks: Set<Lock>, requests: Set<Request>) -> List<Wait> {
+  claim are_the_waits(result, file, locks, requests)
+
+  var waits = List<Wait>()
+  for request in requests {
+    if not request.is_on(file) { continue }
+    was_found = request.lock is some(lock) and locks.has(lock)
+    waits.push(Wait { lock: if was_found { request.lock } else { none }, waiter: request.waiter })
+  }
+
+  waits
+}
+
+pub spec fn waits_elsewhere(id: ProcessId, requests: Set<Request>, outcomes: [Outcome]) -> Bool {
+  any request in requests {
+    request.waiter == id and every outcome in outcomes {
+      if outcome is :swept(findings) { not request.is_on(findings.file) }
+    }
+  }
+}
+
+pub fn waiters_elsewhere(requests: Set<Request>, outcomes: [Outcome]) -> Set<ProcessId> {
+  claim every id: ProcessId { result.has(id) == waits_elsewhere(id, requests, outcomes) }
+
+  var ids = Set<ProcessId>()
+  for request in requests {
+    was_surveyed = outcomes.any(each => each is :swept(findings) and request.is_on(findings.file))
+    if not was_surveyed and request.waiter is some(id) { ids.add(id) }
+  }
+
+  ids
+}
 
 // A wait as it's followed from sweep to sweep. Those whose lock wasn't found have no `target`, so
 // they count as one even if the file was replaced.
@@ -73,143 +138,4 @@ pub fn stalls_in(outcome: Outcome) -> List<Stall> {
     target: wait.lock.map(lock => FileLock { file: findings.file, lock }),
     waiter: wait.waiter,
   })
-}
-
-// A process that others waited on, and that waited for nothing itself.
-pub data Blocker { process: ProcessId, held_up: Size }
-
-spec fn waited_on(waiter: ProcessId?, holder: ProcessId, seen: [Stall]) -> Bool {
-  any stall in seen {
-    stall.waiter == waiter and stall.target is some(target) and target.lock.process == holder
-  }
-}
-
-// The group has everyone who waited on `root`, or on a numbered process in the group.
-spec fn has_chains_to(root: ProcessId, group: Set<ProcessId?>, seen: [Stall]) -> Bool {
-  every holder: ProcessId {
-    every waiter: ProcessId? {
-      if (holder == root or group.has(holder)) and waited_on(waiter, holder, seen) {
-        group.has(waiter)
-      }
-    }
-  }
-}
-
-// It's the smallest such group, so it has nobody else.
-spec fn is_held_up_by(root: ProcessId, group: Set<ProcessId?>, seen: [Stall]) -> Bool {
-  has_chains_to(root, group, seen) and every other: Set<ProcessId?> {
-    if has_chains_to(root, other, seen) {
-      every member in group { other.has(member) }
-    }
-  }
-}
-
-spec fn only_holds(process: ProcessId, seen: [Stall]) -> Bool {
-  (any stall in seen {
-    stall.target is some(target) and target.lock.process == process
-  }) and every stall in seen { stall.waiter != process }
-}
-
-// `seen` has one sweep's stalls. Whoever held up the most comes first.
-pub fn blockers(seen: [Stall]) -> List<Blocker> {
-  claim every process: ProcessId {
-    (any each in result { each.process == process }) == only_holds(process, seen)
-  }
-
-  claim every each in result {
-    any group: Set<ProcessId?> {
-      is_held_up_by(each.process, group, seen) and group.size == each.held_up
-    }
-  }
-
-  waiters = Set.of(seen.map(stall => stall.waiter))
-  by_holder = waiters_by_holder(seen)
-  prove every holder, listed in by_holder { waited_on(listed[0], holder, seen) }
-  prove every stall in seen {
-    if stall.holder() is some(holder) {
-      waited_on(stall.waiter, holder, seen) and by_holder.has(holder)
-    }
-  }
-
-  roots = by_holder.keys().filter(process => not waiters.has(process))
-  prove every process: ProcessId { roots.has(process) == only_holds(process, seen) }
-
-  roots
-    .map(process => Blocker { process, held_up: held_up_by(process, by_holder, seen).size })
-    .sorted_by(each => (-each.held_up, each.process))
-}
-
-spec fn is_index_of(by_holder: Map<ProcessId, List<ProcessId?>>, seen: [Stall]) -> Bool {
-  (every _, waiters in by_holder { not waiters.is_empty() }) and every holder: ProcessId {
-    every waiter: ProcessId? {
-      (by_holder.get(holder) is some(waiters) and waiters.has(waiter))
-        == waited_on(waiter, holder, seen)
-    }
-  }
-}
-
-fn waiters_by_holder(seen: [Stall]) -> Map<ProcessId, List<ProcessId?>> {
-  claim is_index_of(result, seen)
-
-  var by_holder = Map<ProcessId, List<ProcessId?>>()
-  for at, stall in seen {
-    invariant is_index_of(by_holder, seen[..at])
-
-    if stall.holder() is some(holder) { by_holder.get_or_insert(holder, []).push(stall.waiter) }
-  }
-
-  by_holder
-}
-
-// Those that waited on `root`, directly or through others. The unknown ones count as one. Only the
-// proof reads `seen`.
-fn held_up_by(
-  root: ProcessId,
-  by_holder: Map<ProcessId, List<ProcessId?>>,
-  seen: [Stall],
-) -> Set<ProcessId?> {
-  proved require is_index_of(by_holder, seen)
-  claim is_held_up_by(root, result, seen)
-
-  var found = Set<ProcessId?>(), pending: List<ProcessId> = [root]
-  while pending.pop() is some(holder) {
-    invariant every each in pending { each == root or found.has(each) }
-    invariant every other: Set<ProcessId?> {
-      if has_chains_to(root, other, seen) {
-        every member in found { other.has(member) }
-      }
-    }
-
-    invariant every each: ProcessId {
-      every waiter: ProcessId? {
-        if (each == root or found.has(each)) and waited_on(waiter, each, seen) {
-          found.has(waiter) or pending.has(each)
-        }
-      }
-    }
-
-    waiters = by_holder.get(holder) else continue
-    for at, waiter in waiters {
-      invariant holder == root or found.has(holder)
-      invariant every each in pending { each == root or found.has(each) }
-      invariant every other: Set<ProcessId?> {
-        if has_chains_to(root, other, seen) {
-          every member in found { other.has(member) }
-        }
-      }
-
-      invariant every done in waiters[..at] { found.has(done) }
-      invariant every each: ProcessId {
-        every other: ProcessId? {
-          if (each == root or found.has(each)) and waited_on(other, each, seen) {
-            found.has(other) or pending.has(each) or each == holder
-          }
-        }
-      }
-
-      if found.add(waiter) and waiter is some(next) { pending.push(next) }
-    }
-  }
-
-  found
 }

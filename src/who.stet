@@ -1,12 +1,13 @@
 // Words the sections that --who adds to the report.
 import printf
+import ./blockers { Blocker }
 import ./numbering
 import ./processes { Description }
 import ./records { Layout }
 import ./spans { Span }
 import ./survey { FileSurvey, Survey }
 import ./tables
-import ./waits { Blocker, Stall }
+import ./waits { Stall }
 
 const wait_headings: List<Text> = ["FILE", "RECORDS", "HOLDER", "WAITER", "SWEEPS"]
 const process_headings: List<Text> = ["PROCESS", "PROGRAM", "USER", "TERMINAL", "SWEEPS"]
@@ -39,7 +40,7 @@ fn waiting_lines(whole: Survey) -> List<Text> {
 }
 
 fn look_first_lines(whole: Survey) -> List<Text> {
-  waits.blockers(latest_stalls(whole)).map(each => look_first_line(each, whole))
+  blockers.find(latest_stalls(whole)).map(each => look_first_line(each, whole))
 }
 
 fn look_first_line(blocker: Blocker, whole: Survey) -> Text {

@@ -1,4 +1,5 @@
 import ./fake_kernel { file_id, writer }
+import ./survey { FileLock }
 
 // Each pair is a holder and a waiter, where 0 is unknown. A holder of -1 has a lock that isn't
 // mapped.
@@ -12,7 +13,7 @@ fn blockers_in(pairs: [(Int, Int)]) -> List<(Int, Int)> {
     waiter: ProcessId.of(waiter),
   })
 
-  blockers(seen).map(each => (Int(each.process), Int(each.held_up)))
+  find(seen).map(each => (Int(each.process), Int(each.held_up)))
 }
 
 test "the largest count comes first, and then the lowest number" {
