@@ -1,17 +1,16 @@
 // Sweeps each of a folder's files several times, and keeps what every sweep found.
-import glue
 import io
 import sockets { Signals }
 import ./catalog { Entry }
 import ./folders { Folder }
-import ./kernel { FileId, Kernel, Lock, ProcessId }
-import ./lock_list { Listed, LockList }
+import ./kernel { FileId, Lock, ProcessId }
+import ./lock_list { LockList }
 import ./processes { Description }
 import ./queues { Request }
 import ./spans { Position }
 import ./stops { Stops }
+import ./visits { visit }
 import ./waits
-import ./queries
 
 // One sweep couldn't tell a passing lock from a persistent one.
 pub type SweepCount = Int where it >= 2
@@ -48,16 +47,6 @@ pub data FileLock { file: FileId, lock: Lock }
 
 pub fn Outcome.saw(self, target: FileLock) -> Bool {
   self is :swept(findings) and findings.file == target.file and findings.locks.has(target.lock)
-}
-
-spec fn Outcome.came_from_queries(self) -> Bool {
-  if self is :swept(findings) {
-    (every lock in findings.locks { queries.was_revealed(lock) }) and every wait in findings.waits {
-      if wait.lock is some(lock) { findings.locks.has(lock) }
-    }
-  } else {
-    true
-  }
 }
 
 // There's one outcome for each sweep, in order.
@@ -130,7 +119,7 @@ pub fn run(folder: Folder, entries: [Entry], plan: Plan, stops: Stops) -> Survey
 
   claim if succeeds {
     every file in result.files {
-      every outcome in file.outcomes { outcome.came_from_queries() }
+      every outcome in file.outcomes { visits.came_from_queries(outcome) }
     }
   }
 
@@ -253,7 +242,7 @@ fn sweep_folder(folder: Folder, entries: [Entry], who: Bool) -> Sweep {
   }
 
   claim if succeeds {
-    every outcome in result.outcomes { outcome.came_from_queries() }
+    every outcome in result.outcomes { visits.came_from_queries(outcome) }
   }
 
   claim before visit(_, _, inodes) {
@@ -289,92 +278,4 @@ fn sweep_folder(folder: Folder, entries: [Entry], who: Bool) -> Sweep {
 
   waiting_elsewhere = waits.waiters_elsewhere(requests, outcomes)
   Sweep { outcomes, waiting_elsewhere }
-}
-
-// These claims see only this visit's queries, so an answer for another file or sweep won't do.
-fn visit(folder: Folder, entry: Entry, listed: Listed) -> Outcome {
-  claim before Kernel.open(_, opened) { opened == entry.name }
-  claim before Kernel.find_lock(file, _) {
-    any Kernel.open returned opened { identical(file, opened) }
-  }
-
-  // The name may have passed to another file meanwhile, so it's the open file that's identified.
-  claim Kernel.open.calls.size <= 1
-  claim before Kernel.stat(file) {
-    any Kernel.open returned opened { identical(file, opened) }
-  }
-
-  claim if result is :swept(findings) {
-    queries.are_the_answers(findings.locks)
-      and queries.account_for_every_byte(findings.locks)
-      and queries.account_for_every_record(findings.locks, entry.layout)
-      and last Kernel.stat returned stat
-      and stat.id == findings.file
-      and stat.size == findings.file_size
-      and findings.is_flocked == listed.flocked.has(stat.id.inode)
-  }
-
-  claim if result is :swept(findings) {
-    waits.are_the_waits(findings.waits, findings.file, findings.locks, listed.requests)
-  }
-
-  // No file is skipped without being looked for.
-  claim Folder.look_up.calls.size == 1
-  claim (result is :skipped(_)) == met_obstacle(listed.leased)
-
-  Outcome.swept(sweep_file(folder, entry, listed)) catch e {
-    :skipped(match e {
-      Obstacle(obstacle) => obstacle
-      folders.LinkLeadsOut(_) => :link_leads_out
-      queries.StrayAnswer(_) => :stray_answer
-      io.Error(error) => :system_error(error.unquoted())
-      glue.LibraryError(error) => :system_error(error.message)
-    })
-  }
-}
-
-spec fn was_found_safe_to_open(leased: Set<u64>) -> Bool {
-  last Folder.look_up returned some(found)
-    and found.kind is :file
-    and not leased.has(u64.wrap(found.inode))
-}
-
-spec fn met_obstacle(leased: Set<u64>) -> Bool {
-  not was_found_safe_to_open(leased)
-    or Kernel.open failed _
-    or queries.has_query_failed()
-    or Kernel.stat failed _
-}
-
-// The file is open only for this one sweep, since nobody can get a write lease on it meanwhile.
-fn sweep_file(folder: Folder, entry: Entry, listed: Listed) -> Findings {
-  claim if succeeds {
-    queries.are_the_answers(result.locks) and queries.account_for_every_byte(result.locks)
-  }
-
-  claim if succeeds { queries.account_for_every_record(result.locks, entry.layout) }
-  claim if succeeds { Kernel.find_lock never failed }
-  claim before Folder.look_up(searched, name) { identical(searched, folder) and name == entry.name }
-  claim before Kernel.open(_, _) { was_found_safe_to_open(listed.leased) }
-
-  stat = folder.look_up(entry.name) else fail Obstacle.missing
-
-  // Merely opening a pipe or a device can affect whoever is using it.
-  if stat.kind is not :file { fail Obstacle.not_a_file }
-  if listed.leased.has(u64.wrap(stat.inode)) { fail Obstacle.leased }
-
-  file = folder.open(entry.name) catch e {
-    if folder.was_replaced() { fail Obstacle.folder_replaced }
-    fail e
-  }
-
-  locks = queries.find_locks(file, entry.layout)
-  opened = file.stat()
-  Findings {
-    file: opened.id,
-    file_size: opened.size,
-    locks,
-    is_flocked: listed.flocked.has(opened.id.inode),
-    waits: waits.waits_on(opened.id, locks, listed.requests),
-  }
 }

@@ -1,4 +1,5 @@
 import clock { FakeClock }
+import glue
 import sockets { FakeSignals, Signals }
 import ./fake_kernel { FakeKernel, Visit, reader, writer }
 import ./fake_shop { shop_disk }
