@@ -4,13 +4,11 @@ import sockets { Signals }
 import ./catalog { Entry }
 import ./folders { Folder }
 import ./kernel { FileId, Lock, ProcessId }
-import ./lock_list { LockList }
 import ./processes { Description }
-import ./queues { Request }
 import ./spans { Position }
 import ./stops { Stops }
-import ./visits { visit }
-import ./waits
+import ./sweep { sweep_folder }
+import ./visits
 
 // One sweep couldn't tell a passing lock from a persistent one.
 pub type SweepCount = Int where it >= 2
@@ -57,10 +55,6 @@ pub spec fn FileSurvey.was_skipped(self) -> Bool {
 }
 
 pub fn FileSurvey.is_complete(self) -> Bool { @outcomes.all(outcome => outcome is :swept(_)) }
-
-// There's one outcome for each entry. `waiting_elsewhere` has the processes that were listed as
-// waiting on a file that this sweep didn't survey.
-data Sweep { outcomes: List<Outcome>, waiting_elsewhere: Set<ProcessId> }
 
 // `unlisted` names the folder's files that have no entry, and so weren't swept. `described` has the
 // indexes of the sweeps in which a process was found to be just so, in order. `waiting_elsewhere`
@@ -153,7 +147,7 @@ pub fn run(folder: Folder, entries: [Entry], plan: Plan, stops: Stops) -> Survey
   claim before processes.look_up(ids) {
     processes.look_up.calls.size + 1 == sweep_folder.calls.size
       and last sweep_folder returned latest
-      and are_involved(ids, latest.outcomes)
+      and sweep.are_involved(ids, latest.outcomes)
   }
 
   unlisted = unlisted_files(folder.path, entries)
@@ -170,7 +164,7 @@ pub fn run(folder: Folder, entries: [Entry], plan: Plan, stops: Stops) -> Survey
 
     // This comes after the last file, lest the time that it takes make the list of locks stale.
     if plan.who {
-      record(edit described, processes.look_up(processes_in(swept.outcomes)), count)
+      record(edit described, processes.look_up(sweep.processes_in(swept.outcomes)), count)
     }
 
     for place, outcome in take swept.outcomes { files[place].outcomes.push(outcome) }
@@ -193,89 +187,10 @@ fn record(edit described: Map<Description, List<Size>>, found: [Description], in
   for process in found { described.get_or_insert(process, []).push(index) }
 }
 
-// These are the numbered processes that one sweep saw holding or waiting.
-spec fn are_involved(ids: Set<ProcessId>, outcomes: [Outcome]) -> Bool {
-  every id: ProcessId {
-    ids.has(id) == any outcome in outcomes {
-      outcome is :swept(findings)
-        and ((any lock in findings.locks { lock.process == id })
-          or any wait in findings.waits { wait.waiter == id })
-    }
-  }
-}
-
-fn processes_in(outcomes: [Outcome]) -> Set<ProcessId> {
-  claim are_involved(result, outcomes)
-
-  var ids = Set<ProcessId>()
-  for outcome in outcomes {
-    :swept(findings) = outcome else continue
-    ids.extend(findings.locks.filter_map(lock => lock.process))
-    ids.extend(findings.waits.filter_map(wait => wait.waiter))
-  }
-
-  ids
-}
-
 fn unlisted_files(folder: Path, entries: [Entry]) -> List<Text> {
   var listed = Set<Text>()
   for entry in entries { listed.add(entry.name) }
   io.list(folder)
     .filter(each => each.stat.kind is not :folder and not listed.has(each.name))
     .map(each => each.name)
-}
-
-fn sweep_folder(folder: Folder, entries: [Entry], who: Bool) -> Sweep {
-  // Each file is visited once, in order, and gets the outcome of its own visit.
-  claim before visit(swept, visited, _) {
-    identical(swept, folder) and entries.get(visit.calls.size) == visited
-  }
-
-  claim if succeeds {
-    result.outcomes.size == entries.size and visit.calls.size == entries.size
-  }
-
-  claim if succeeds {
-    every place, call in visit.calls {
-      call.result is some(outcome) and identical(result.outcomes[place], outcome)
-    }
-  }
-
-  claim if succeeds {
-    every outcome in result.outcomes { visits.came_from_queries(outcome) }
-  }
-
-  claim before visit(_, _, inodes) {
-    last LockList.read returned latest and identical(inodes, latest.inodes)
-  }
-
-  claim before LockList.read(with_queues) { with_queues == who }
-
-  // Every reading that this sweep made counts, and not just its last.
-  claim if succeeds {
-    every id: ProcessId {
-      result.waiting_elsewhere.has(id)
-        == any LockList.read returned reading {
-          waits.waits_elsewhere(id, reading.inodes.requests, result.outcomes)
-        }
-    }
-  }
-
-  var list = LockList.read(who), outcomes = List<Outcome>(), requests = copy list.inodes.requests
-  for entry in entries {
-    invariant every request: Request {
-      requests.has(request)
-        == any LockList.read returned reading { reading.inodes.requests.has(request) }
-    }
-
-    if list.is_stale() {
-      list = LockList.read(who)
-      requests.add_all(list.inodes.requests)
-    }
-
-    outcomes.push(visit(folder, entry, list.inodes))
-  }
-
-  waiting_elsewhere = waits.waiters_elsewhere(requests, outcomes)
-  Sweep { outcomes, waiting_elsewhere }
 }
