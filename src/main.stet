@@ -10,6 +10,7 @@ import ./lock_list
 import ./report
 import ./stops { Stops }
 import ./survey { Plan, SweepCount }
+import ./surveyor
 
 // Shows which records of shared data files are locked, without taking any lock.
 data Options {
@@ -42,17 +43,17 @@ fn main() -> u8 {
   claim FileControl.flock never called
 
   // The survey is of the table's files, and its report is all that's printed.
-  claim survey.run.calls.size <= 1
-  claim before survey.run(_, listed, _, _) {
+  claim surveyor.run.calls.size <= 1
+  claim before surveyor.run(_, listed, _, _) {
     last catalog.parse returned parsed and listed == parsed
   }
 
-  claim before survey.run(_, _, planned, _) {
+  claim before surveyor.run(_, _, planned, _) {
     last cli.read<Options> returned asked and planned.who == asked.who
   }
 
   claim if result is 0 | 1 and cli.read never failed {
-    any survey.run returned made {
+    any surveyor.run returned made {
       last cli.read<Options> returned asked
         and io.printed() == report.text(made, asked.short).bytes
         and (result == 1)
@@ -67,16 +68,16 @@ fn main() -> u8 {
     return match e {
       io.Error(error) => stop(:no_survey, error.unquoted())
       catalog.Invalid(invalid) => stop(:no_survey, "{options.layouts.text()}: {invalid.message}")
-      survey.TooFewSweeps(_) => stop(:no_survey, too_few_sweeps)
+      surveyor.TooFewSweeps(_) => stop(:no_survey, too_few_sweeps)
     }
   }
 
   plan = Plan { sweeps: options.sweeps, pause: options.pause, who: options.who }
-  whole = survey.run(folder, entries, plan, stops) catch e {
+  whole = surveyor.run(folder, entries, plan, stops) catch e {
     return match e {
       io.Error(error) => stop(:no_survey, error.unquoted())
       lock_list.UnknownFormat(_) => stop(:no_survey, "can't understand a lease in /proc/locks")
-      survey.TooFewSweeps(_) => stop(:no_survey, too_few_sweeps)
+      surveyor.TooFewSweeps(_) => stop(:no_survey, too_few_sweeps)
     }
   }
 
@@ -100,7 +101,7 @@ fn read_table(path: Path, stops: Stops) -> Text {
     () => stops.comes_within(forever),
   )
 
-  if is_stopped { fail survey.TooFewSweeps {} }
+  if is_stopped { fail surveyor.TooFewSweeps {} }
   match take reading {
     :done(text) => text
     :failed(error) => fail error

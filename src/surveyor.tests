@@ -7,6 +7,7 @@ import ./kernel { Kernel }
 import ./lock_list { LockList }
 import ./records { Layout }
 import ./samples { found }
+import ./survey { Obstacle, Wait }
 
 with Kernel = FakeKernel { visits: [] },
   Signals = FakeSignals.new(),
