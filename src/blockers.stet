@@ -1,18 +1,18 @@
 // Follows the chains of one sweep's waits, to whoever is holding the others up.
 import ./kernel { ProcessId }
-import ./waits { Stall }
+import ./survey { Wait }
 
 // A process that others waited on, and that waited for nothing itself.
 pub data Blocker { process: ProcessId, held_up: Size }
 
-spec fn waited_on(waiter: ProcessId?, holder: ProcessId, seen: [Stall]) -> Bool {
-  any stall in seen {
-    stall.waiter == waiter and stall.target is some(target) and target.lock.process == holder
+spec fn waited_on(waiter: ProcessId?, holder: ProcessId, seen: [Wait]) -> Bool {
+  any wait in seen {
+    wait.waiter == waiter and wait.target is some(target) and target.lock.process == holder
   }
 }
 
 // The group has everyone who waited on `root`, or on a numbered process in the group.
-spec fn has_chains_to(root: ProcessId, group: Set<ProcessId?>, seen: [Stall]) -> Bool {
+spec fn has_chains_to(root: ProcessId, group: Set<ProcessId?>, seen: [Wait]) -> Bool {
   every holder: ProcessId {
     every waiter: ProcessId? {
       if (holder == root or group.has(holder)) and waited_on(waiter, holder, seen) {
@@ -23,7 +23,7 @@ spec fn has_chains_to(root: ProcessId, group: Set<ProcessId?>, seen: [Stall]) ->
 }
 
 // It's the smallest such group, so it has nobody else.
-spec fn is_held_up_by(root: ProcessId, group: Set<ProcessId?>, seen: [Stall]) -> Bool {
+spec fn is_held_up_by(root: ProcessId, group: Set<ProcessId?>, seen: [Wait]) -> Bool {
   has_chains_to(root, group, seen) and every other: Set<ProcessId?> {
     if has_chains_to(root, other, seen) {
       every member in group { other.has(member) }
@@ -31,14 +31,14 @@ spec fn is_held_up_by(root: ProcessId, group: Set<ProcessId?>, seen: [Stall]) ->
   }
 }
 
-spec fn only_holds(process: ProcessId, seen: [Stall]) -> Bool {
-  (any stall in seen {
-    stall.target is some(target) and target.lock.process == process
-  }) and every stall in seen { stall.waiter != process }
+spec fn only_holds(process: ProcessId, seen: [Wait]) -> Bool {
+  (any wait in seen {
+    wait.target is some(target) and target.lock.process == process
+  }) and every wait in seen { wait.waiter != process }
 }
 
-// `seen` has one sweep's stalls. Whoever held up the most comes first.
-pub fn find(seen: [Stall]) -> List<Blocker> {
+// `seen` has one sweep's waits. Whoever held up the most comes first.
+pub fn find(seen: [Wait]) -> List<Blocker> {
   claim every process: ProcessId {
     (any each in result { each.process == process }) == only_holds(process, seen)
   }
@@ -49,12 +49,12 @@ pub fn find(seen: [Stall]) -> List<Blocker> {
     }
   }
 
-  waiters = Set.of(seen.map(stall => stall.waiter))
+  waiters = Set.of(seen.map(wait => wait.waiter))
   by_holder = waiters_by_holder(seen)
   prove every holder, listed in by_holder { waited_on(listed[0], holder, seen) }
-  prove every stall in seen {
-    if stall.holder() is some(holder) {
-      waited_on(stall.waiter, holder, seen) and by_holder.has(holder)
+  prove every wait in seen {
+    if wait.holder() is some(holder) {
+      waited_on(wait.waiter, holder, seen) and by_holder.has(holder)
     }
   }
 
@@ -66,7 +66,7 @@ pub fn find(seen: [Stall]) -> List<Blocker> {
     .sorted_by(each => (-each.held_up, each.process))
 }
 
-spec fn is_index_of(by_holder: Map<ProcessId, List<ProcessId?>>, seen: [Stall]) -> Bool {
+spec fn is_index_of(by_holder: Map<ProcessId, List<ProcessId?>>, seen: [Wait]) -> Bool {
   (every _, waiters in by_holder { not waiters.is_empty() }) and every holder: ProcessId {
     every waiter: ProcessId? {
       (by_holder.get(holder) is some(waiters) and waiters.has(waiter))
@@ -75,14 +75,14 @@ spec fn is_index_of(by_holder: Map<ProcessId, List<ProcessId?>>, seen: [Stall]) 
   }
 }
 
-fn waiters_by_holder(seen: [Stall]) -> Map<ProcessId, List<ProcessId?>> {
+fn waiters_by_holder(seen: [Wait]) -> Map<ProcessId, List<ProcessId?>> {
   claim is_index_of(result, seen)
 
   var by_holder = Map<ProcessId, List<ProcessId?>>()
-  for at, stall in seen {
+  for at, wait in seen {
     invariant is_index_of(by_holder, seen[..at])
 
-    if stall.holder() is some(holder) { by_holder.get_or_insert(holder, []).push(stall.waiter) }
+    if wait.holder() is some(holder) { by_holder.get_or_insert(holder, []).push(wait.waiter) }
   }
 
   by_holder
@@ -93,7 +93,7 @@ fn waiters_by_holder(seen: [Stall]) -> Map<ProcessId, List<ProcessId?>> {
 fn held_up_by(
   root: ProcessId,
   by_holder: Map<ProcessId, List<ProcessId?>>,
-  seen: [Stall],
+  seen: [Wait],
 ) -> Set<ProcessId?> {
   proved require is_index_of(by_holder, seen)
   claim is_held_up_by(root, result, seen)

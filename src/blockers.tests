@@ -1,16 +1,12 @@
-import ./fake_kernel { file_id, writer }
-import ./survey { FileLock }
+import ./fake_kernel { writer }
+import ./samples { wait_for }
 
 // Each pair is a holder and a waiter, where 0 is unknown. A holder of -1 has a lock that isn't
 // mapped.
 fn blockers_in(pairs: [(Int, Int)]) -> List<(Int, Int)> {
-  seen = pairs.map(((holder, waiter)) => Stall {
-    target: if holder < 0 {
-      none
-    } else {
-      FileLock { file: file_id(1), lock: writer(0, 9, ProcessId.of(holder)) }
-    },
-    waiter: ProcessId.of(waiter),
+  seen = pairs.map(((holder, waiter)) => {
+    held = if holder < 0 { none } else { writer(0, 9, ProcessId.of(holder)) }
+    wait_for(held, ProcessId.of(waiter))
   })
 
   find(seen).map(each => (Int(each.process), Int(each.held_up)))

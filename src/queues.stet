@@ -9,7 +9,8 @@ import ./kernel { FileId, Lock, Mode, ProcessId }
 import ./spans { Position, Span }
 
 // A request in the queue of a lock on this device and inode. `lock` is none if that isn't a record
-// lock. `waiter` is none if the kernel doesn't name it.
+// lock. `waiter` is none if the kernel doesn't name it. The list covers the whole machine, and only
+// a request on a surveyed file becomes a `survey.Wait`.
 pub data Request { device: Device, inode: u64, lock: Lock?, waiter: ProcessId? }
 
 // Line `head` is the nearest one above line `at` that isn't a request.

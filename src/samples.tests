@@ -1,10 +1,14 @@
 // Outcomes and surveys, for the tests of the modules that read them.
 import ./catalog { Entry }
 import ./fake_kernel { file_id }
-import ./kernel { Lock }
+import ./kernel { Lock, ProcessId }
 import ./records { Layout }
 import ./spans { Position }
-import ./survey { FileSurvey, Findings, Outcome, Plan, Survey, Wait }
+import ./survey { FileLock, FileSurvey, Findings, Outcome, Plan, Survey, Wait }
+
+pub fn wait_for(held: Lock?, waiter: ProcessId?, inode: u64 = 1) -> Wait {
+  Wait { target: held.map(lock => FileLock { file: file_id(inode), lock }), waiter }
+}
 
 // The sweep also found each lock that's in one of `waits`.
 pub fn found(
@@ -16,7 +20,7 @@ pub fn found(
   :swept(Findings {
     file: file_id(inode),
     file_size,
-    locks: Set.of(locks + waits.filter_map(wait => wait.lock)),
+    locks: Set.of(locks + waits.filter_map(wait => wait.target?.lock)),
     is_flocked: false,
     waits,
   })

@@ -19,9 +19,16 @@ pub type Obstacle =
   | stray_answer
   | system_error(Text)
 
-// `lock` is none if the sweep's queries didn't find the lock that was waited for. `waiter` is none
-// if the kernel doesn't name it.
-pub data Wait { lock: Lock?, waiter: ProcessId? }
+// A lock on one actual file. Several files may have the same name in the course of a survey.
+pub data FileLock { file: FileId, lock: Lock }
+
+// A process that was queued for a lock on a surveyed file. `waits.waits_on` makes one from each of
+// the kernel's `queues.Request`s on that file. `waiter` is none if the kernel doesn't name it.
+// `target` is none if the sweep's queries didn't find the lock. One waiter's waits of that kind are
+// all equal, even if the file was replaced.
+pub data Wait { target: FileLock?, waiter: ProcessId? }
+
+pub fn Wait.holder(self) -> ProcessId? { @target?.lock.process }
 
 // `is_flocked` says whether the kernel's list showed a whole-file lock, which isn't among `locks`.
 pub data Findings {
@@ -34,11 +41,12 @@ pub data Findings {
 
 pub type Outcome = swept(Findings) | skipped(Obstacle)
 
-// A lock on one actual file. Several files may have the same name in the course of a survey.
-pub data FileLock { file: FileId, lock: Lock }
-
 pub fn Outcome.saw(self, target: FileLock) -> Bool {
   self is :swept(findings) and findings.file == target.file and findings.locks.has(target.lock)
+}
+
+pub fn Outcome.waits(self) -> [Wait] {
+  if self is :swept(findings) { findings.waits } else { [] }
 }
 
 // There's one outcome for each sweep, in order.

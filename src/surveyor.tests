@@ -6,7 +6,7 @@ import ./fake_shop { shop_disk }
 import ./kernel { Kernel }
 import ./lock_list { LockList }
 import ./records { Layout }
-import ./samples { found }
+import ./samples { found, wait_for }
 import ./survey { Obstacle, Wait }
 
 with Kernel = FakeKernel { visits: [] },
@@ -90,10 +90,8 @@ test "a wait has its lock only if that visit's queries found the very same one" 
   other = each(reader(0, 10), reader(1, 9), writer(0, 9), reader(0, 9, none))
   Kernel.visits = [Visit { locks: [reader(0, 9)] }, Visit { locks: [other] }]
 
-  expect outcomes_of(["a"], who: true)[0].map(waits_in) == [
-    [Wait { lock: reader(0, 9), waiter: 21 }, Wait { lock: none, waiter: 22 }],
-    [Wait { lock: none, waiter: 21 }, Wait { lock: none, waiter: 22 }],
-  ]
+  expect outcomes_of(["a"], who: true)[0].map(waits_in)
+    == [[wait_for(reader(0, 9), 21), wait_for(none, 22)], [wait_for(none, 21), wait_for(none, 22)]]
 }
 
 test "waits are only kept if they're asked for" {

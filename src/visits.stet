@@ -12,7 +12,7 @@ import ./waits
 pub spec fn came_from_queries(outcome: Outcome) -> Bool {
   if outcome is :swept(findings) {
     (every lock in findings.locks { queries.was_revealed(lock) }) and every wait in findings.waits {
-      if wait.lock is some(lock) { findings.locks.has(lock) }
+      if wait.target is some(target) { outcome.saw(target) }
     }
   } else {
     true

@@ -9,8 +9,8 @@ spec fn stands_for(wait: Wait, request: Request, file: FileId, locks: Set<Lock>)
   request.inode == file.inode
     and request.is_on(file)
     and wait.waiter == request.waiter
-    and if wait.lock is some(lock) {
-      request.lock == lock and locks.has(lock)
+    and if wait.target is some(target) {
+      target.file == file and request.lock == target.lock and locks.has(target.lock)
     } else {
       not (request.lock is some(listed) and locks.has(listed))
     }
@@ -40,8 +40,13 @@ pub fn waits_on(file: FileId, locks: Set<Lock>, requests: Set<Request>) -> List<
   var waits = List<Wait>()
   for request in requests {
     if not request.is_on(file) { continue }
-    was_found = request.lock is some(lock) and locks.has(lock)
-    waits.push(Wait { lock: if was_found { request.lock } else { none }, waiter: request.waiter })
+    target = if request.lock is some(lock) and locks.has(lock) {
+      FileLock { file, lock }
+    } else {
+      none
+    }
+
+    waits.push(Wait { target, waiter: request.waiter })
   }
 
   waits
@@ -67,55 +72,42 @@ pub fn waiters_elsewhere(requests: Set<Request>, outcomes: [Outcome]) -> Set<Pro
   ids
 }
 
-// A wait as it's followed from sweep to sweep. Those whose lock wasn't found have no `target`, so
-// they count as one even if the file was replaced.
-pub data Stall { target: FileLock?, waiter: ProcessId? }
-
-pub fn Stall.holder(self) -> ProcessId? { @target?.lock.process }
-
-pub spec fn was_seen(stall: Stall, outcome: Outcome) -> Bool {
-  outcome is :swept(findings) and any wait in findings.waits {
-    wait.waiter == stall.waiter
-      and if stall.target is some(target) {
-        target.file == findings.file and wait.lock == target.lock
-      } else {
-        wait.lock is none
-      }
-  }
+pub spec fn was_seen(wait: Wait, outcome: Outcome) -> Bool {
+  outcome is :swept(findings) and findings.waits.has(wait)
 }
 
-pub spec fn are_sightings(indexes: [Size], stall: Stall, outcomes: [Outcome]) -> Bool {
+pub spec fn are_sightings(indexes: [Size], wait: Wait, outcomes: [Outcome]) -> Bool {
   not indexes.is_empty() and every index: Size {
-    indexes.has(index) == (index < outcomes.size and was_seen(stall, outcomes[index]))
+    indexes.has(index) == (index < outcomes.size and was_seen(wait, outcomes[index]))
   }
 }
 
-spec fn lists(sightings: Map<Stall, List<Size>>, stall: Stall, index: Size) -> Bool {
-  sightings.get(stall) is some(indexes) and indexes.has(index)
+spec fn lists(sightings: Map<Wait, List<Size>>, wait: Wait, index: Size) -> Bool {
+  sightings.get(wait) is some(indexes) and indexes.has(index)
 }
 
-// Gives the indexes of the sweeps that saw each stall, in order.
-pub fn stalls(outcomes: [Outcome]) -> Map<Stall, List<Size>> {
-  claim every stall, indexes in result { are_sightings(indexes, stall, outcomes) }
+// Gives the indexes of the sweeps that saw each wait, in order.
+pub fn sightings_of(outcomes: [Outcome]) -> Map<Wait, List<Size>> {
+  claim every wait, indexes in result { are_sightings(indexes, wait, outcomes) }
   claim every outcome in outcomes {
-    every stall: Stall {
-      if was_seen(stall, outcome) { result.has(stall) }
+    every wait: Wait {
+      if was_seen(wait, outcome) { result.has(wait) }
     }
   }
 
-  var sightings = Map<Stall, List<Size>>()
+  var sightings = Map<Wait, List<Size>>()
   for index, outcome in outcomes {
     invariant every _, indexes in sightings { not indexes.is_empty() }
-    invariant every each: Stall {
+    invariant every each: Wait {
       every at: Size {
         lists(sightings, each, at) == (at < index and was_seen(each, outcomes[at]))
       }
     }
 
-    seen = stalls_in(outcome)
-    for done, stall in seen {
+    seen = outcome.waits()
+    for done, wait in seen {
       invariant every _, indexes in sightings { not indexes.is_empty() }
-      invariant every each: Stall {
+      invariant every each: Wait {
         every at: Size {
           lists(sightings, each, at)
             == ((at < index and was_seen(each, outcomes[at]))
@@ -123,19 +115,9 @@ pub fn stalls(outcomes: [Outcome]) -> Map<Stall, List<Size>> {
         }
       }
 
-      sightings.get_or_insert(stall, []).push(index)
+      sightings.get_or_insert(wait, []).push(index)
     }
   }
 
   sightings
-}
-
-pub fn stalls_in(outcome: Outcome) -> List<Stall> {
-  claim every stall: Stall { result.has(stall) == was_seen(stall, outcome) }
-
-  :swept(findings) = outcome else return []
-  findings.waits.map(wait => Stall {
-    target: wait.lock.map(lock => FileLock { file: findings.file, lock }),
-    waiter: wait.waiter,
-  })
 }

@@ -5,9 +5,9 @@ import ./numbering
 import ./processes { Description }
 import ./records { Layout }
 import ./spans { Span }
-import ./survey { FileSurvey, Survey }
+import ./survey { FileSurvey, Survey, Wait }
 import ./tables
-import ./waits { Stall }
+import ./waits
 
 const wait_headings: List<Text> = ["FILE", "RECORDS", "HOLDER", "WAITER", "SWEEPS"]
 const process_headings: List<Text> = ["PROCESS", "PROGRAM", "USER", "TERMINAL", "SWEEPS"]
@@ -40,7 +40,7 @@ fn waiting_lines(whole: Survey) -> List<Text> {
 }
 
 fn look_first_lines(whole: Survey) -> List<Text> {
-  blockers.find(latest_stalls(whole)).map(each => look_first_line(each, whole))
+  blockers.find(latest_waits(whole)).map(each => look_first_line(each, whole))
 }
 
 fn look_first_line(blocker: Blocker, whole: Survey) -> Text {
@@ -54,17 +54,15 @@ fn look_first_line(blocker: Blocker, whole: Survey) -> Text {
   "{line} It was itself waiting, on a file that wasn't surveyed."
 }
 
-fn latest_stalls(whole: Survey) -> List<Stall> {
-  claim every stall: Stall {
-    result.has(stall) == any file in whole.files {
-      file.outcomes.get(whole.finished - 1) is some(outcome) and waits.was_seen(stall, outcome)
+fn latest_waits(whole: Survey) -> List<Wait> {
+  claim every wait: Wait {
+    result.has(wait) == any file in whole.files {
+      file.outcomes.get(whole.finished - 1) is some(outcome) and waits.was_seen(wait, outcome)
     }
   }
 
-  var latest = List<Stall>()
-  for file in whole.files {
-    latest.append(waits.stalls_in(file.outcomes[whole.finished - 1]))
-  }
+  var latest = List<Wait>()
+  for file in whole.files { latest.extend(file.outcomes[whole.finished - 1].waits()) }
 
   latest
 }
@@ -72,18 +70,18 @@ fn latest_stalls(whole: Survey) -> List<Stall> {
 // The sort is stable, so ties stay in the order of their first sweeps.
 fn wait_rows(file: FileSurvey) -> List<List<Text>> {
   claim every row in result {
-    any stall: Stall { describes_wait(row, file, stall) }
+    any wait: Wait { describes_wait(row, file, wait) }
   }
 
   claim every outcome in file.outcomes {
-    every stall: Stall {
-      if waits.was_seen(stall, outcome) {
-        any row in result { describes_wait(row, file, stall) }
+    every wait: Wait {
+      if waits.was_seen(wait, outcome) {
+        any row in result { describes_wait(row, file, wait) }
       }
     }
   }
 
-  waits.stalls(file.outcomes)
+  waits.sightings_of(file.outcomes)
     .entry_list()
     .sorted_by(each => (none_last(each.key.target?.lock.bytes.first), none_last(each.key.waiter)))
     .map(each => wait_row(file, each.key, each.value))
@@ -91,35 +89,35 @@ fn wait_rows(file: FileSurvey) -> List<List<Text>> {
 
 fn none_last(number: Int?) -> (Bool, Int) { (number is none, number else 0) }
 
-spec fn describes_wait(row: [Text], file: FileSurvey, stall: Stall) -> Bool {
+spec fn describes_wait(row: [Text], file: FileSurvey, wait: Wait) -> Bool {
   opaque
   row.size == 5
     and row[0] == printf.replace_control_chars(file.entry.name)
-    and (if stall.target is some(target) {
+    and (if wait.target is some(target) {
       numbering.names_records(row[1], file.entry.layout, target.lock.bytes)
         and numbering.names_process(row[2], target.lock.process)
     } else {
       row[1] == "not mapped" and row[2] == "unknown"
     })
-    and numbering.names_process(row[3], stall.waiter)
+    and numbering.names_process(row[3], wait.waiter)
     and any sweeps: List<Size> {
-      numbering.names_sweeps(row[4], sweeps) and waits.are_sightings(sweeps, stall, file.outcomes)
+      numbering.names_sweeps(row[4], sweeps) and waits.are_sightings(sweeps, wait, file.outcomes)
     }
 }
 
-fn wait_row(file: FileSurvey, stall: Stall, sweeps: List<Size>) -> List<Text> {
-  claim if waits.are_sightings(sweeps, stall, file.outcomes) { describes_wait(result, file, stall) }
+fn wait_row(file: FileSurvey, wait: Wait, sweeps: List<Size>) -> List<Text> {
+  claim if waits.are_sightings(sweeps, wait, file.outcomes) { describes_wait(result, file, wait) }
 
   entry = file.entry
   [
     printf.replace_control_chars(entry.name),
-    if stall.target is some(target) {
+    if wait.target is some(target) {
       held_records(entry.layout, target.lock.bytes)
     } else {
       "not mapped"
     },
-    numbering.process(stall.holder()),
-    numbering.process(stall.waiter),
+    numbering.process(wait.holder()),
+    numbering.process(wait.waiter),
     numbering.sweep_numbers(sweeps),
   ]
 }

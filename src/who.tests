@@ -1,6 +1,6 @@
 import ./fake_kernel { reader, writer }
-import ./samples { found, survey_of }
-import ./survey { Outcome, Wait }
+import ./samples { found, survey_of, wait_for }
+import ./survey { Outcome }
 
 const retrying = "A program that keeps retrying isn't listed as waiting."
 
@@ -11,12 +11,12 @@ fn rows_for(outcomes: [Outcome]) -> List<Text> {
 test "rows are ordered by offset and then by waiter, with what isn't known last" {
   (low, high) = (writer(90, 119, 50), reader(190, Int.max_value(), none))
   outcome = found(waits: [
-    Wait { lock: none, waiter: none },
-    Wait { lock: none, waiter: 3 },
-    Wait { lock: high, waiter: 4 },
-    Wait { lock: low, waiter: none },
-    Wait { lock: low, waiter: 10 },
-    Wait { lock: low, waiter: 9 },
+    wait_for(none, none),
+    wait_for(none, 3),
+    wait_for(high, 4),
+    wait_for(low, none),
+    wait_for(low, 10),
+    wait_for(low, 9),
   ])
 
   expect rows_for([outcome, :skipped(:leased), outcome]) == [
@@ -30,9 +30,12 @@ test "rows are ordered by offset and then by waiter, with what isn't known last"
 }
 
 test "a lock on another actual file gets its own row, but waits that aren't mapped share one" {
-  both = [Wait { lock: writer(100, 109, 7), waiter: 8 }, Wait { lock: none, waiter: 9 }]
-  expect rows_for([found(inode: 2, waits: both), found(waits: both), found(inode: 2, waits: both)])
-    == ["a|1|7|8|1,3", "a|1|7|8|2", "a|not mapped|unknown|9|1-3"]
+  inodes: [u64; 3] = [2, 1, 2]
+  outcomes = inodes.map(inode => found(inode: inode, waits: [
+    wait_for(writer(100, 109, 7), 8, inode),
+    wait_for(none, 9, inode),
+  ]))
+  expect rows_for(outcomes) == ["a|1|7|8|1,3", "a|1|7|8|2", "a|not mapped|unknown|9|1-3"]
 }
 
 test "with no waits, a sentence replaces the table" {
@@ -41,7 +44,7 @@ test "with no waits, a sentence replaces the table" {
 }
 
 test "a file's name can't break the table" {
-  outcome = found(waits: [Wait { lock: none, waiter: 9 }])
+  outcome = found(waits: [wait_for(none, 9)])
   expect waiting_lines(survey_of([outcome, outcome], name: "a\nb")) == [
     "FILE  RECORDS     HOLDER   WAITER  SWEEPS",
     "a\u{fffd}b   not mapped  unknown  9       1-2",
@@ -50,7 +53,7 @@ test "a file's name can't break the table" {
 }
 
 test "a long list of sweeps is printed whole in both tables, and pads no other row" {
-  (steady, busy) = (Wait { lock: none, waiter: 8 }, Wait { lock: none, waiter: 9 })
+  (steady, busy) = (wait_for(none, 8), wait_for(none, 9))
   outcomes =
     List.filled_by(32, at => found(waits: if at % 2 == 0 { [steady, busy] } else { [steady] }))
   var whole = survey_of(outcomes, who: true)
@@ -67,8 +70,7 @@ test "a long list of sweeps is printed whole in both tables, and pads no other r
 }
 
 test "only the last sweep says where to look first" {
-  (old_wait, new_wait) =
-    (Wait { lock: writer(0, 9, 5), waiter: 6 }, Wait { lock: writer(0, 9, 6), waiter: 7 })
+  (old_wait, new_wait) = (wait_for(writer(0, 9, 5), 6), wait_for(writer(0, 9, 6), 7))
   expect look_first_lines(survey_of([
     found(waits: [old_wait]),
     found(waits: [old_wait]),
@@ -81,6 +83,6 @@ test "only the last sweep says where to look first" {
 }
 
 test "two threads that wait for locks that aren't mapped count as one waiter" {
-  outcome = found(waits: List.filled(2, Wait { lock: none, waiter: 9 }))
+  outcome = found(waits: List.filled(2, wait_for(none, 9)))
   expect rows_for([outcome, outcome]) == ["a|not mapped|unknown|9|1-2"]
 }
