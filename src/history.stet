@@ -3,6 +3,7 @@
 // A sweep says nothing about the locks on any other file that has had the same name.
 import ./kernel { FileId, Lock, ProcessId }
 import ./records { Layout }
+import ./sightings
 import ./span_sets { SpanSet }
 import ./spans { Position, Span }
 import ./survey { FileLock, Outcome }
@@ -16,8 +17,6 @@ pub table Verdict | meaning: Str {
 
 // `sightings` has the indexes of the sweeps that saw the lock, and `file_size` is from the last.
 pub data History { target: FileLock, sightings: List<Size>, file_size: Position, verdict: Verdict }
-
-data Trail { sightings: List<Size>, file_size: Position }
 
 spec fn are_sightings(indexes: [Size], target: FileLock, outcomes: [Outcome]) -> Bool {
   every index: Size {
@@ -123,62 +122,24 @@ pub fn histories(outcomes: [Outcome]) -> List<History> {
   claim every each in result { is_latest_size(each.file_size, each.sightings, outcomes) }
 
   absences = absences_in(outcomes)
-  trails(outcomes).map((target, trail) => History {
+  sightings.of(outcomes, outcome => locks_in(outcome)).by_item.map((target, indexes) => History {
     target,
-    sightings: trail.sightings,
-    file_size: trail.file_size,
+    sightings: indexes,
+    file_size: latest_size(indexes, outcomes),
     verdict: judge(target, outcomes, absences),
   })
 }
 
-spec fn lists(by_lock: Map<FileLock, Trail>, target: FileLock, index: Size) -> Bool {
-  by_lock.get(target) is some(trail) and trail.sightings.has(index)
+fn locks_in(outcome: Outcome) -> List<FileLock> {
+  claim every target: FileLock { result.has(target) == outcome.saw(target) }
+
+  :swept(findings) = outcome else return []
+  findings.locks.map(lock => FileLock { file: findings.file, lock })
 }
 
-fn trails(outcomes: [Outcome]) -> Map<FileLock, Trail> {
-  claim every target, _ in result {
-    any outcome in outcomes { outcome.saw(target) }
-  }
-
-  claim every target: FileLock {
-    every index: Size {
-      lists(result, target, index) == (index < outcomes.size and outcomes[index].saw(target))
-    }
-  }
-
-  claim every _, trail in result { is_latest_size(trail.file_size, trail.sightings, outcomes) }
-
-  var by_lock = Map<FileLock, Trail>()
-  for index, outcome in outcomes {
-    invariant every each: FileLock {
-      every at: Size {
-        lists(by_lock, each, at) == (at < index and outcomes[at].saw(each))
-      }
-    }
-
-    invariant every _, each in by_lock { is_latest_size(each.file_size, each.sightings, outcomes) }
-
-    :swept(findings) = outcome else continue
-    for lock in findings.locks {
-      invariant every _, each in by_lock {
-        is_latest_size(each.file_size, each.sightings, outcomes)
-      }
-
-      invariant every each: FileLock {
-        every at: Size {
-          lists(by_lock, each, at)
-            == (at <= index and outcomes[at].saw(each) and (at < index or not _rest.has(each.lock)))
-        }
-      }
-
-      target = FileLock { file: findings.file, lock }
-      edit trail = by_lock.get_or_insert(target, Trail { sightings: [], file_size: 0 })
-      trail.sightings.push(index)
-      trail.file_size = findings.file_size
-    }
-  }
-
-  by_lock
+fn latest_size(indexes: [Size], outcomes: [Outcome]) -> Position {
+  :swept(findings) = outcomes[indexes[indexes.size - 1]] else panic("this sweep saw a lock")
+  findings.file_size
 }
 
 // `passing` has the locks that were seen and later found gone. For each file, `common` has what was

@@ -2,6 +2,7 @@
 import ./catalog { Entry }
 import ./kernel { FileId, Lock, ProcessId }
 import ./processes { Description }
+import ./sightings { Sightings }
 import ./spans { Position }
 
 // One sweep couldn't tell a passing lock from a persistent one.
@@ -58,16 +59,15 @@ pub spec fn FileSurvey.was_skipped(self) -> Bool {
 
 pub fn FileSurvey.is_complete(self) -> Bool { @outcomes.all(outcome => outcome is :swept(_)) }
 
-// `unlisted` names the folder's files that have no entry, and so weren't swept. `described` has the
-// indexes of the sweeps in which a process was found to be just so, in order. `waiting_elsewhere`
-// is from the last finished sweep.
+// `unlisted` names the folder's files that have no entry, and so weren't swept. `described` has
+// each process as it was found in some sweeps. `waiting_elsewhere` is from the last finished sweep.
 pub data Survey {
   plan: Plan,
   finished: SweepCount,
   started: Moment,
   files: List<FileSurvey>,
   unlisted: List<Text>,
-  described: Map<Description, List<Size>> = Map(),
+  described: Sightings<Description> = Sightings(),
   waiting_elsewhere: Set<ProcessId> = Set(),
 }
 

@@ -5,6 +5,7 @@ import ./catalog { Entry }
 import ./folders { Folder }
 import ./kernel { ProcessId }
 import ./processes { Description }
+import ./sightings { Sightings }
 import ./stops { Stops }
 import ./survey { FileSurvey, Outcome, Plan, Survey, SweepCount }
 import ./sweep { sweep_folder }
@@ -28,14 +29,10 @@ spec fn was_described(process: Description, index: Size) -> Bool {
     and found.has(process)
 }
 
-spec fn lists(described: Map<Description, List<Size>>, process: Description, index: Size) -> Bool {
-  described.get(process) is some(indexes) and indexes.has(index)
-}
-
-spec fn are_the_lookups(described: Map<Description, List<Size>>) -> Bool {
+spec fn are_the_lookups(described: Sightings<Description>) -> Bool {
   every process: Description {
     every index: Size {
-      lists(described, process, index) == was_described(process, index)
+      described.has(process, index) == was_described(process, index)
     }
   }
 }
@@ -92,9 +89,9 @@ pub fn run(folder: Folder, entries: [Entry], plan: Plan, stops: Stops) -> Survey
   unlisted = unlisted_files(folder.path, entries)
   started = Clock.now()
   var files = entries.map(entry => FileSurvey { entry, outcomes: [] }), count = 0
-  var described = Map<Description, List<Size>>(), waiting_elsewhere = Set<ProcessId>()
+  var described = Sightings<Description>(), waiting_elsewhere = Set<ProcessId>()
   while count < plan.sweeps {
-    invariant are_the_lookups(described)
+    invariant are_the_lookups(described) and described.sweep_count == processes.look_up.calls.size
     invariant processes.look_up.calls.size == if plan.who { count } else { 0 }
 
     if stops.comes_within(if count == 0 { 0s } else { plan.pause }) { break }
@@ -103,7 +100,7 @@ pub fn run(folder: Folder, entries: [Entry], plan: Plan, stops: Stops) -> Survey
 
     // This comes after the last file, lest the time that it takes make the list of locks stale.
     if plan.who {
-      record(edit described, processes.look_up(sweep.processes_in(swept.outcomes)), count)
+      described.add_sweep(processes.look_up(sweep.processes_in(swept.outcomes)))
     }
 
     for place, outcome in take swept.outcomes { files[place].outcomes.push(outcome) }
@@ -113,17 +110,6 @@ pub fn run(folder: Folder, entries: [Entry], plan: Plan, stops: Stops) -> Survey
 
   finished = SweepCount.of(count) else fail TooFewSweeps {}
   Survey { plan, finished, started, files, unlisted, described, waiting_elsewhere }
-}
-
-fn record(edit described: Map<Description, List<Size>>, found: [Description], index: Size) {
-  claim every process: Description {
-    every at: Size {
-      lists(described, process, at)
-        == (lists(old described, process, at) or (at == index and found.has(process)))
-    }
-  }
-
-  for process in found { described.get_or_insert(process, []).push(index) }
 }
 
 fn unlisted_files(folder: Path, entries: [Entry]) -> List<Text> {

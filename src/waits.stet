@@ -1,6 +1,7 @@
 // Matches the kernel's queues to the files that were surveyed, and compares the sweeps' waits.
 import ./kernel { FileId, Lock, ProcessId }
 import ./queues { Request }
+import ./sightings
 import ./survey { FileLock, Outcome, Wait }
 
 // The request is in this file's list, and the wait has its lock if and only if that's among
@@ -82,10 +83,6 @@ pub spec fn are_sightings(indexes: [Size], wait: Wait, outcomes: [Outcome]) -> B
   }
 }
 
-spec fn lists(sightings: Map<Wait, List<Size>>, wait: Wait, index: Size) -> Bool {
-  sightings.get(wait) is some(indexes) and indexes.has(index)
-}
-
 // Gives the indexes of the sweeps that saw each wait, in order.
 pub fn sightings_of(outcomes: [Outcome]) -> Map<Wait, List<Size>> {
   claim every wait, indexes in result { are_sightings(indexes, wait, outcomes) }
@@ -95,29 +92,5 @@ pub fn sightings_of(outcomes: [Outcome]) -> Map<Wait, List<Size>> {
     }
   }
 
-  var sightings = Map<Wait, List<Size>>()
-  for index, outcome in outcomes {
-    invariant every _, indexes in sightings { not indexes.is_empty() }
-    invariant every each: Wait {
-      every at: Size {
-        lists(sightings, each, at) == (at < index and was_seen(each, outcomes[at]))
-      }
-    }
-
-    seen = outcome.waits()
-    for done, wait in seen {
-      invariant every _, indexes in sightings { not indexes.is_empty() }
-      invariant every each: Wait {
-        every at: Size {
-          lists(sightings, each, at)
-            == ((at < index and was_seen(each, outcomes[at]))
-              or (at == index and seen[..done].has(each)))
-        }
-      }
-
-      sightings.get_or_insert(wait, []).push(index)
-    }
-  }
-
-  sightings
+  sightings.of(outcomes, outcome => copy outcome.waits()).by_item
 }

@@ -17,8 +17,9 @@ pub fn lines(whole: Survey) -> List<Text> {
 
   if not whole.plan.who { return [] }
   waiting = section("Waiting", waiting_lines(whole))
-  if whole.described.is_empty() { return waiting }
-  waiting + section("Processes", tables.lines(process_headings, process_rows(whole.described)))
+  if whole.described.by_item.is_empty() { return waiting }
+  waiting
+    + section("Processes", tables.lines(process_headings, process_rows(whole.described.by_item)))
 }
 
 fn section(title: Text, body: [Text]) -> List<Text> {

@@ -1,5 +1,6 @@
 import ./fake_kernel { reader, writer }
 import ./samples { found, survey_of, wait_for }
+import ./sightings
 import ./survey { Outcome }
 
 const retrying = "A program that keeps retrying isn't listed as waiting."
@@ -57,8 +58,12 @@ test "a long list of sweeps is printed whole in both tables, and pads no other r
   outcomes =
     List.filled_by(32, at => found(waits: if at % 2 == 0 { [steady, busy] } else { [steady] }))
   var whole = survey_of(outcomes, who: true)
-  whole.described[Description { id: 8, details: none }] = List.filled_by(32, at => at)
-  whole.described[Description { id: 9, details: none }] = List.filled_by(16, at => 2 * at)
+  whole.described = sightings.of(
+    outcomes,
+    outcome => outcome.waits()
+      .filter_map(wait => wait.waiter)
+      .map(id => Description { id, details: none }),
+  )
 
   odd = "1,3,5,7,9,11,13,15,17,19,21,23,25,27,29,31"
   expect lines(whole).filter(line => line.contains("  1")) == [
