@@ -100,7 +100,7 @@ static StetOutcome kernel_DataFile_find_lock(DataFile *self, Span bytes,
   return ok((LockOrNone){.is_some = true, .value = lock});
 }
 
-static StetOutcome kernel_working_folder(StetOutcome ok(Bytes result)) {
+static StetOutcome kernel_working_path(StetOutcome ok(Bytes result)) {
   char path[PATH_MAX];
   if (!getcwd(path, sizeof path)) return fail_with_errno(errno);
   return ok(stet_bytes(path, strlen(path)));

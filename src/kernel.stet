@@ -28,7 +28,7 @@ pub port Kernel {
   DataFile.find_lock(self, bytes: Span) readonly -> Lock? fails glue.LibraryError
 }
 
-pub port Process {
-  // Only the name. std gives that just to a program that may read all that's in the folder.
-  working_folder() readonly -> List<u8> fails glue.LibraryError
+pub port WorkingFolder {
+  // std gives this only to a program that may read all that's in the folder.
+  working_path() readonly -> List<u8> fails glue.LibraryError
 }

@@ -4,34 +4,36 @@
 import file_details
 import io
 import system
-import ./kernel { Process }
+import ./kernel { WorkingFolder }
 
 // Linux takes any more for a loop.
 const max_links = 40
 
 // This is false for a link that's broken before it gets out, as by a loop or a missing name.
 pub fn leads_out(folder: Path, name: Str) -> Bool {
-  var reached = List<Text>(), ahead: List<Text> = [name], links = 0
-  while ahead.pop() is some(step) {
+  // `walked` has the names that lead from the folder to the place reached so far, without links.
+  // `remaining` has the names that are still to be followed, with the next one last.
+  var walked = List<Text>(), remaining: List<Text> = [name], links = 0
+  while remaining.pop() is some(step) {
     if step == ".." {
-      if reached.pop() is none { return true }
+      if walked.pop() is none { return true }
       continue
     }
 
-    reached.push(step)
-    path = folder.inside(reached.join("/")) else panic("these are all plain names")
+    walked.push(step)
+    path = folder.inside(walked.join("/")) else panic("these are all plain names")
     match file_details.metadata(path, follow: false)?.kind {
       some(:folder) => {}
       some(:link) if links < max_links => {
         target = system.decode_file_name(file_details.link_target(path))
         var steps = steps_of(target)
-        _ = reached.pop()
+        _ = walked.pop()
         if target.starts_with("/") {
           steps = steps_below(folder, steps) else return true
-          reached.clear()
+          walked.clear()
         }
 
-        ahead.append(steps.reversed())
+        remaining.append(steps.reversed())
         links += 1
       }
       else => return false
@@ -59,5 +61,5 @@ fn after(steps: [Text], prefix: Str) -> List<Text>? {
 fn full_path(folder: Path) -> Text {
   given = folder.encoded()
   if given.starts_with("/") { return given }
-  "{system.decode_file_name(Process.working_folder())}/{given}"
+  "{system.decode_file_name(WorkingFolder.working_path())}/{given}"
 }

@@ -12,15 +12,15 @@ pub data UnknownFormat {}
 // this long, or for as long as it took if that's longer, lest a sweep do little else but read.
 const min_lifetime = 100ms
 
-// The first two have only inode numbers, since on btrfs and overlays the device that's listed
-// differs from the one that stat gives. At worst, a lock on another disk is taken for this file's.
-pub data Listed {
-  leased: Set<u64> = Set(),
-  flocked: Set<u64> = Set(),
-  requests: Set<Request> = Set(),
+// One reading of the list. Leases and whole-file locks have only inode numbers, since on btrfs and
+// overlays the device that's listed differs from the one that stat gives. At worst, a lock on
+// another disk is taken for this file's.
+pub type LockList {
+  pub readonly leased: Set<u64> = Set(),
+  pub readonly flocked: Set<u64> = Set(),
+  pub readonly requests: Set<Request> = Set(),
+  expires: MonotonicTime = MonotonicTime.distant_past(),
 }
-
-pub type LockList { pub readonly inodes: Listed, expires: MonotonicTime }
 
 // The kernel lists a bufferful at once, and resumes by counting locks. So if some are released
 // between two reads, it skips as many there, and may even seem to be at the end. Nothing shows that
@@ -40,8 +40,7 @@ const chunk_size = 65_536
 pub fn LockList.read(with_queues: Bool) -> LockList {
   claim if succeeds {
     every request: Request {
-      result.inodes.requests.has(request)
-        == any queues.requests_in returned found { found.has(request) }
+      result.requests.has(request) == any queues.requests_in returned found { found.has(request) }
     }
   }
 
@@ -49,17 +48,18 @@ pub fn LockList.read(with_queues: Bool) -> LockList {
   file = io.open("/proc/locks")
   make_room_for_queues(file)
 
-  var inodes = Listed {}, bytes_read = 0
+  var list = LockList {}, bytes_read = 0
   for pass in 1..=max_passes {
     listing = read_listing(file, pass * break_step % break_range)
-    inodes.add(listing)
-    if with_queues { inodes.requests.extend(queues.requests_in(listing.lines())) }
+    list.add(listing)
+    if with_queues { list.requests.extend(queues.requests_in(listing.lines())) }
     bytes_read += listing.size
     if pass >= min_passes and bytes_read >= enough_bytes { break }
   }
 
   ended = Clock.monotonic()
-  LockList { inodes, expires: ended + max(min_lifetime, ended - started) }
+  list.expires = ended + max(min_lifetime, ended - started)
+  list
 }
 
 // A lock is listed with all its waiters. If they overflow the kernel's buffer, every pass breaks
@@ -81,7 +81,7 @@ pub fn LockList.is_stale(self) -> Bool { Clock.monotonic() > @expires }
 
 // A line looks like "1: LEASE  ACTIVE    WRITE 2215 fe:00:9978008 0 EOF".
 // A program that's only waiting has "->" after the number.
-fn Listed.add(edit self, listing: Str) {
+fn LockList.add(edit self, listing: Str) {
   for line in listing.lines() {
     words = line.words().list()
     match words {

@@ -1,7 +1,7 @@
-fn listed(listing: Str) -> Listed {
-  var inodes = Listed {}
-  inodes.add(listing)
-  inodes
+fn listed(listing: Str) -> LockList {
+  var list = LockList {}
+  list.add(listing)
+  list
 }
 
 test "only leases that an open for reading could break are listed" {
@@ -17,7 +17,7 @@ test "only leases that an open for reading could break are listed" {
   expect listed(listing).leased.keys() == [12, 14, u64.max_value()]
 }
 
-expect listed("") == Listed {}
+expect listed("") == LockList {}
 expect listed("1: LEASE ACTIVE WRITE") fails UnknownFormat {}
 expect listed("1: LEASE ACTIVE WRITE 7 fe:00:x 0 EOF") fails UnknownFormat {}
 

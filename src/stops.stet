@@ -3,12 +3,13 @@
 import sockets { Signals }
 import tasks
 
-pub type Stops { level: Int }
+// `queue` is std's handle for the queue that the signals wait in.
+pub type Stops { queue: Int }
 
 // Unlike `sockets.receive_signals`, this goes on catching them until the program has ended. So a
 // second Ctrl-C can't lose the report, and a late one can't change the exit code.
 pub fn Stops.listen() -> Stops {
-  Stops { level: Signals.open_queue([:int, :term]) else panic("main's task can catch these") }
+  Stops { queue: Signals.open_queue([:int, :term]) else panic("main's task can catch these") }
 }
 
 // Returns at once if one has come already.
@@ -16,5 +17,5 @@ pub fn Stops.comes_within(self, time: Duration) -> Bool {
   // The queue only waits for whole milliseconds, so the rest is slept first.
   rest = time - Duration.from_ms(time.ms())
   if rest > 0s { _ = tasks.sleep(rest) }
-  Signals.received(@level, time.ms()) is :ok(_)
+  Signals.received(@queue, time.ms()) is :ok(_)
 }

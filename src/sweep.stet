@@ -32,8 +32,8 @@ pub fn sweep_folder(folder: Folder, entries: [Entry], who: Bool) -> Sweep {
     every outcome in result.outcomes { visits.came_from_queries(outcome) }
   }
 
-  claim before visit(_, _, inodes) {
-    last LockList.read returned latest and identical(inodes, latest.inodes)
+  claim before visit(_, _, used) {
+    last LockList.read returned latest and identical(used, latest)
   }
 
   claim before LockList.read(with_queues) { with_queues == who }
@@ -43,24 +43,23 @@ pub fn sweep_folder(folder: Folder, entries: [Entry], who: Bool) -> Sweep {
     every id: ProcessId {
       result.waiting_elsewhere.has(id)
         == any LockList.read returned reading {
-          waits.waits_elsewhere(id, reading.inodes.requests, result.outcomes)
+          waits.waits_elsewhere(id, reading.requests, result.outcomes)
         }
     }
   }
 
-  var list = LockList.read(who), outcomes = List<Outcome>(), requests = copy list.inodes.requests
+  var list = LockList.read(who), outcomes = List<Outcome>(), requests = copy list.requests
   for entry in entries {
     invariant every request: Request {
-      requests.has(request)
-        == any LockList.read returned reading { reading.inodes.requests.has(request) }
+      requests.has(request) == any LockList.read returned reading { reading.requests.has(request) }
     }
 
     if list.is_stale() {
       list = LockList.read(who)
-      requests.add_all(list.inodes.requests)
+      requests.add_all(list.requests)
     }
 
-    outcomes.push(visit(folder, entry, list.inodes))
+    outcomes.push(visit(folder, entry, list))
   }
 
   waiting_elsewhere = waits.waiters_elsewhere(requests, outcomes)

@@ -4,7 +4,7 @@ import io
 import ./catalog { Entry }
 import ./folders { Folder }
 import ./kernel { Kernel }
-import ./lock_list { Listed }
+import ./lock_list { LockList }
 import ./queries
 import ./survey { Findings, Obstacle, Outcome }
 import ./waits
@@ -20,7 +20,7 @@ pub spec fn came_from_queries(outcome: Outcome) -> Bool {
 }
 
 // These claims see only this visit's queries, so an answer for another file or sweep won't do.
-pub fn visit(folder: Folder, entry: Entry, listed: Listed) -> Outcome {
+pub fn visit(folder: Folder, entry: Entry, list: LockList) -> Outcome {
   claim before Kernel.open(_, opened) { opened == entry.name }
   claim before Kernel.find_lock(file, _) {
     any Kernel.open returned opened { identical(file, opened) }
@@ -39,18 +39,18 @@ pub fn visit(folder: Folder, entry: Entry, listed: Listed) -> Outcome {
       and last Kernel.stat returned stat
       and stat.id == findings.file
       and stat.size == findings.file_size
-      and findings.is_flocked == listed.flocked.has(stat.id.inode)
+      and findings.is_flocked == list.flocked.has(stat.id.inode)
   }
 
   claim if result is :swept(findings) {
-    waits.are_the_waits(findings.waits, findings.file, findings.locks, listed.requests)
+    waits.are_the_waits(findings.waits, findings.file, findings.locks, list.requests)
   }
 
   // No file is skipped without being looked for.
   claim Folder.look_up.calls.size == 1
-  claim (result is :skipped(_)) == met_obstacle(listed.leased)
+  claim (result is :skipped(_)) == met_obstacle(list.leased)
 
-  Outcome.swept(examine(folder, entry, listed)) catch e {
+  Outcome.swept(examine(folder, entry, list)) catch e {
     :skipped(match e {
       Obstacle(obstacle) => obstacle
       folders.LinkLeadsOut(_) => :link_leads_out
@@ -75,7 +75,7 @@ spec fn met_obstacle(leased: Set<u64>) -> Bool {
 }
 
 // The file is open only for this one visit, since nobody can get a write lease on it meanwhile.
-fn examine(folder: Folder, entry: Entry, listed: Listed) -> Findings {
+fn examine(folder: Folder, entry: Entry, list: LockList) -> Findings {
   claim if succeeds {
     queries.are_the_answers(result.locks) and queries.account_for_every_byte(result.locks)
   }
@@ -83,13 +83,13 @@ fn examine(folder: Folder, entry: Entry, listed: Listed) -> Findings {
   claim if succeeds { queries.account_for_every_record(result.locks, entry.layout) }
   claim if succeeds { Kernel.find_lock never failed }
   claim before Folder.look_up(searched, name) { identical(searched, folder) and name == entry.name }
-  claim before Kernel.open(_, _) { was_found_safe_to_open(listed.leased) }
+  claim before Kernel.open(_, _) { was_found_safe_to_open(list.leased) }
 
   stat = folder.look_up(entry.name) else fail Obstacle.missing
 
   // Merely opening a pipe or a device can affect whoever is using it.
   if stat.kind is not :file { fail Obstacle.not_a_file }
-  if listed.leased.has(u64.wrap(stat.inode)) { fail Obstacle.leased }
+  if list.leased.has(u64.wrap(stat.inode)) { fail Obstacle.leased }
 
   file = folder.open(entry.name) catch e {
     if folder.was_replaced() { fail Obstacle.folder_replaced }
@@ -102,7 +102,7 @@ fn examine(folder: Folder, entry: Entry, listed: Listed) -> Findings {
     file: opened.id,
     file_size: opened.size,
     locks,
-    is_flocked: listed.flocked.has(opened.id.inode),
-    waits: waits.waits_on(opened.id, locks, listed.requests),
+    is_flocked: list.flocked.has(opened.id.inode),
+    waits: waits.waits_on(opened.id, locks, list.requests),
   }
 }
