@@ -6,11 +6,20 @@ import ./records { Layout, Placement }
 import ./span_sets { SpanSet }
 import ./spans { Span }
 import ./survey { FileLock, FileSurvey, Obstacle, Outcome, Survey }
-import ./tables
+import ./tables { Column }
 import ./who
 
 const caution = "A lock that was seen again may have been released in between."
-const headings: List<Text> = ["RECORDS", "MODE", "PROCESS", "STATUS", "SWEEPS", "BYTES", "NOTES"]
+
+const lock_columns: List<Column> = [
+  Column { heading: "RECORDS" },
+  Column { heading: "MODE" },
+  Column { heading: "PROCESS" },
+  Column { heading: "STATUS" },
+  tables.sweeps_column,
+  Column { heading: "BYTES" },
+  Column { heading: "NOTES" },
+]
 
 pub fn text(whole: Survey, is_short: Bool = false) -> Text {
   // The files' sections are in order, and the only other lines are those named here.
@@ -315,9 +324,9 @@ fn explain(obstacle: Obstacle) -> Text {
 }
 
 fn lock_table(layout: Layout, histories: [History]) -> List<Text> {
-  claim result == tables.lines(headings, lock_rows(layout, histories))
+  claim result == tables.lines(lock_columns, lock_rows(layout, histories))
 
-  tables.lines(headings, lock_rows(layout, histories))
+  tables.lines(lock_columns, lock_rows(layout, histories))
 }
 
 // The locks that are likeliest to be stalling someone come first.

@@ -4,7 +4,7 @@ import printf
 // too.
 type Length = Int where 36 <= it <= 44
 type Cell = empty | name(Text) | list(Length)
-type Column = Int where 0 <= it <= 2
+type Place = Int where 0 <= it <= 2
 
 fn Cell.text(self) -> Text {
   match self {
@@ -16,14 +16,15 @@ fn Cell.text(self) -> Text {
 
 test "every other cell lies just where it would without the long lists of sweeps" (
   drawn: List<[Cell; 3]>,
-  sweeps: Column,
+  sweeps: Place,
 ) {
-  var headings: List<Text> = ["A", "B", "C"]
-  headings[sweeps] = "SWEEPS"
+  // It's the column that has the limit, whatever the headings say.
+  var columns = ["A", "SWEEPS", "C"].map(heading => Column { heading })
+  columns[sweeps] = Column { ..sweeps_column, heading: each("SWEEPS", "SEEN") }
   rows = drawn.map(row => row.map(cell => cell.text()))
 
   // The library lines up the table with a # for each long list, and then the lists are put in.
-  var marked = [headings] + rows
+  var marked = [columns.map(column => column.heading)] + rows
   for edit row in marked {
     if row[sweeps].starts_with("1,") and row[sweeps].size > 40 { row[sweeps] = "#" }
   }
@@ -36,5 +37,5 @@ test "every other cell lies just where it would without the long lists of sweeps
     expected[at + 1] = "{before}{row[sweeps]}{rest}"
   }
 
-  expect lines(headings, rows) == expected
+  expect lines(columns, rows) == expected
 }

@@ -6,11 +6,24 @@ import ./processes { Description }
 import ./records { Layout }
 import ./spans { Span }
 import ./survey { FileSurvey, Survey, Wait }
-import ./tables
+import ./tables { Column }
 import ./waits
 
-const wait_headings: List<Text> = ["FILE", "RECORDS", "HOLDER", "WAITER", "SWEEPS"]
-const process_headings: List<Text> = ["PROCESS", "PROGRAM", "USER", "TERMINAL", "SWEEPS"]
+const wait_columns: List<Column> = [
+  Column { heading: "FILE" },
+  Column { heading: "RECORDS" },
+  Column { heading: "HOLDER" },
+  Column { heading: "WAITER" },
+  tables.sweeps_column,
+]
+
+const process_columns: List<Column> = [
+  Column { heading: "PROCESS" },
+  Column { heading: "PROGRAM" },
+  Column { heading: "USER" },
+  Column { heading: "TERMINAL" },
+  tables.sweeps_column,
+]
 
 pub fn lines(whole: Survey) -> List<Text> {
   claim result.is_empty() == not whole.plan.who
@@ -19,7 +32,7 @@ pub fn lines(whole: Survey) -> List<Text> {
   waiting = section("Waiting", waiting_lines(whole))
   if whole.described.by_item.is_empty() { return waiting }
   waiting
-    + section("Processes", tables.lines(process_headings, process_rows(whole.described.by_item)))
+    + section("Processes", tables.lines(process_columns, process_rows(whole.described.by_item)))
 }
 
 fn section(title: Text, body: [Text]) -> List<Text> {
@@ -34,7 +47,7 @@ fn waiting_lines(whole: Survey) -> List<Text> {
   listed: List<Text> = if rows.is_empty() {
     ["Nobody was listed as waiting on a file that was surveyed."]
   } else {
-    tables.lines(wait_headings, rows)
+    tables.lines(wait_columns, rows)
   }
 
   listed + look_first_lines(whole) + ["A program that keeps retrying isn't listed as waiting."]
