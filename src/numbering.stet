@@ -1,6 +1,6 @@
 // Words processes, and ranges of records, sweeps and bytes. Records and sweeps are numbered from 1.
 import ./kernel { ProcessId }
-import ./records { Layout, Placement }
+import ./records { Layout }
 import ./span_sets { SpanSet }
 import ./spans { Position, Span }
 
@@ -32,10 +32,12 @@ pub spec fn names_records(text: [u8], layout: Layout, bytes: Span) -> Bool {
   }
 }
 
-pub fn held_records(placement: Placement, is_endless: Bool) -> Text {
-  indexes = placement.records else return "header"
-  numbers = range(indexes, is_endless)
-  if placement.touches_header { "header, {numbers}" } else { numbers }
+pub fn held_records(layout: Layout, bytes: Span) -> Text {
+  claim names_records(result, layout, bytes)
+
+  indexes = layout.records_of(bytes) else return "header"
+  numbers = range(indexes, bytes.is_endless())
+  if layout.touches_header(bytes) { "header, {numbers}" } else { numbers }
 }
 
 pub spec fn names_bytes(text: [u8], bytes: Span) -> Bool {

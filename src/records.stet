@@ -50,10 +50,10 @@ pub fn Layout.round_down(self, byte: Position) -> Position {
   if byte < @header_size { byte } else { byte - (byte - @header_size) % @record_size }
 }
 
-// Where a range of bytes lies in a file.
+pub fn Layout.touches_header(self, bytes: Span) -> Bool { bytes.first < @header_size }
+
+// How a range of bytes lines up with the records, and with the file's end.
 pub data Placement {
-  records: Span?,
-  touches_header: Bool,
   straddles: Bool,
   starts_mid_record: Bool,
   ends_mid_record: Bool,
@@ -61,8 +61,6 @@ pub data Placement {
 }
 
 pub fn Layout.place(self, bytes: Span, file_size: Position) -> Placement {
-  claim result.records == @records_of(bytes)
-  claim result.touches_header == (bytes.first < @header_size)
   claim result.straddles == @straddles(bytes)
   claim result.passes_end == (bytes.last >= file_size)
 
@@ -72,8 +70,6 @@ pub fn Layout.place(self, bytes: Span, file_size: Position) -> Placement {
   }
 
   Placement {
-    records,
-    touches_header: bytes.first < @header_size,
     straddles: records is some(indexes) and indexes.first < indexes.last,
     starts_mid_record: @is_mid_record(bytes.first),
     ends_mid_record: not bytes.is_endless() and @is_mid_record(bytes.last + 1),

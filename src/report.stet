@@ -368,15 +368,14 @@ fn lock_row(layout: Layout, seen: History) -> List<Text> {
   claim describes(result, layout, seen)
 
   lock = seen.target.lock
-  placement = layout.place(lock.bytes, seen.file_size)
   [
-    numbering.held_records(placement, lock.bytes.is_endless()),
+    numbering.held_records(layout, lock.bytes),
     lock.mode.name,
     numbering.process(lock.process),
     seen.verdict.name,
     numbering.sweep_numbers(seen.sightings),
     numbering.byte_offsets(lock.bytes),
-    notes(placement),
+    notes(layout.place(lock.bytes, seen.file_size)),
   ]
 }
 

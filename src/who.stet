@@ -3,8 +3,6 @@ import printf
 import ./blockers { Blocker }
 import ./numbering
 import ./processes { Description }
-import ./records { Layout }
-import ./spans { Span }
 import ./survey { FileSurvey, Survey, Wait }
 import ./tables { Column }
 import ./waits
@@ -126,7 +124,7 @@ fn wait_row(file: FileSurvey, wait: Wait, sweeps: List<Size>) -> List<Text> {
   [
     printf.replace_control_chars(entry.name),
     if wait.target is some(target) {
-      held_records(entry.layout, target.lock.bytes)
+      numbering.held_records(entry.layout, target.lock.bytes)
     } else {
       "not mapped"
     },
@@ -134,13 +132,6 @@ fn wait_row(file: FileSurvey, wait: Wait, sweeps: List<Size>) -> List<Text> {
     numbering.process(wait.waiter),
     numbering.sweep_numbers(sweeps),
   ]
-}
-
-// The file's size only matters to a lock's notes, which aren't shown here.
-fn held_records(layout: Layout, bytes: Span) -> Text {
-  claim numbering.names_records(result, layout, bytes)
-
-  numbering.held_records(layout.place(bytes, file_size: 0), bytes.is_endless())
 }
 
 // Here too, ties stay in the order of their first sweeps.
