@@ -25,7 +25,7 @@ pub fn text(whole: Survey, is_short: Bool = false) -> Text {
   // The files' sections are in order, and the only other lines are those named here.
   claim any parts: List<Section> {
     lines = opening(whole)
-      + parts.flat_map(part => part.lines)
+      + parts.flat_map(part => part.lines())
       + summary(parts, is_short)
       + who.lines(whole)
       + closing(whole.unlisted, parts)
@@ -36,7 +36,7 @@ pub fn text(whole: Survey, is_short: Bool = false) -> Text {
 
   sections = whole.files.map(file => section(file, is_short))
   lines = opening(whole)
-    + sections.flat_map(each => each.lines)
+    + sections.flat_map(each => each.lines())
     + summary(sections, is_short)
     + who.lines(whole)
     + closing(whole.unlisted, sections)
@@ -66,7 +66,7 @@ fn summary(sections: [Section], is_short: Bool) -> List<Text> {
     result[0] == ""
       and result[1]
         == "Clear: ".bytes
-          + signed_decimal(sections.count(part => part.lines.is_empty()))
+          + signed_decimal(sections.count(part => part.body is :clear))
           + " of "
           + signed_decimal(sections.size)
           + " files. Passing locks not shown: "
@@ -75,7 +75,7 @@ fn summary(sections: [Section], is_short: Bool) -> List<Text> {
   }
 
   if not is_short { return [] }
-  clear = sections.count(each => each.lines.is_empty())
+  clear = sections.count(each => each.body is :clear)
   left_out = sections.sum(each => each.left_out)
   ["", "Clear: {clear} of {sections.size} files. Passing locks not shown: {left_out}."]
 }
@@ -87,46 +87,58 @@ fn closing(unlisted: [Text], sections: [Section]) -> List<Text> {
     lines.append(["", "Not in the table of layouts, so not surveyed: {names}"])
   }
 
-  used = Verdict.all.filter(verdict => sections.any(each => each.verdicts.has(verdict)))
+  used = Verdict.all.filter(verdict => sections.any(each => each.uses(verdict)))
   if not used.is_empty() { lines.push("") }
   for verdict in used { lines.push("{verdict.name}: {verdict.meaning}") }
   lines
 }
 
-// One file's part of the report, and the verdicts in it, which the closing lines explain. It has no
-// lines if the file is left out as clear.
-data Section { lines: List<Text>, verdicts: List<Verdict>, left_out: Size }
+// One file's part of the report. `left_out` counts its locks that have no row.
+data Section { body: Body, left_out: Size }
+
+// A clear file is only counted. Any other has its lines, and the verdicts in them, which the
+// closing lines explain.
+type Body = clear | shown(lines: List<Text>, verdicts: List<Verdict>)
+
+fn Section.lines(self) -> [Text] {
+  if @body is :shown(lines, _) { lines } else { [] }
+}
+
+fn Section.uses(self, verdict: Verdict) -> Bool {
+  @body is :shown(_, verdicts) and verdicts.has(verdict)
+}
 
 fn section(file: FileSurvey, is_short: Bool) -> Section {
   claim result.left_out == select_locks(file, is_short).left_out
-  claim result.lines.is_empty()
+  claim result.lines().is_empty() == (result.body is :clear)
+  claim (result.body is :clear)
     == (is_short
       and select_locks(file, is_short).shown.is_empty()
       and history.replacements(file.outcomes).is_empty()
       and not (was_flocked(file) or file.was_skipped()))
 
-  claim if not result.lines.is_empty() {
-    result.lines
+  claim if result.body is not :clear {
+    result.lines()
       == ["", printf.replace_control_chars(file.entry.name)]
         + file_lines(file, select_locks(file, is_short)).map(line => "  " + line)
   }
 
   // A file is never called clear if a sweep skipped it, or if the last one found it locked.
-  claim if result.lines.is_empty() {
+  claim if result.body is :clear {
     (every outcome in file.outcomes { outcome is :swept(findings) and not findings.is_flocked })
       and every target: FileLock { not was_seen_last(target, file) }
   }
 
   // Nor can a lock be out of sight on another file that had its name in some sweep.
-  claim if result.lines.is_empty() { history.are_of_one_file(file.outcomes) }
+  claim if result.body is :clear { history.are_of_one_file(file.outcomes) }
 
   selection = select_locks(file, is_short)
   left_out = selection.left_out
-  if is_short and is_clear(file, selection) { return Section { lines: [], verdicts: [], left_out } }
+  if is_short and is_clear(file, selection) { return Section { body: :clear, left_out } }
 
   var lines: List<Text> = ["", printf.replace_control_chars(file.entry.name)]
   lines.append(file_lines(file, selection).map(line => "  {line}"))
-  Section { lines, verdicts: selection.shown.map(each => each.verdict), left_out }
+  Section { body: :shown(lines, selection.shown.map(each => each.verdict)), left_out }
 }
 
 // Each warning is of locks that the sweeps couldn't see, so a file that has one is never clear.
