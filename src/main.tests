@@ -1,12 +1,11 @@
 import clock { FakeClock }
-import glue
-import grants
 import sockets { FakeSignals, Signals }
 import system { FakeEnv, FakeLog, FakeStdout }
 import ./fake_kernel { FakeKernel, Visit, writer }
 import ./fake_processes { stat_file, status_file }
 import ./fake_shop { shop_disk }
-import ./kernel { DataFile, Kernel, Lock, ProcessId }
+import ./kernel { Kernel, Lock, ProcessId }
+import ./staging { ProcessFile, Stage, lines_under, report_on }
 
 with Env = FakeEnv.new(),
   Fs, Disk, FileInfo, FileControl = shop_disk(["a"]),
@@ -15,7 +14,7 @@ with Env = FakeEnv.new(),
   Stdout, Console = FakeStdout.new(),
   Kernel = FakeKernel { visits: List.filled(5, Visit { locks: [writer(120, 129)] }) }
 
-fn run(arguments: Str) -> u8 {
+pub fn run(arguments: Str) -> u8 {
   Env.arguments = arguments.words().map(word => copy word)
   main()
 }
@@ -107,7 +106,7 @@ test "a process to look at first is said to be waiting itself, on a file that is
   ])
 
   expect run("--who --sweeps 2 shop layouts.csv") == 0
-  expect printed_under("Waiting")[1..3] == [
+  expect lines_under("Waiting", Stdout.out.utf8_lossy())[1..3] == [
     "a|3|7|8|1-2",
     "Look first at 7: 1 waited on it in sweep 2. It was itself waiting, on a file that wasn't surveyed.",
   ]
@@ -222,21 +221,8 @@ table LineKind    | words: Str {
 data Line { kind: LineKind, inode: Inode }
 type Listing = List<Line> where it.size <= 3
 
-fn show_listing(listing: Listing) {
-  lines = listing.map(line => "1: {line.kind.words} 9 fe:00:{line.inode} 0 EOF\n")
-  Fs.files["/proc/locks"] = lines.join("").into_bytes()
-}
-
-// As a sweep opens its last file, this sets the list that the next sweep will read.
-type ListChanger { listings: [Listing; 3] }
-
-ListChanger is Kernel {
-  forward stat, find_lock
-
-  fn open(self, folder: grants.Readable, name: Str) -> DataFile fails glue.LibraryError {
-    if @listings.get((Kernel.opened.size + 1) / 2) is some(next) { show_listing(next) }
-    DataFile.open(folder, name)
-  }
+fn list_text(listing: Listing) -> Text {
+  listing.map(line => "1: {line.kind.words} 9 fe:00:{line.inode} 0 EOF\n").join("")
 }
 
 fn ModelFile.lock(self, slot: Size) -> Lock {
@@ -362,28 +348,15 @@ fn ModelFile.lines(self, listings: [Listing]) -> List<Text> {
   lines
 }
 
-// The lines under a file's name, with bars between a table's cells, and without its notes.
-fn printed_under(name: Str) -> List<Text> {
-  printed = Stdout.out.utf8_lossy()
-  (_, some(rest)) = printed.cut_text("\n\n{name}\n") else return []
-  rest.cut_text("\n\n").0.lines().map(line => {
-    cells = line.split_text("  ").filter(cell => not cell.is_blank())
-    cells.first_items(6).map(cell => copy cell.trim()).join("|")
-  })
-}
-
-fn survey_models(a: ModelFile, b: ModelFile, listings: [Listing; 3], options: Str = "") {
-  Fs.files["shop/b"] = []
-  Fs.files["layouts.csv"] =
-    concat(["file,header,record\nb,{b.header},{b.record}\na,{a.header},{a.record}\n"])
-  Kernel.visits = []
-  for sweep in 0..3 { Kernel.visits.append([b.visit(sweep), a.visit(sweep)]) }
-
-  was_refused = a.is_refused.has(true) or b.is_refused.has(true)
-  show_listing(listings[0])
-  with Kernel = ListChanger { listings } {
-    expect run("{options} --sweeps 3 shop layouts.csv") == if was_refused { 1 } else { 0 }
+fn real_report(a: ModelFile, b: ModelFile, listings: [Listing; 3], options: Str = "") -> Text {
+  var stages = List<Stage>()
+  for sweep, listing in listings {
+    for file in [b, a] {
+      stages.push(Stage { visit: file.visit(sweep), list: list_text(listing) })
+    }
   }
+
+  report_on(stages, "b,{b.header},{b.record}\na,{a.header},{a.record}\n", options)
 }
 
 test "the printed report agrees with a plain model" (
@@ -391,9 +364,9 @@ test "the printed report agrees with a plain model" (
   b: ModelFile,
   listings: [Listing; 3],
 ) {
-  survey_models(a, b, listings)
-  expect printed_under("a") == a.lines(listings)
-  expect printed_under("b") == b.lines(listings)
+  report = real_report(a, b, listings)
+  expect lines_under("a", report) == a.lines(listings)
+  expect lines_under("b", report) == b.lines(listings)
 }
 
 // The row is of a passing lock, and its sweeps don't include the third.
@@ -424,18 +397,18 @@ test "the short report agrees with a plain model" (
   listings: [Listing; 3],
 ) {
   b = each(busy, busy.calmed(), ModelFile { ..busy.calmed(), inodes: [101; 3] })
-  survey_models(a, b, listings, "--short")
+  report = real_report(a, b, listings, "--short")
 
   full = [a.lines(listings), b.lines(listings)]
   short = full.map(lines => shortened(lines))
-  expect printed_under("a") == short[0]
-  expect printed_under("b") == short[1]
+  expect lines_under("a", report) == short[0]
+  expect lines_under("b", report) == short[1]
 
   clear = short.count(lines => lines.is_empty())
   left_out = full.sum(lines => lines.count(line => is_left_out(line)))
-  expect printed_lines().has("Clear: {clear} of 2 files. Passing locks not shown: {left_out}.")
+  expect report.lines().has("Clear: {clear} of 2 files. Passing locks not shown: {left_out}.")
   for status in ["persistent", "unclear", "new", "passing"] {
-    expect printed_lines().any(line => line.starts_with("{status}: "))
+    expect report.lines().any(line => line.starts_with("{status}: "))
       == short.any(lines => lines.any(line => line.contains("|{status}|")))
   }
 }
@@ -472,7 +445,7 @@ fn Scene.visit(self, place: Size) -> Visit {
   Visit { inode: @inode(place), locks, is_refused: @files[place].is_refused }
 }
 
-fn Scene.show_queues(self) {
+fn Scene.list(self) -> Text {
   var listing = ""
   for place, file in @files {
     for slot, held in reverse file.locks {
@@ -490,28 +463,23 @@ fn Scene.show_queues(self) {
     }
   }
 
-  Fs.files["/proc/locks"] = listing.into_bytes()
+  listing
 }
 
-fn Scene.show_processes(self) {
+fn Scene.process_files(self) -> List<ProcessFile> {
+  var files = List<ProcessFile>()
   for at, life in @lives {
-    Fs.files["/proc/{at + 1}/stat"] = stat_file(at + 1, life.name, started: life.started)
-    Fs.files["/proc/{at + 1}/status"] = status_file(70)
-    if life is :ended { _ = Fs.files.swap_remove("/proc/{at + 1}/stat") }
+    id = at + 1
+    stat = if life is :ended { none } else { stat_file(id, life.name, started: life.started) }
+    files.push(ProcessFile { path: "/proc/{id}/stat", contents: stat })
+    files.push(ProcessFile { path: "/proc/{id}/status", contents: status_file(70) })
   }
+
+  files
 }
 
-// As a sweep opens a file, this sets that sweep's processes. At its last, it sets the next list.
-type SceneChanger { scenes: [Scene; 3] }
-
-SceneChanger is Kernel {
-  forward stat, find_lock
-
-  fn open(self, folder: grants.Readable, name: Str) -> DataFile fails glue.LibraryError {
-    @scenes[Kernel.opened.size / 2].show_processes()
-    if @scenes.get((Kernel.opened.size + 1) / 2) is some(next) { next.show_queues() }
-    DataFile.open(folder, name)
-  }
+fn Scene.stage(self, place: Size) -> Stage {
+  Stage { visit: @visit(place), list: @list(), processes: @process_files() }
 }
 
 // Each wait is a slot, an inode and a holder, which are 2, 0 and 0 if it isn't mapped.
@@ -576,19 +544,11 @@ fn model_process_rows(scenes: [Scene]) -> List<Text> {
 }
 
 test "the tables of --who agree with a plain model" (scenes: [Scene; 3]) {
-  Fs.files["shop/b"] = []
-  Fs.files["layouts.csv"] = concat(["file,header,record\nb,0,10\na,0,10\n"])
-  Kernel.visits = []
-  for scene in scenes { Kernel.visits.append([scene.visit(0), scene.visit(1)]) }
-
-  was_refused = Kernel.visits.any(visit => visit.is_refused)
-  scenes[0].show_queues()
-  with Kernel = SceneChanger { scenes } {
-    expect run("--who --sweeps 3 shop layouts.csv") == if was_refused { 1 } else { 0 }
-  }
-
-  expect printed_under("Waiting")[1..].filter(line => line.has('|')) == model_wait_rows(scenes)
-  expect printed_under("Processes").filter(line => not line.starts_with("PROCESS"))
+  stages = scenes.flat_map(scene => [scene.stage(0), scene.stage(1)])
+  report = report_on(stages, "b,0,10\na,0,10\n", "--who")
+  expect lines_under("Waiting", report)[1..].filter(line => line.has('|'))
+    == model_wait_rows(scenes)
+  expect lines_under("Processes", report).filter(line => not line.starts_with("PROCESS"))
     == model_process_rows(scenes)
 }
 
@@ -604,7 +564,7 @@ table Place  | id: Str {
 data Queued { waiter: Party, place: Place, is_whole_file: Bool }
 type Queues = List<Queued> where it.size <= 3
 
-fn show_victims(queues: Queues) {
+fn list_with_victims(queues: Queues) -> Text {
   var listing = ""
   for id in 1..5 {
     listing.add("{id}: POSIX ADVISORY WRITE {id} fe:00:1 {id} {id}\n")
@@ -617,35 +577,20 @@ fn show_victims(queues: Queues) {
     listing.add("{at + 5}: -> {kind} ADVISORY WRITE {queued.waiter} {queued.place.id} 0 EOF\n")
   }
 
-  Fs.files["/proc/locks"] = listing.into_bytes()
+  listing
 }
 
-// Each visit takes so long that the next needs a new reading of the list, which this sets.
-type SlowVisits { readings: [Queues; 4] }
-
-SlowVisits is Kernel {
-  forward stat, find_lock
-
-  fn open(self, folder: grants.Readable, name: Str) -> DataFile fails glue.LibraryError {
-    if @readings.get(Kernel.opened.size + 1) is some(next) { show_victims(next) }
-    DataFile.open(folder, name)
-  }
-}
-
+// The clock is so fast that each visit needs a new reading of the list.
 test "a process is said to be waiting just if the last sweep listed it on a file it didn't survey" (
   readings: [Queues; 4],
   is_second_skipped: Bool,
 ) with Clock = FakeClock { step: 200 } {
-  Fs.files["shop/b"] = []
-  Fs.files["layouts.csv"] = concat(["file,header,record\na,0,1\nb,0,1\n"])
   first = Visit { locks: List.filled_by(4, at => writer(at + 1, at + 1, at + 1)) }
   second = Visit { inode: 2, locks: [] }
-  Kernel.visits = [first, second, first, Visit { ..second, is_refused: is_second_skipped }]
-
-  show_victims(readings[0])
-  with Kernel = SlowVisits { readings } {
-    expect run("--who --sweeps 2 shop layouts.csv") == if is_second_skipped { 1 } else { 0 }
-  }
+  visits = [first, second, first, Visit { ..second, is_refused: is_second_skipped }]
+  stages =
+    List.filled_by(4, at => Stage { visit: visits[at], list: list_with_victims(readings[at]) })
+  report = report_on(stages, "a,0,1\nb,0,1\n", "--who")
 
   var expected = List<Text>()
   for id in 1..5 {
@@ -663,5 +608,5 @@ test "a process is said to be waiting just if the last sweep listed it on a file
     expected.push(line)
   }
 
-  expect printed_under("Waiting").filter(line => line.starts_with("Look first")) == expected
+  expect lines_under("Waiting", report).filter(line => line.starts_with("Look first")) == expected
 }
