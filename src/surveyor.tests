@@ -94,6 +94,13 @@ test "a wait has its lock only if that visit's queries found the very same one" 
     == [[wait_for(reader(0, 9), 21), wait_for(none, 22)], [wait_for(none, 21), wait_for(none, 22)]]
 }
 
+test "a wait's lock is on the very file that its visit opened" {
+  Fs.files["/proc/locks"] = concat([queued])
+  Kernel.visits = [Visit { locks: [reader(0, 9)], inode: 2 }, Visit { locks: [reader(0, 9)] }]
+  expect outcomes_of(["a"], who: true)[0].map(outcome => waits_in(outcome)[0])
+    == [wait_for(reader(0, 9), 23, inode: 2), wait_for(reader(0, 9), 21)]
+}
+
 test "waits are only kept if they're asked for" {
   Fs.files["/proc/locks"] = concat([queued])
   Kernel.visits = List.filled(2, Visit { locks: [reader(0, 9)] })
