@@ -39,7 +39,8 @@ Locks:
   waiting for doesn't count.
 
 Files:
-- A table that lists no file, or a file twice, is refused. Extra columns are ignored.
+- A table is refused if it lists no file, a file twice, or a name with a folder in it. Extra columns are
+  ignored.
 - A link that leads out of the folder, even by `..` and back in, is skipped for that reason, whether or
   not its target exists. A link to a full path stays inside if that begins with the folder's path, as
   given or as it really is.
