@@ -61,6 +61,7 @@ pub spec fn waits_elsewhere(id: ProcessId, requests: Set<Request>, outcomes: [Ou
   }
 }
 
+// The processes that were queued on a file that none of one sweep's `outcomes` surveyed.
 pub fn waiters_elsewhere(requests: Set<Request>, outcomes: [Outcome]) -> Set<ProcessId> {
   claim every id: ProcessId { result.has(id) == waits_elsewhere(id, requests, outcomes) }
 
